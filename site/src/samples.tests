@@ -1,5 +1,6 @@
-// Short ways for tests to write codes and remarks.
-import ./code { Code, Message, Pair }
+// Short ways for tests to write codes, boards and remarks.
+import ./board { Board }
+import ./code { Blind, Code, Message, Pair }
 import ./remarks { Count, Remark, Speaker }
 import ./windows
 
@@ -12,4 +13,17 @@ pub fn code_of(rows: [Str]) -> Code {
 
 pub fn says(speaker: Speaker, view: Str, first: Message, second: Message, count: Count) -> Remark {
   Remark { speaker, view: windows.named(view), pair: Pair { first, second }, count }
+}
+
+// Each row has a character for each window: ^ is raised, v is lowered, and a dot is unknown.
+pub fn board_of(rows: [Str]) -> Board {
+  var made = Board(rows[0].size)
+  for index, row in rows {
+    for window, byte in row.bytes {
+      if byte == '.' { continue }
+      made.set(Blind { message: Message.all[index], window }, board.mark_for(byte == '^'))
+    }
+  }
+
+  made
 }

@@ -16,6 +16,12 @@ pub fn is_within(part: Windows, whole: Windows) -> Bool { (part & ~whole) == 0 }
 
 pub fn count(set: Windows) -> Int { set.count_ones() }
 
+// Counting only a part of a view misses at most one for each window that's left out.
+pub proof fn count_of_part(set: Windows, part: Windows, view: Windows) {
+  claim count(set & part & view) <= count(set & view) by bits
+  claim count(set & view) <= count(set & part & view) + count(~part & view) by bits
+}
+
 // Returns every window of a house that has this many.
 pub fn first(how_many: Int) -> Windows {
   require 0 <= how_many <= max_windows

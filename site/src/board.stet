@@ -1,0 +1,148 @@
+// A table of messages against windows that's only partly filled in.
+import ./code { Blind, Code, Message, Pair }
+import ./remarks { Remark }
+import ./windows { Window, Windows }
+
+pub type Mark = unknown | raised | lowered
+
+// The number of windows that a house has.
+pub type Width = Int where 1 <= it <= windows.max_windows
+
+// A bit of `raised` only means something where `known` has that window too.
+pub type Board { pub readonly width: Width, known: [Windows; 5], raised: Code }
+
+pub fn Board.new(width: Width) -> Board {
+  claim every blind: Blind { result.mark(blind) == :unknown }
+
+  Board { width, known: [0; 5], raised: Code { rows: [0; 5] } }
+}
+
+pub fn Board.house(self) -> Windows { windows.first(@width) }
+
+// Lists the blinds row by row.
+pub fn Board.blinds(self) -> List<Blind> {
+  var found = List<Blind>()
+  for message in Message.all {
+    for window in 0..@width { found.push(Blind { message, window }) }
+  }
+
+  found
+}
+
+pub fn Board.known_in(self, message: Message) -> Windows { @known[Int(message)] & @house() }
+
+pub fn Board.mark(self, blind: Blind) -> Mark {
+  if not windows.has(@known_in(blind.message), blind.window) { return :unknown }
+  mark_for(@raised.is_raised(blind))
+}
+
+pub fn mark_for(is_raised: Bool) -> Mark {
+  if is_raised { :raised } else { :lowered }
+}
+
+pub fn Board.set(edit self, blind: Blind, mark: Mark) {
+  claim @width == old @width
+  claim if blind.window < @width { @mark(blind) == mark }
+  claim every other: Blind { other == blind or @mark(other) == (old self).mark(other) }
+
+  (row, bit) = (Int(blind.message), windows.only(blind.window))
+  @known[row] &= ~bit
+  @raised.rows[row] &= ~bit
+  if mark != :unknown { @known[row] |= bit }
+  if mark == :raised { @raised.rows[row] |= bit }
+}
+
+// Whether the code is for this house, and agrees with every blind that's filled in.
+pub fn Board.fits(self, code: Code) -> Bool {
+  claim if result {
+    every blind: Blind {
+      @mark(blind) == :unknown or @mark(blind) == mark_for(code.is_raised(blind))
+    }
+  }
+
+  Message.all.all(message => @row_fits(message, code.raised(message)))
+}
+
+fn Board.row_fits(self, message: Message, row: Windows) -> Bool {
+  disagreements = (row ^ @raised.raised(message)) & @known_in(message)
+  disagreements == 0 and windows.is_within(row, @house())
+}
+
+pub fn Board.is_full(self) -> Bool { Message.all.all(message => @known_in(message) == @house()) }
+
+// A full table leaves room for only one code.
+pub proof fn full_board_fits_once(board: Board, one: Code, other: Code) {
+  require board.is_full() and board.fits(one) and board.fits(other)
+  claim one == other
+
+  prove every message: Message { one.raised(message) == other.raised(message) }
+}
+
+// Returns the windows that are filled in for both messages.
+pub fn Board.compared(self, pair: Pair) -> Windows {
+  @known_in(pair.first) & @known_in(pair.second)
+}
+
+// Returns the windows at which the two messages are already known to differ.
+pub fn Board.differences(self, pair: Pair) -> Windows {
+  @raised.differences(pair) & @compared(pair)
+}
+
+// What the table shows of two messages holds in each code that fits it.
+pub proof fn shows_true_differences(board: Board, code: Code, pair: Pair) {
+  require board.fits(code)
+  claim (code.differences(pair) & board.compared(pair)) == board.differences(pair)
+  claim windows.is_within(code.differences(pair), board.house())
+
+  prove board.row_fits(pair.first, code.raised(pair.first))
+  prove board.row_fits(pair.second, code.raised(pair.second))
+}
+
+pub type Verdict = open | kept | broken
+
+// Says how a remark stands. It's open for as long as a blind that it counts could still change
+// that.
+pub fn Board.judge(self, remark: Remark) -> Verdict {
+  claim if result == :kept {
+    every code: Code {
+      if @fits(code) { remark.is_true_of(code) }
+    }
+  }
+
+  claim if result == :broken {
+    every code: Code {
+      if @fits(code) { not remark.is_true_of(code) }
+    }
+  }
+
+  found = windows.count(@differences(remark.pair) & remark.view)
+  left = windows.count(~@compared(remark.pair) & remark.view)
+  prove every code: Code {
+    if @fits(code) {
+      found <= windows.count(code.differences(remark.pair) & remark.view) <= found + left
+    }
+  } by {
+    count_is_bounded(self, code, remark)
+  }
+
+  if found > remark.count or found + left < remark.count { return :broken }
+  if left == 0 { :kept } else { :open }
+}
+
+proof fn count_is_bounded(board: Board, code: Code, remark: Remark) {
+  spec found = windows.count(board.differences(remark.pair) & remark.view)
+  spec left = windows.count(~board.compared(remark.pair) & remark.view)
+  claim if board.fits(code) {
+    found <= windows.count(code.differences(remark.pair) & remark.view) <= found + left
+  }
+
+  if board.fits(code) {
+    shows_true_differences(board, code, remark.pair)
+    windows.count_of_part(code.differences(remark.pair), board.compared(remark.pair), remark.view)
+  }
+}
+
+// Returns the pairs of messages that are both filled in, and are the same at every window.
+pub fn Board.twins(self) -> List<Pair> {
+  code.pairs.filter(pair => @compared(pair) == @house() and @differences(pair) == 0)
+}
