@@ -44,6 +44,9 @@ pub fn Board.set(edit self, blind: Blind, mark: Mark) {
   claim @width == old @width
   claim if blind.window < @width { @mark(blind) == mark }
   claim every other: Blind { other == blind or @mark(other) == (old self).mark(other) }
+  claim every code: Code {
+    if (old self).fits(code) and mark == mark_for(code.is_raised(blind)) { @fits(code) }
+  }
 
   (row, bit) = (Int(blind.message), windows.only(blind.window))
   @known[row] &= ~bit

@@ -1,0 +1,161 @@
+// Works out blinds as a person would, by comparing two messages at a time. It never guesses.
+import ./board { Board }
+import ./code { Blind, Code, Pair }
+import ./remarks { Remark }
+import ./windows { Window, Windows }
+
+// A blind that's forced, and the two messages that were compared to find it.
+pub data Step { pair: Pair, blind: Blind, is_raised: Bool }
+
+// Whether a code keeps all the rules of a puzzle.
+pub fn is_solution(code: Code, board: Board, remarks: [Remark]) -> Bool {
+  board.fits(code) and code.is_unambiguous() and remarks.all(remark => remark.is_true_of(code))
+}
+
+// Whether a pair could differ at just these windows, going by the table and by what's said of it.
+pub fn could_differ_at(board: Board, remarks: [Remark], pair: Pair, differences: Windows) -> Bool {
+  differences != 0
+    and windows.is_within(differences, board.house())
+    and (differences & board.compared(pair)) == board.differences(pair)
+    and remarks.all(remark => remark.pair != pair or remark.allows(differences))
+}
+
+// No solution is ruled out by looking at only two of its messages.
+proof fn solutions_are_possible(code: Code, start: Board, remarks: [Remark], pair: Pair) {
+  claim if is_solution(code, start, remarks) {
+    could_differ_at(start, remarks, pair, code.differences(pair))
+  }
+
+  if is_solution(code, start, remarks) { board.shows_true_differences(start, code, pair) }
+}
+
+// Lists the sets of windows at which a pair could differ.
+pub fn possibilities(board: Board, remarks: [Remark], pair: Pair) -> List<Windows> {
+  claim every set: Windows {
+    result.has(set) == could_differ_at(board, remarks, pair, set)
+  }
+
+  (house, compared, seen) = (board.house(), board.compared(pair), board.differences(pair))
+  relevant = remarks.filter(remark => remark.pair == pair)
+  var found = List<Windows>()
+  for number in 1..=Int(house) {
+    invariant every set: Windows {
+      found.has(set) == (set < number and could_differ_at(board, remarks, pair, set))
+    }
+
+    set = u8(number)
+    prove windows.is_within(set, house)
+    if (set & compared) == seen and relevant.all(remark => remark.allows(set)) { found.push(set) }
+  }
+
+  found
+}
+
+// Returns the windows that are filled in for one of the two messages and not for the other.
+fn half_known(board: Board, pair: Pair) -> Windows {
+  board.known_in(pair.first) ^ board.known_in(pair.second)
+}
+
+// Whether comparing a pair forces a blind at this window.
+pub spec fn forces(board: Board, remarks: [Remark], pair: Pair, window: Window) -> Bool {
+  windows.has(half_known(board, pair), window)
+    and (must_be(board, remarks, pair, window, true)
+      or must_be(board, remarks, pair, window, false))
+}
+
+spec fn must_be(
+  board: Board,
+  remarks: [Remark],
+  pair: Pair,
+  window: Window,
+  differs: Bool,
+) -> Bool {
+  every set: Windows {
+    if could_differ_at(board, remarks, pair, set) { windows.has(set, window) == differs }
+  }
+}
+
+// A step is sound if it fills in a new blind, and does so as every solution has it.
+pub spec fn is_sound(step: Step, board: Board, remarks: [Remark]) -> Bool {
+  step.blind.window < board.width and board.mark(step.blind) == :unknown and every code: Code {
+    if is_solution(code, board, remarks) { code.is_raised(step.blind) == step.is_raised }
+  }
+}
+
+// Returns the leftmost blind that's forced by comparing a pair.
+fn compare(board: Board, remarks: [Remark], pair: Pair) -> Step? {
+  claim if result is some(step) { is_sound(step, board, remarks) }
+  claim (result is none) == every window: Window { not forces(board, remarks, pair, window) }
+
+  candidates = half_known(board, pair)
+  if candidates == 0 { return none }
+  sets = possibilities(board, remarks, pair)
+  for window in 0..windows.max_windows {
+    invariant every earlier: Window {
+      earlier >= window or not forces(board, remarks, pair, earlier)
+    }
+
+    if not windows.has(candidates, window) { continue }
+    if sets.all(set => not windows.has(set, window)) {
+      return copy_across(board, remarks, pair, window, false)
+    }
+
+    if sets.all(set => windows.has(set, window)) {
+      return copy_across(board, remarks, pair, window, true)
+    }
+  }
+
+  none
+}
+
+// Fills in the unknown blind at a window from the known one.
+fn copy_across(board: Board, remarks: [Remark], pair: Pair, window: Window, differs: Bool) -> Step {
+  proved require windows.has(half_known(board, pair), window)
+  proved require must_be(board, remarks, pair, window, differs)
+  claim is_sound(result, board, remarks)
+
+  prove every code: Code {
+    if is_solution(code, board, remarks) { windows.has(code.differences(pair), window) == differs }
+  } by {
+    solutions_are_possible(code, board, remarks, pair)
+  }
+
+  first = Blind { message: pair.first, window }
+  second = Blind { message: pair.second, window }
+  (known, blind) = if board.mark(first) == :unknown { (second, first) } else { (first, second) }
+  Step { pair, blind, is_raised: (board.mark(known) == :raised) != differs }
+}
+
+pub fn next_step(board: Board, remarks: [Remark]) -> Step? {
+  claim if result is some(step) { is_sound(step, board, remarks) }
+  claim (result is none) == is_stuck(board, remarks)
+
+  for pair in code.pairs {
+    if compare(board, remarks, pair) is some(step) { return step }
+  }
+
+  none
+}
+
+pub spec fn is_stuck(board: Board, remarks: [Remark]) -> Bool {
+  every pair: Pair {
+    every window: Window { not forces(board, remarks, pair, window) }
+  }
+}
+
+// Fills in all that can be worked out.
+pub fn solve(start: Board, remarks: [Remark]) -> Board {
+  claim every code: Code {
+    if is_solution(code, start, remarks) { result.fits(code) }
+  }
+
+  var reached = start
+  loop {
+    invariant every code: Code {
+      if is_solution(code, start, remarks) { reached.fits(code) }
+    }
+
+    step = next_step(reached, remarks) else return reached
+    reached.set(step.blind, board.mark_for(step.is_raised))
+  }
+}
