@@ -2,7 +2,7 @@
 import ./board { Board }
 import ./code { Blind, Code, Message, Pair }
 import ./remarks { Count, Remark, Speaker }
-import ./windows
+import ./windows { Windows }
 
 // Each row names the windows whose blinds are raised.
 pub fn code_of(rows: [Str]) -> Code {
@@ -27,3 +27,17 @@ pub fn board_of(rows: [Str]) -> Board {
 
   made
 }
+
+// One neighbor sees AB, and the other BC.
+pub const small_views: List<Windows> = [0b011, 0b110]
+
+pub const small_answer = code_of(["A", "AC", "B", "BC", "ABC"])
+
+pub const small_givens = board_of(["^vv", "...", "...", "v..", "..."])
+
+pub const small_remarks: List<Remark> = [
+  says(0, "AB", :well, :tea, 0),
+  says(0, "AB", :well, :shopping, 2),
+  says(1, "BC", :well, :cat, 2),
+  says(1, "BC", :cat, :doctor, 0),
+]
