@@ -71,6 +71,42 @@ fn Board.row_fits(self, message: Message, row: Windows) -> Bool {
   disagreements == 0 and windows.is_within(row, @house())
 }
 
+// Returns the first blind that's filled in otherwise than the code has it.
+pub fn Board.disagreement(self, code: Code) -> Blind? {
+  claim if result is some(blind) { @mark(blind) == mark_for(not code.is_raised(blind)) }
+  claim if result is none and Board(@width).fits(code) { @fits(code) }
+
+  for message in Message.all {
+    wrong = (code.raised(message) ^ @raised.raised(message)) & @known_in(message)
+    if wrong != 0 { return Blind { message, window: wrong.trailing_zeros() } }
+  }
+
+  none
+}
+
+// Whether this table has something filled in wherever the other one does.
+pub spec fn Board.covers(self, other: Board) -> Bool {
+  @width == other.width
+    and every blind: Blind { other.mark(blind) == :unknown or @mark(blind) != :unknown }
+}
+
+pub proof fn covers_each_row(more: Board, less: Board) {
+  require more.covers(less)
+  claim every message: Message {
+    windows.is_within(less.known_in(message), more.known_in(message))
+  }
+
+  prove every message: Message {
+    windows.is_within(less.known_in(message), more.known_in(message))
+  } by {
+    spec missed = less.known_in(message) & ~more.known_in(message)
+    if missed != 0 {
+      spec blind = Blind { message, window: missed.trailing_zeros() }
+      prove less.mark(blind) != :unknown and more.mark(blind) == :unknown
+    }
+  }
+}
+
 pub fn Board.is_full(self) -> Bool { Message.all.all(message => @known_in(message) == @house()) }
 
 // A full table leaves room for only one code.
@@ -99,6 +135,37 @@ pub proof fn shows_true_differences(board: Board, code: Code, pair: Pair) {
 
   prove board.row_fits(pair.first, code.raised(pair.first))
   prove board.row_fits(pair.second, code.raised(pair.second))
+}
+
+// Whether each way that a pair could differ in this table is also open in the other.
+pub spec fn Board.narrows(self, other: Board, pair: Pair) -> Bool {
+  every set: Windows {
+    if (set & @compared(pair)) == @differences(pair) {
+      (set & other.compared(pair)) == other.differences(pair)
+    }
+  }
+}
+
+pub proof fn knowing_more_narrows(more: Board, less: Board, code: Code, pair: Pair) {
+  require more.covers(less) and more.fits(code) and less.fits(code)
+  claim more.narrows(less, pair)
+
+  covers_each_row(more, less)
+  shows_true_differences(more, code, pair)
+  shows_true_differences(less, code, pair)
+  windows.overlap_is_within(
+    less.known_in(pair.first),
+    less.known_in(pair.second),
+    more.known_in(pair.first),
+    more.known_in(pair.second),
+  )
+  prove every set: Windows {
+    if (set & more.compared(pair)) == more.differences(pair) {
+      (set & less.compared(pair)) == less.differences(pair)
+    }
+  } by {
+    windows.agree_on_part(set, code.differences(pair), less.compared(pair), more.compared(pair))
+  }
 }
 
 pub type Verdict = open | kept | broken

@@ -17,6 +17,10 @@ pub type Puzzle {
   claim every code: Code {
     if is_solution(code, @givens, @remarks) { code == @answer }
   }
+  // A player who has made no mistake always has another step to take, until the table is full.
+  claim every board: Board {
+    if solver.is_dead_end(board, @givens, @remarks) { board.is_full() }
+  }
 
 // Returns none unless the answer keeps the rules, and the solver can reach it from the givens.
 pub fn Puzzle.of(views: [Windows], remarks: [Remark], givens: Board, answer: Code) -> Puzzle? {
@@ -29,6 +33,12 @@ pub fn Puzzle.of(views: [Windows], remarks: [Remark], givens: Board, answer: Cod
     if reached.fits(code) { code == answer }
   } by {
     if reached.fits(code) { board.full_board_fits_once(reached, code, answer) }
+  }
+
+  prove every other: Board {
+    if other.covers(reached) { other.is_full() }
+  } by {
+    if other.covers(reached) { board.covers_each_row(other, reached) }
   }
 
   Puzzle { views, remarks, givens, answer }

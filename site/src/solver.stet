@@ -77,9 +77,13 @@ spec fn must_be(
 
 // A step is sound if it fills in a new blind, and does so as every solution has it.
 pub spec fn is_sound(step: Step, board: Board, remarks: [Remark]) -> Bool {
-  step.blind.window < board.width and board.mark(step.blind) == :unknown and every code: Code {
-    if is_solution(code, board, remarks) { code.is_raised(step.blind) == step.is_raised }
-  }
+  step.blind.window < board.width
+    and board.mark(step.blind) == :unknown
+    and step.pair.has(step.blind.message)
+    and forces(board, remarks, step.pair, step.blind.window)
+    and every code: Code {
+      if is_solution(code, board, remarks) { code.is_raised(step.blind) == step.is_raised }
+    }
 }
 
 // Returns the leftmost blind that's forced by comparing a pair.
@@ -143,10 +147,22 @@ pub spec fn is_stuck(board: Board, remarks: [Remark]) -> Bool {
   }
 }
 
+// Whether a player has filled in more than `start`, with no mistake, and can't get any further.
+pub spec fn is_dead_end(board: Board, start: Board, remarks: [Remark]) -> Bool {
+  board.covers(start)
+    and is_stuck(board, remarks)
+    and any code: Code { is_solution(code, start, remarks) and board.fits(code) }
+}
+
 // Fills in all that can be worked out.
 pub fn solve(start: Board, remarks: [Remark]) -> Board {
   claim every code: Code {
     if is_solution(code, start, remarks) { result.fits(code) }
+  }
+
+  // The order of the steps doesn't matter, since nobody can get stuck short of where this ends.
+  claim every other: Board {
+    if is_dead_end(other, start, remarks) { other.covers(result) }
   }
 
   var reached = start
@@ -155,7 +171,43 @@ pub fn solve(start: Board, remarks: [Remark]) -> Board {
       if is_solution(code, start, remarks) { reached.fits(code) }
     }
 
+    invariant every other: Board {
+      if is_dead_end(other, start, remarks) { other.covers(reached) }
+    }
+
     step = next_step(reached, remarks) else return reached
+    prove every other: Board {
+      if is_dead_end(other, start, remarks) { other.mark(step.blind) != :unknown }
+    } by {
+      if is_dead_end(other, start, remarks) { step_stays_open(reached, other, remarks, step) }
+    }
+
     reached.set(step.blind, board.mark_for(step.is_raised))
   }
+}
+
+// Knowing more never takes a step away, so a table that's stuck has that blind already.
+proof fn step_stays_open(less: Board, more: Board, remarks: [Remark], step: Step) {
+  require is_sound(step, less, remarks) and more.covers(less) and is_stuck(more, remarks)
+  require any code: Code { less.fits(code) and more.fits(code) }
+  claim more.mark(step.blind) != :unknown
+
+  board.covers_each_row(more, less)
+  prove every code: Code {
+    if less.fits(code) and more.fits(code) { more.narrows(less, step.pair) }
+  } by {
+    if less.fits(code) and more.fits(code) {
+      board.knowing_more_narrows(more, less, code, step.pair)
+    }
+  }
+
+  prove more.narrows(less, step.pair)
+  prove every set: Windows {
+    if could_differ_at(more, remarks, step.pair, set) {
+      could_differ_at(less, remarks, step.pair, set)
+    }
+  }
+
+  prove not forces(more, remarks, step.pair, step.blind.window)
+  prove not windows.has(half_known(more, step.pair), step.blind.window)
 }

@@ -22,6 +22,18 @@ pub proof fn count_of_part(set: Windows, part: Windows, view: Windows) {
   claim count(set & view) <= count(set & part & view) + count(~part & view) by bits
 }
 
+pub proof fn overlap_is_within(a: Windows, b: Windows, around_a: Windows, around_b: Windows) {
+  claim if is_within(a, around_a) and is_within(b, around_b) {
+    is_within(a & b, around_a & around_b)
+  } by bits
+}
+
+pub proof fn agree_on_part(a: Windows, b: Windows, part: Windows, whole: Windows) {
+  claim if is_within(part, whole) and (a & whole) == (b & whole) {
+    (a & part) == (b & part)
+  } by bits
+}
+
 // Returns every window of a house that has this many.
 pub fn first(how_many: Int) -> Windows {
   require 0 <= how_many <= max_windows

@@ -1,0 +1,78 @@
+// A puzzle, together with the table that the player is filling in.
+import ./board { Board, Mark }
+import ./code { Blind, Code }
+import ./hints { Lead }
+import ./puzzle { Puzzle }
+import ./solver
+
+pub type Game { pub readonly puzzle: Puzzle, pub readonly board: Board }
+  // The blinds that were known at the start never change.
+  claim @board.width == @puzzle.givens.width
+  claim every blind: Blind {
+    @puzzle.givens.mark(blind) == :unknown or @board.mark(blind) == @puzzle.givens.mark(blind)
+  }
+
+pub fn Game.new(puzzle: Puzzle) -> Game { Game { puzzle, board: puzzle.givens } }
+
+pub fn Game.is_given(self, blind: Blind) -> Bool { @puzzle.givens.mark(blind) != :unknown }
+
+pub fn Game.mark(edit self, blind: Blind, mark: Mark) {
+  claim @puzzle == old @puzzle
+  claim if blind.window < @board.width and not @is_given(blind) { @board.mark(blind) == mark }
+  claim every other: Blind {
+    other == blind or @board.mark(other) == (old @board).mark(other)
+  }
+
+  if not @is_given(blind) { @board.set(blind, mark) }
+}
+
+pub fn Game.is_solved(self) -> Bool {
+  // A full table wins exactly when it keeps the rules, so no fair answer is ever turned down.
+  claim every code: Code {
+    if @board.is_full() and @board.fits(code) {
+      result == solver.is_solution(code, @puzzle.givens, @puzzle.remarks)
+    }
+  }
+
+  claim if result { @board.is_full() }
+
+  prove every code: Code {
+    if @board.is_full() and @board.fits(code) and @board.fits(@puzzle.answer) {
+      code == @puzzle.answer
+    }
+  } by {
+    if @board.is_full() and @board.fits(code) and @board.fits(@puzzle.answer) {
+      board.full_board_fits_once(@board, code, @puzzle.answer)
+    }
+  }
+
+  @board.is_full() and @board.fits(@puzzle.answer)
+}
+
+// Reasoning from a wrong blind would lead the player further astray, so that's pointed out first.
+pub type Hint = mistake(Blind) | lead(Lead)
+
+pub fn Game.hint(self) -> Hint? {
+  claim (result is none) == @is_solved()
+  claim if result is some(:mistake(blind)) { @is_wrong(blind) }
+  claim if result is some(:lead(lead)) {
+    @board.mark(lead.step.blind) == :unknown
+      and lead.step.is_raised == @puzzle.answer.is_raised(lead.step.blind)
+      and hints.find_lead(@board, @puzzle.remarks) == lead
+  }
+
+  if @board.disagreement(@puzzle.answer) is some(blind) { return :mistake(blind) }
+  prove Board(@board.width).fits(@puzzle.answer)
+  prove @board.fits(@puzzle.answer) and @board.covers(@puzzle.givens)
+  prove if solver.is_stuck(@board, @puzzle.remarks) {
+    solver.is_dead_end(@board, @puzzle.givens, @puzzle.remarks)
+  }
+
+  lead = try hints.find_lead(@board, @puzzle.remarks)
+  prove solver.is_solution(@puzzle.answer, @board, hints.said_by(lead.group, @puzzle.remarks))
+  :lead(lead)
+}
+
+spec fn Game.is_wrong(self, blind: Blind) -> Bool {
+  @board.mark(blind) == board.mark_for(not @puzzle.answer.is_raised(blind))
+}

@@ -1,0 +1,32 @@
+import ./samples { small_answer, small_givens, small_remarks, small_views }
+
+fn small_game() -> Game {
+  Game(Puzzle.of(small_views, small_remarks, small_givens, small_answer) else panic("it's sound"))
+}
+
+test "a given blind can't be changed" {
+  var game = small_game()
+  game.mark(Blind { message: :well, window: 0 }, each(Mark.lowered, Mark.unknown))
+  expect game.board == small_givens
+}
+
+test "a wrong blind is pointed out before any lead is given" {
+  var game = small_game()
+  expect game.hint() is some(:lead(_))
+  game.mark(Blind { message: :doctor, window: 2 }, :lowered)
+  expect game.hint() == :mistake(Blind { message: :doctor, window: 2 })
+}
+
+test "whatever the player has marked, the hints lead to the answer" (moves: List<(Blind, Mark)>) {
+  var game = small_game()
+  for (blind, mark) in moves { game.mark(blind, mark) }
+  while game.hint() is some(hint) {
+    expect not game.is_solved()
+    match hint {
+      :mistake(blind) => game.mark(blind, :unknown)
+      :lead(lead) => game.mark(lead.step.blind, board.mark_for(lead.step.is_raised))
+    }
+  }
+
+  expect game.is_solved()
+}
