@@ -159,13 +159,6 @@ pub proof fn knowing_more_narrows(more: Board, less: Board, code: Code, pair: Pa
     more.known_in(pair.first),
     more.known_in(pair.second),
   )
-  prove every set: Windows {
-    if (set & more.compared(pair)) == more.differences(pair) {
-      (set & less.compared(pair)) == less.differences(pair)
-    }
-  } by {
-    windows.agree_on_part(set, code.differences(pair), less.compared(pair), more.compared(pair))
-  }
 }
 
 pub type Verdict = open | kept | broken
@@ -206,10 +199,7 @@ proof fn count_is_bounded(board: Board, code: Code, remark: Remark) {
     found <= windows.count(code.differences(remark.pair) & remark.view) <= found + left
   }
 
-  if board.fits(code) {
-    shows_true_differences(board, code, remark.pair)
-    windows.count_of_part(code.differences(remark.pair), board.compared(remark.pair), remark.view)
-  }
+  if board.fits(code) { shows_true_differences(board, code, remark.pair) }
 }
 
 // Returns the pairs of messages that are both filled in, and are the same at every window.

@@ -21,7 +21,6 @@ pub fn Remark.allows(self, differences: Windows) -> Bool {
 pub fn Remark.is_true_of(self, code: Code) -> Bool {
   claim result == (@count == noticed(@view, code.raised(@pair.first), code.raised(@pair.second)))
 
-  proof counts_alike(@view, code.raised(@pair.first), code.raised(@pair.second))
   @allows(code.differences(@pair))
 }
 
@@ -35,10 +34,6 @@ fn noticed(view: Windows, first: Windows, second: Windows) -> Int {
   }
 
   count
-}
-
-proof fn counts_alike(view: Windows, first: Windows, second: Windows) {
-  claim windows.count((first ^ second) & view) == noticed(view, first, second) by bits
 }
 
 // Nothing that happens at a window that the speaker can't see makes a remark true or false.

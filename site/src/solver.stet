@@ -201,7 +201,6 @@ proof fn step_stays_open(less: Board, more: Board, remarks: [Remark], step: Step
     }
   }
 
-  prove more.narrows(less, step.pair)
   prove every set: Windows {
     if could_differ_at(more, remarks, step.pair, set) {
       could_differ_at(less, remarks, step.pair, set)

@@ -16,21 +16,9 @@ pub fn is_within(part: Windows, whole: Windows) -> Bool { (part & ~whole) == 0 }
 
 pub fn count(set: Windows) -> Int { set.count_ones() }
 
-// Counting only a part of a view misses at most one for each window that's left out.
-pub proof fn count_of_part(set: Windows, part: Windows, view: Windows) {
-  claim count(set & part & view) <= count(set & view) by bits
-  claim count(set & view) <= count(set & part & view) + count(~part & view) by bits
-}
-
 pub proof fn overlap_is_within(a: Windows, b: Windows, around_a: Windows, around_b: Windows) {
   claim if is_within(a, around_a) and is_within(b, around_b) {
     is_within(a & b, around_a & around_b)
-  } by bits
-}
-
-pub proof fn agree_on_part(a: Windows, b: Windows, part: Windows, whole: Windows) {
-  claim if is_within(part, whole) and (a & whole) == (b & whole) {
-    (a & part) == (b & part)
   } by bits
 }
 
