@@ -1,0 +1,93 @@
+.house {
+  position: relative;
+  padding: 10px 10px 0;
+}
+
+/* The chimney. */
+.house::before {
+  content: "";
+  position: absolute;
+  top: 0;
+  right: 16%;
+  width: 26px;
+  height: 20px;
+  border-top: 5px solid #5f4a40;
+  background: #8b6a58;
+}
+
+.roof {
+  height: 28px;
+  margin-inline: -10px;
+  border-bottom: 4px solid #0003;
+  background:
+    radial-gradient(circle at 50% 0, #0000 7px, #0002 7.5px 8.5px, #0000 9px) 0 0 / 16px 12px,
+    var(--roof);
+  clip-path: polygon(22px 0, calc(100% - 22px) 0, 100% 100%, 0 100%);
+}
+
+table {
+  width: 100%;
+  margin: 0;
+  border-collapse: collapse;
+  table-layout: fixed;
+}
+
+th, td {
+  height: auto;
+  padding: 0;
+  border: 0;
+  background: none;
+  text-align: center;
+  vertical-align: middle;
+}
+
+th:first-child {
+  width: var(--label-width, 10.5rem);
+  padding-inline: 0.75rem 0.25rem;
+  text-align: start;
+}
+
+thead, tbody { background: var(--wall) }
+
+thead th {
+  padding-block: 4px 2px;
+  color: var(--foreground);
+  font: 700 0.95rem var(--font-heading);
+}
+
+thead th:first-child {
+  font-style: italic;
+  font-weight: 400;
+}
+
+tbody tr { border-top: 1px solid light-dark(#0000000f, #ffffff10) }
+
+tbody th {
+  color: var(--foreground);
+  font: 1.05rem var(--font-heading);
+}
+
+.blind {
+  display: block;
+  width: 100%;
+  padding: 3px 2px;
+  border-radius: 6px;
+  outline-offset: -2px;
+  cursor: pointer;
+  touch-action: manipulation;
+  user-select: none;
+}
+
+.blind.given { cursor: default }
+
+.blind svg {
+  display: block;
+  width: 100%;
+  height: 46px;
+  overflow: visible;
+  transition: scale 0.15s;
+}
+
+@media (hover: hover) {
+  .blind:not(.given):hover svg { scale: 1.07 }
+}

@@ -1,0 +1,96 @@
+// The table of messages against windows, drawn as a house with a floor for each message.
+import extra/data_table/cells { Cell }
+import ./blind_art { WindowArt }
+import ./board { Mark }
+import ./code { Blind, Message }
+import ./labels { MessageName }
+import ./session { session }
+import ./windows
+
+// A click goes round the marks one way, and a right click the other.
+table after(mark: Mark) -> Mark {
+  :unknown => :raised
+  :raised  => :lowered
+  :lowered => :unknown
+}
+
+table mark_for_key(key: Str) -> Mark? {
+  "r" or "R"              => :raised
+  "l" or "L"              => :lowered
+  "Backspace" or "Delete" => :unknown
+  else                    => none
+}
+
+fn id_of(blind: Blind) -> HtmlName { "blind-{blind.message.name}-{blind.window}" }
+
+pub view CodeTable(play: session) {
+  // The Tab key stops at only this blind, and the arrow keys move among the rest.
+  var cursor = Blind { message: :well, window: 0 }
+  live width = play.game.board.width
+
+  fn press(key: KeyEvent) {
+    if key.ctrl or key.meta or key.alt { return }
+    if mark_for_key(key.key) is some(mark) {
+      play.mark(@cursor, mark)
+    } else {
+      move = cells.move_for(key.key, false, false) else return
+      here = Cell { line: Int(@cursor.message), column: @cursor.window }
+      there =
+        here.after(move, Cell { line: Message.all.size - 1, column: @width - 1 }, Message.all.size)
+      Window.focus(id_of(Blind { message: Message.all[there.line], window: there.column }))
+    }
+
+    key.prevent_default()
+  }
+
+  <div class="house">
+    <div class="roof"></div>
+    <table aria-label="Your table of messages against windows">
+      <thead>
+        <tr>
+          <th scope="col">"Window"</th>
+          for window in 0..@width { <th scope="col">{windows.letter(window)}</th> }
+        </tr>
+      </thead>
+      <tbody on.keydown={press(event)}>
+        for message in Message.all {
+          <tr>
+            <th scope="row"><MessageName message={message}/></th>
+            for window in 0..@width {
+              blind = Blind { message, window }
+              <BlindCell
+                play={play}
+                blind={blind}
+                is_tab_stop={blind == @cursor}
+                on.enter={@cursor = blind}
+              />
+            }
+          </tr>
+        }
+      </tbody>
+    </table>
+  </div>
+}
+
+view BlindCell(play: session, blind: Blind, is_tab_stop: Bool, on.enter) {
+  live mark = play.game.board.mark(blind)
+  live is_given = play.game.is_given(blind)
+  live state = if @is_given { "{@mark.name}, given" } else { "{@mark.name}" }
+
+  <td>
+    <button
+      id={id_of(blind)}
+      class="plain blind"
+      class.given={@is_given}
+      aria-label="{blind.message.words}, window {windows.letter(blind.window)}: {@state}"
+      tabindex={if is_tab_stop { 0 } else { -1 }}
+      on.focus={on.enter()}
+      on.click={play.mark(blind, after(@mark))}
+      on.contextmenu.prevent={play.mark(blind, after(after(@mark)))}
+    >
+      <svg viewBox="0 0 40 48" aria-hidden="true">
+        <WindowArt mark={@mark} is_given={@is_given}/>
+      </svg>
+    </button>
+  </td>
+}

@@ -1,0 +1,48 @@
+// Helpers for the tests that open the page.
+import test_tabs { BrowserTab, css }
+import ./code { Message }
+
+pub fn blind(message: Message, letter: Char) -> Text {
+  css("#blind-{message.name}-{Int(letter) - 'A'}")
+}
+
+// Reads the table from its drawings, a row at a time: ^ is raised, v is lowered and a dot unknown.
+pub fn shown_table(tab: BrowserTab) -> List<Text> {
+  var rows = List<Text>()
+  for message in Message.all {
+    var row = ""
+    for window in 0..tab.count(css("tbody tr:first-child .blind")) {
+      row.add(drawn_mark(tab, "#blind-{message.name}-{window}"))
+    }
+
+    rows.push(row)
+  }
+
+  rows
+}
+
+pub fn drawn_mark(tab: BrowserTab, place: Str) -> Str {
+  if tab.count(css("{place} .is-raised")) == 1 { return "^" }
+  if tab.count(css("{place} .is-lowered")) == 1 { return "v" }
+  if tab.count(css("{place} .is-unknown")) == 1 { "." } else { " " }
+}
+
+// Most tests play the first puzzle, which was checked by hand against these remarks.
+//   Mr. Okafor sees AB:  well = tea.
+//   Miss Pym sees BCD:   well and shopping, well and cat, and tea and doctor all differ by two.
+//   Dr. Rao sees ABC:    well and cat differ by one, and cat and doctor by two.
+pub const first_givens: List<Text> = ["^...", ".v..", "..v.", "..v.", "^v.^"]
+pub const first_answer: List<Text> = ["^vv^", "^vvv", "v^vv", "^^vv", "^v^^"]
+
+// Sets each blind that isn't a dot, by its key.
+pub fn fill_in(tab: BrowserTab, rows: [Text]) {
+  for index, row in rows {
+    for window, mark in row.bytes {
+      if mark == '.' { continue }
+      tab.press_in(
+        blind(Message.all[index], Char(u8('A' + window))),
+        if mark == '^' { "r" } else { "l" },
+      )
+    }
+  }
+}
