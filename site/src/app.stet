@@ -1,5 +1,6 @@
 import ./code_table { CodeTable }
 import ./generator { Address }
+import ./neighbor_cards { NeighborCards }
 import ./session { session }
 
 view Page() {
@@ -8,5 +9,6 @@ view Page() {
   <main>
     <h1>"A Code of Window Blinds"</h1>
     <CodeTable play={@play}/>
+    <NeighborCards play={@play}/>
   </main>
 }

@@ -91,3 +91,47 @@ tbody th {
 @media (hover: hover) {
   .blind:not(.given):hover svg { scale: 1.07 }
 }
+
+tbody tr > * { transition: opacity 0.2s, background-color 0.2s }
+tbody .aside > * { opacity: 0.45 }
+tbody .aside > :is(:hover, :focus-within) { opacity: 1 }
+
+.counted {
+  background: light-dark(#fffdf5, #625a73);
+  box-shadow: inset 0 2px #d99a1c, inset 0 -2px #d99a1c;
+}
+
+tbody .twin { background: var(--destructive-soft) }
+.twin th { color: var(--destructive) }
+
+tfoot { border-top: 5px solid light-dark(#b59b7b, #57506a) }
+tfoot tr:first-child > * { padding-top: 5px }
+tfoot .aside { opacity: 0.3 }
+
+tfoot th {
+  color: var(--ink);
+  font-size: 0.78rem;
+  font-weight: 600;
+  line-height: 18px;
+  white-space: nowrap;
+}
+
+.tally {
+  float: right;
+  padding-inline: 0.45em;
+  border-radius: 4px;
+  background: var(--paint);
+  color: white;
+  line-height: 17px;
+}
+
+.seen {
+  position: relative;
+  margin-inline: 2px;
+  border-radius: 7px;
+  background: color-mix(in srgb, var(--paint) 22%, transparent);
+  color: var(--ink);
+  font-size: 0.66rem;
+  font-weight: 700;
+  line-height: 14px;
+}

@@ -4,8 +4,10 @@ import ./blind_art { WindowArt }
 import ./board { Mark }
 import ./code { Blind, Message }
 import ./labels { MessageName }
+import ./remarks { Speaker }
 import ./session { session }
 import ./windows
+import ./wording
 
 // A click goes round the marks one way, and a right click the other.
 table after(mark: Mark) -> Mark {
@@ -27,6 +29,7 @@ pub view CodeTable(play: session) {
   // The Tab key stops at only this blind, and the arrow keys move among the rest.
   var cursor = Blind { message: :well, window: 0 }
   live width = play.game.board.width
+  live twins = play.game.board.twins()
 
   fn press(key: KeyEvent) {
     if key.ctrl or key.meta or key.alt { return }
@@ -54,7 +57,10 @@ pub view CodeTable(play: session) {
       </thead>
       <tbody on.keydown={press(event)}>
         for message in Message.all {
-          <tr>
+          <tr
+            class.aside={play.pair?.has(message) == false}
+            class.twin={@twins.any(pair => pair.has(message))}
+          >
             <th scope="row"><MessageName message={message}/></th>
             for window in 0..@width {
               blind = Blind { message, window }
@@ -68,6 +74,9 @@ pub view CodeTable(play: session) {
           </tr>
         }
       </tbody>
+      <tfoot>
+        for speaker in 0..play.neighbors.size { <ViewRow play={play} speaker={speaker}/> }
+      </tfoot>
     </table>
   </div>
 }
@@ -76,8 +85,11 @@ view BlindCell(play: session, blind: Blind, is_tab_stop: Bool, on.enter) {
   live mark = play.game.board.mark(blind)
   live is_given = play.game.is_given(blind)
   live state = if @is_given { "{@mark.name}, given" } else { "{@mark.name}" }
+  live is_counted = play.lit.any(
+    remark => remark.pair.has(blind.message) and windows.has(remark.view, blind.window)
+  )
 
-  <td>
+  <td class.counted={@is_counted}>
     <button
       id={id_of(blind)}
       class="plain blind"
@@ -93,4 +105,26 @@ view BlindCell(play: session, blind: Blind, is_tab_stop: Bool, on.enter) {
       </svg>
     </button>
   </td>
+}
+
+// Lines up a neighbor's view under the windows, with what they say of the pair that's being
+// compared.
+view ViewRow(play: session, speaker: Speaker) {
+  live said = play.game.puzzle.remarks.first_where(
+    remark => remark.speaker == speaker and remark.pair == play.pair
+  )
+
+  <tr class="neighbor-{speaker}" class.aside={play.pair is not none and @said is none}>
+    <th scope="row">
+      {play.neighbors[speaker].name}
+      if @said is some(remark) { <b class="tally">{wording.tally(remark.count)}</b> }
+    </th>
+    for window in 0..play.game.board.width {
+      <td>
+        if windows.has(play.game.puzzle.views[speaker], window) {
+          <div class="seen"><span class="sr-only">"sees "</span>{windows.letter(window)}</div>
+        }
+      </td>
+    }
+  </tr>
 }

@@ -46,3 +46,22 @@ pub fn fill_in(tab: BrowserTab, rows: [Text]) {
     }
   }
 }
+
+// Both numbers count from 1, in the order of the cards and of the remarks on a card.
+pub fn remark(card: Int, line: Int) -> Text {
+  css(".neighbor:nth-child({card}) li:nth-child({line}) .remark")
+}
+
+// Lists the blinds whose cells have a class, as in "tea B".
+pub fn cells_with(tab: BrowserTab, class: Str) -> List<Text> {
+  var found = List<Text>()
+  for message in Message.all {
+    for window in 0..8 {
+      if tab.count(css("td.{class} #blind-{message.name}-{window}")) == 1 {
+        found.push("{message.name} {Char(u8('A' + window))}")
+      }
+    }
+  }
+
+  found
+}

@@ -1,12 +1,26 @@
 // The state of the puzzle that's open. It starts over whenever another one is opened.
 import ./board { Mark }
-import ./code { Blind }
+import ./code { Blind, Pair }
 import ./game { Game }
 import ./generator { Address }
+import ./remarks { Remark }
 
 pub helper session(address: Address) {
   pub live street = address.street
   pub var game = Game(generator.generate(address))
+
+  pub live neighbors = address.street.neighbors()
+
+  // The remark that the player has picked, to see what it counts.
+  pub var chosen: Remark? = none
+
+  // The remarks whose blinds are lit up in the table, which are all about one pair.
+  pub live lit: List<Remark> = if @chosen is some(remark) { [remark] } else { [] }
+  pub live pair: Pair? = @chosen?.pair
+
+  pub fn choose(remark: Remark) {
+    @chosen = if @chosen == remark { none } else { remark }
+  }
 
   pub fn mark(blind: Blind, mark: Mark) { @game.mark(blind, mark) }
 }

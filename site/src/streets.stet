@@ -12,36 +12,37 @@ pub table Street | title: Str       | resident: Str  | season: Str | width: Widt
 
 // What sets a neighbor's portrait apart.
 pub type Look = bun | cap | curls | beard | bob
+pub type Complexion = fair | olive | deep
 
-pub data Neighbor { name: Text, look: Look, door: Point }
+pub data Neighbor { name: Text, look: Look, complexion: Complexion, door: Point }
 
 // The doorsteps and the trees are placed so that no window is ever half hidden.
 pub fn Street.neighbors(self) -> List<Neighbor> {
   match self {
     :blossom => [
-      neighbor("Mr. Okafor", :cap, 154.0, 308.0),
-      neighbor("Miss Pym", :bun, 324.0, 350.0),
-      neighbor("Dr. Rao", :beard, 483.0, 310.0),
+      neighbor("Mr. Okafor", :cap, :deep, 154.0, 308.0),
+      neighbor("Miss Pym", :bun, :fair, 324.0, 350.0),
+      neighbor("Dr. Rao", :beard, :olive, 483.0, 310.0),
     ]
     :linden => [
-      neighbor("Ms. Ito", :bob, 118.0, 284.0),
-      neighbor("Mr. Bell", :beard, 245.0, 342.0),
-      neighbor("Mrs. Diaz", :curls, 377.0, 346.0),
-      neighbor("Old Tom", :cap, 522.0, 284.0),
+      neighbor("Ms. Ito", :bob, :fair, 118.0, 284.0),
+      neighbor("Mr. Bell", :beard, :deep, 245.0, 342.0),
+      neighbor("Mrs. Diaz", :curls, :olive, 377.0, 346.0),
+      neighbor("Old Tom", :cap, :fair, 522.0, 284.0),
     ]
     :maple => [
-      neighbor("Mrs. Quill", :bun, 103.0, 270.0),
-      neighbor("Ms. Adler", :curls, 199.0, 329.0),
-      neighbor("Mr. Chen", :cap, 324.0, 350.0),
-      neighbor("Dr. Novak", :bob, 438.0, 330.0),
-      neighbor("Mr. Haddad", :beard, 535.0, 273.0),
+      neighbor("Mrs. Quill", :bun, :fair, 103.0, 270.0),
+      neighbor("Ms. Adler", :curls, :fair, 199.0, 329.0),
+      neighbor("Mr. Chen", :cap, :olive, 324.0, 350.0),
+      neighbor("Dr. Novak", :bob, :fair, 438.0, 330.0),
+      neighbor("Mr. Haddad", :beard, :olive, 535.0, 273.0),
     ]
     :juniper => [
-      neighbor("Mr. Lund", :beard, 107.0, 275.0),
-      neighbor("Miss Vane", :bob, 202.0, 330.0),
-      neighbor("Mrs. Osei", :bun, 339.0, 350.0),
-      neighbor("Mr. Finch", :cap, 428.0, 334.0),
-      neighbor("Ms. Rossi", :curls, 525.0, 281.0),
+      neighbor("Mr. Lund", :beard, :fair, 107.0, 275.0),
+      neighbor("Miss Vane", :bob, :fair, 202.0, 330.0),
+      neighbor("Mrs. Osei", :bun, :deep, 339.0, 350.0),
+      neighbor("Mr. Finch", :cap, :fair, 428.0, 334.0),
+      neighbor("Ms. Rossi", :curls, :olive, 525.0, 281.0),
     ]
   }
 }
@@ -65,8 +66,8 @@ pub fn Street.views(self) -> List<Windows> {
   @neighbors().map(each => sight.view_from(each.door, @trees(), @width))
 }
 
-fn neighbor(name: Str, look: Look, x: F64, y: F64) -> Neighbor {
-  Neighbor { name, look, door: Point { x, y } }
+fn neighbor(name: Str, look: Look, complexion: Complexion, x: F64, y: F64) -> Neighbor {
+  Neighbor { name, look, complexion, door: Point { x, y } }
 }
 
 fn tree(x: F64, y: F64, radius: F64) -> Tree { Tree { x, y, radius } }

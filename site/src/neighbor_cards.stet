@@ -1,0 +1,59 @@
+// A card for each neighbor, with what they see and what they say.
+import icons { Icon }
+import ./labels { MessageName }
+import ./portrait { Portrait }
+import ./remarks { Remark, Speaker }
+import ./session { session }
+import ./wording
+
+pub view NeighborCards(play: session) {
+  <section class="cards" aria-label="What the neighbors say">
+    for speaker in 0..play.neighbors.size { <Card play={play} speaker={speaker}/> }
+  </section>
+}
+
+view Card(play: session, speaker: Speaker) {
+  live neighbor = play.neighbors[speaker]
+
+  <article class="neighbor neighbor-{speaker}">
+    <header>
+      <Portrait neighbor={@neighbor}/>
+      <div>
+        <h2>{@neighbor.name}</h2>
+        <p class="sees">"sees {wording.letters(play.game.puzzle.views[speaker])}"</p>
+      </div>
+    </header>
+    <ul>
+      for index, remark in play.game.puzzle.remarks key index {
+        if remark.speaker == speaker { <li><RemarkButton play={play} remark={remark}/></li> }
+      }
+    </ul>
+  </article>
+}
+
+view RemarkButton(play: session, remark: Remark) {
+  live verdict = play.game.board.judge(remark)
+
+  <button
+    class="plain remark is-{@verdict.name}"
+    class.lit={play.lit.has(remark)}
+    class.related={play.pair == remark.pair}
+    aria-pressed={play.chosen == remark}
+    on.click={play.choose(remark)}
+  >
+    <span class="words">
+      <MessageName message={remark.pair.first}/>
+      " and "
+      <MessageName message={remark.pair.second}/>
+      " "
+      <em>"{wording.likeness(remark.count)}."</em>
+    </span>
+    <span class="verdict">
+      match @verdict {
+        :open => {}
+        :kept => <Icon name={icons.check}/><span class="sr-only">"Your table agrees."</span>
+        :broken => <Icon name={icons.x}/><span class="sr-only">"Your table disagrees."</span>
+      }
+    </span>
+  </button>
+}

@@ -1,0 +1,43 @@
+import test_tabs { css, open_tab }
+import ./pages { blind, cells_with, fill_in, remark }
+
+with test_tabs
+
+test "each card says what its neighbor sees and says" {
+  tab = open_tab("/")
+  expect tab.texts(css(".neighbor h2")) == ["Mr. Okafor", "Miss Pym", "Dr. Rao"]
+  expect tab.texts(css(".sees")) == ["sees A and B", "sees B, C and D", "sees A, B and C"]
+  expect tab.texts(css(".neighbor-0 .words")) == ["All is well and Come for tea look the same."]
+  expect tab.texts(css(".neighbor-2 .words")) == [
+    "All is well and The cat is out differ by one blind.",
+    "The cat is out and Call the doctor differ by two blinds.",
+  ]
+  expect tab.texts(css("tfoot .neighbor-1 td")) == ["", "sees B", "sees C", "sees D"]
+}
+
+test "a remark is ticked or crossed by the windows in view, and by no others" {
+  tab = open_tab("/")
+  verdict = css(".neighbor-0 .verdict")
+  fill_in(tab, ["..^^", "..vv"])
+  expect tab.texts(verdict) == [""]
+  fill_in(tab, [".v..", "^..."])
+  expect tab.texts(verdict) == ["Your table agrees."]
+  tab.click(blind(:tea, 'A'))
+  expect tab.texts(verdict) == ["Your table disagrees."]
+}
+
+test "picking a remark lights the blinds that it counts, and shows who else speaks of that pair" {
+  tab = open_tab("/")
+  tab.click(remark(2, 2))
+  expect cells_with(tab, "counted") == ["well B", "well C", "well D", "cat B", "cat C", "cat D"]
+  expect tab.texts(css("tfoot .neighbor-1 .tally")) == ["2 differ"]
+  expect tab.texts(css(".tally")) == ["2 differ", "1 differs"]
+  tab.click(remark(2, 2))
+  expect cells_with(tab, "counted").is_empty() and tab.count(css(".tally")) == 0
+}
+
+test "two messages with the same blinds are marked in the table" {
+  tab = open_tab("/")
+  fill_in(tab, [".v^^", "....", "....", "....", "..^."])
+  expect tab.texts(css(".twin th")) == ["All is well", "Call the doctor"]
+}
