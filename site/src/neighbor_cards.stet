@@ -16,7 +16,7 @@ view Card(play: session, speaker: Speaker) {
   live neighbor = play.neighbors[speaker]
 
   <article class="neighbor neighbor-{speaker}">
-    <header>
+    <header on.pointerenter={play.point_at(speaker)} on.pointerleave={play.point_at(none)}>
       <Portrait neighbor={@neighbor}/>
       <div>
         <h2>{@neighbor.name}</h2>

@@ -3,7 +3,7 @@ import ./board { Mark }
 import ./code { Blind, Pair }
 import ./game { Game }
 import ./generator { Address }
-import ./remarks { Remark }
+import ./remarks { Remark, Speaker }
 
 pub helper session(address: Address) {
   pub live street = address.street
@@ -17,6 +17,17 @@ pub helper session(address: Address) {
   // The remarks whose blinds are lit up in the table, which are all about one pair.
   pub live lit: List<Remark> = if @chosen is some(remark) { [remark] } else { [] }
   pub live pair: Pair? = @chosen?.pair
+
+  var pointed_at: Speaker? = none
+
+  // The neighbors whose lines of sight are lit up on the plan.
+  pub live speakers: List<Speaker> = if @pointed_at is some(speaker) {
+    [speaker]
+  } else {
+    @lit.map(remark => remark.speaker)
+  }
+
+  pub fn point_at(speaker: Speaker?) { @pointed_at = speaker }
 
   pub fn choose(remark: Remark) {
     @chosen = if @chosen == remark { none } else { remark }

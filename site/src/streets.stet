@@ -3,11 +3,11 @@ import ./board { Width }
 import ./sight { Point, Tree }
 import ./windows { Windows }
 
-pub table Street | title: Str       | resident: Str  | season: Str | width: Width {
-  blossom        | "Blossom Close"  | "Mrs. Wren"    | "spring"    | 4
-  linden         | "Linden Green"   | "Miss Abara"   | "summer"    | 5
-  maple          | "Maple Crescent" | "Mrs. Kowal"   | "autumn"    | 6
-  juniper        | "Juniper Circle" | "Granny Frost" | "winter"    | 7
+pub table Street | title: Str       | resident: Str  | season: Literal | width: Width {
+  blossom        | "Blossom Close"  | "Mrs. Wren"    | "spring"        | 4
+  linden         | "Linden Green"   | "Miss Abara"   | "summer"        | 5
+  maple          | "Maple Crescent" | "Mrs. Kowal"   | "autumn"        | 6
+  juniper        | "Juniper Circle" | "Granny Frost" | "winter"        | 7
 }
 
 // What sets a neighbor's portrait apart.
