@@ -202,7 +202,11 @@ proof fn count_is_bounded(board: Board, code: Code, remark: Remark) {
   if board.fits(code) { shows_true_differences(board, code, remark.pair) }
 }
 
-// Returns the pairs of messages that are both filled in, and are the same at every window.
-pub fn Board.twins(self) -> List<Pair> {
-  code.pairs.filter(pair => @compared(pair) == @house() and @differences(pair) == 0)
+// Returns the pairs of messages that are filled in, and are the same, at every window of a view.
+pub fn Board.lookalikes(self, view: Windows) -> List<Pair> {
+  code.pairs.filter(
+    pair => windows.is_within(view, @compared(pair)) and (@differences(pair) & view) == 0
+  )
 }
+
+pub fn Board.twins(self) -> List<Pair> { @lookalikes(@house()) }

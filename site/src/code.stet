@@ -27,6 +27,10 @@ fn all_pairs() -> List<Pair> {
 
 pub fn Pair.has(self, message: Message) -> Bool { message == @first or message == @second }
 
+pub fn Pair.other(self, message: Message) -> Message {
+  if message == @first { @second } else { @first }
+}
+
 // One cell of the table of messages against windows.
 pub data Blind { message: Message, window: Window }
 

@@ -101,6 +101,9 @@ tbody .aside > :is(:hover, :focus-within) { opacity: 1 }
   box-shadow: inset 0 2px #d99a1c, inset 0 -2px #d99a1c;
 }
 
+.unseen { background: light-dark(#4b5d3a30, #0005) }
+.unseen svg { opacity: 0.4 }
+
 tbody .twin { background: var(--destructive-soft) }
 .twin th { color: var(--destructive) }
 

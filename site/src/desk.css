@@ -30,6 +30,7 @@ h1 {
   min-height: 400px;
   overflow: hidden;
   border-radius: 14px;
+  outline: none;
   box-shadow: 0 0 0 1px var(--rule);
 }
 

@@ -1,5 +1,6 @@
 // Lays out one puzzle.
 import ./code_table { CodeTable }
+import ./doorstep { Doorstep }
 import ./generator { Address }
 import ./neighbor_cards { NeighborCards }
 import ./plan { StreetPlan }
@@ -12,7 +13,13 @@ pub view Desk(address: Address) {
     <header>
       <h1>"A Code of Window Blinds"</h1>
     </header>
-    <section class="picture" aria-label="The street"><StreetPlan play={@play}/></section>
+    <section id="picture" class="picture" aria-label="The street" tabindex="-1">
+      if @play.peeker is some(speaker) {
+        <Doorstep play={@play} speaker={speaker}/>
+      } else {
+        <StreetPlan play={@play}/>
+      }
+    </section>
     <section class="table" aria-label="Your table"><CodeTable play={@play}/></section>
     <div class="talk"><NeighborCards play={@play}/></div>
   </main>

@@ -25,7 +25,9 @@ header > div { flex: 1 }
 
 h2 {
   margin: 0;
-  font-size: 1.05rem;
+  font-family: var(--font-heading);
+  font-size: 1.1rem;
+  letter-spacing: 0;
   line-height: 1.15;
 }
 
@@ -35,6 +37,12 @@ h2 {
   font-size: 0.78rem;
   font-weight: 600;
   line-height: 1.3;
+}
+
+.peek {
+  gap: 4px;
+  padding-inline: 6px;
+  color: var(--ink);
 }
 
 ul {

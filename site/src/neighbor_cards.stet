@@ -22,6 +22,16 @@ view Card(play: session, speaker: Speaker) {
         <h2>{@neighbor.name}</h2>
         <p class="sees">"sees {wording.letters(play.game.puzzle.views[speaker])}"</p>
       </div>
+      <button
+        class="ghost small peek"
+        aria-label="Peek from {@neighbor.name}'s doorstep"
+        aria-pressed={play.peeker == speaker}
+        on.click={
+          if play.peeker == speaker { play.stop_peeking() } else { play.peek_from(speaker) }
+        }
+      >
+        <Icon name={icons.eye}/>"Peek"
+      </button>
     </header>
     <ul>
       for index, remark in play.game.puzzle.remarks key index {

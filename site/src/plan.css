@@ -32,10 +32,8 @@ text {
 .sight.aside polygon { opacity: 0 }
 .sight.aside line { opacity: 0.2 }
 
-.leaves { fill: var(--leaves) }
-.sunlit { fill: var(--sunlit) }
-.specks { stroke: var(--specks); stroke-width: 2.6; stroke-linecap: round }
-
+.cottage { cursor: pointer }
+.cottage:hover .name { text-decoration: underline }
 .tiles { fill: var(--paint) }
 .chimney { fill: #f0e2c8 }
 .doorstep { fill: white; stroke: var(--paint); stroke-width: 3 }

@@ -3,6 +3,7 @@ import ./remarks { Speaker }
 import ./session { session }
 import ./sight { Point, Tree, house_front, house_middle }
 import ./streets { Street }
+import ./tree_art { Crown }
 import ./windows { Windows }
 import ./wording
 
@@ -70,19 +71,9 @@ view SightLines(street: Street, door: Point, seen: Windows) {
   }
 }
 
-// The leaves stay inside the tree's radius, so that no line of sight seems to pass through them.
 view Treetop(tree: Tree) {
-  <g transform="translate({tree.x} {tree.y}) scale({tree.radius / 20.0})">
-    <circle class="shade" cx="2" cy="3" r="18.5"/>
-    for turn in 0..360 by 40 {
-      <circle class="leaves" cx="13" r="7" transform="rotate({turn})"/>
-    }
-    <circle class="leaves" r="14"/>
-    for turn in 0..360 by 72 {
-      <circle class="sunlit" cx="6" r="6" transform="translate(-2 -3) rotate({turn})"/>
-    }
-    <path class="specks" d="M-9 -6h0M3 -11h0M10 2h0M-2 1h0M-8 9h0M5 11h0"/>
-  </g>
+  <circle class="shade" cx={tree.x + 2.0} cy={tree.y + 3.0} r={tree.radius * 0.92}/>
+  <Crown x={tree.x} y={tree.y} half_width={tree.radius} half_height={tree.radius}/>
 }
 
 view Cottage(play: session, speaker: Speaker) {
@@ -94,8 +85,12 @@ view Cottage(play: session, speaker: Speaker) {
   <g
     class="cottage neighbor-{speaker}"
     transform="translate({@neighbor.door.x} {@neighbor.door.y})"
-    role="img"
-    aria-label="{@neighbor.name}, who sees {wording.letters(play.game.puzzle.views[speaker])}"
+    role="button"
+    tabindex="0"
+    aria-label="{@neighbor.name}'s house, which sees {wording.letters(play.game.puzzle.views[speaker])}"
+    on.click={play.peek_from(speaker)}
+    on.keydown.enter.prevent={play.peek_from(speaker)}
+    on.keydown.space.prevent={play.peek_from(speaker)}
     on.pointerenter={play.point_at(speaker)}
     on.pointerleave={play.point_at(none)}
   >

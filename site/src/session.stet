@@ -1,9 +1,10 @@
 // The state of the puzzle that's open. It starts over whenever another one is opened.
 import ./board { Mark }
-import ./code { Blind, Pair }
+import ./code { Blind, Message, Pair }
 import ./game { Game }
 import ./generator { Address }
 import ./remarks { Remark, Speaker }
+import ./windows { Windows }
 
 pub helper session(address: Address) {
   pub live street = address.street
@@ -29,9 +30,37 @@ pub helper session(address: Address) {
 
   pub fn point_at(speaker: Speaker?) { @pointed_at = speaker }
 
-  pub fn choose(remark: Remark) {
-    @chosen = if @chosen == remark { none } else { remark }
+  // The neighbor whose doorstep the player is on, and the message that's shown from there.
+  pub var peeker: Speaker? = none
+  pub var shown = Message.well
+
+  pub live in_view: Windows = if @peeker is some(speaker) {
+    @game.puzzle.views[speaker]
+  } else {
+    @game.board.house()
   }
 
-  pub fn mark(blind: Blind, mark: Mark) { @game.mark(blind, mark) }
+  pub fn peek_from(speaker: Speaker) {
+    @peeker = speaker
+    if @chosen?.speaker != speaker { @chosen = none }
+
+    // A cottage that's replaced under the pointer never hears the pointer leave.
+    @pointed_at = none
+    Window.scroll_into_view("picture")
+  }
+
+  pub fn stop_peeking() { @peeker = none }
+
+  pub fn show(message: Message) { @shown = message }
+
+  pub fn choose(remark: Remark) {
+    @chosen = if @chosen == remark { none } else { remark }
+    if @peeker is not none { @peeker = remark.speaker }
+    if not remark.pair.has(@shown) { @shown = remark.pair.first }
+  }
+
+  pub fn mark(blind: Blind, mark: Mark) {
+    @game.mark(blind, mark)
+    @shown = blind.message
+  }
 }

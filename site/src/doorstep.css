@@ -1,0 +1,56 @@
+.doorstep {
+  display: grid;
+  grid-template: auto minmax(0, 1fr) auto / minmax(0, 1fr);
+  background: var(--sheet);
+  animation: arrive 0.3s;
+}
+
+@keyframes arrive {
+  from { opacity: 0 }
+}
+
+header {
+  display: flex;
+  align-items: center;
+  gap: 6px;
+  padding: 5px 8px;
+}
+
+h2 {
+  flex: 1;
+  margin: 0;
+  color: var(--ink);
+  font: 700 1.1rem/1.1 var(--font-heading);
+}
+
+.outlook {
+  display: grid;
+  grid-template: minmax(0, 1fr) auto / minmax(0, 1fr);
+  margin: 0;
+  padding: 0;
+  outline-offset: -2px;
+}
+
+.caption {
+  margin: 0;
+  padding: 2px 10px 6px;
+  background: var(--gardens);
+  color: #2b2620;
+  font: italic 0.98rem/1.25 var(--font-heading);
+  text-align: center;
+}
+
+.messages {
+  display: flex;
+  gap: 0;
+  width: 100%;
+  margin: 0;
+}
+
+.messages :global([role="tab"]) {
+  flex: 1 1 auto;
+  justify-content: center;
+  gap: 4px;
+  padding-inline: 4px;
+  font: 600 0.9rem var(--font-heading);
+}

@@ -1,0 +1,48 @@
+import test_tabs { BrowserTab, css, open_tab, role }
+import ./pages { blind, cells_with, drawn_mark, fill_in, remark }
+
+with test_tabs
+
+// A window that's hidden is a space.
+fn shown_scene(tab: BrowserTab) -> Text {
+  List.filled_by(4, window => "{drawn_mark(tab, ".scene .at-{window}")}").join("")
+}
+
+test "a peek shows the player's own blinds, at only the windows that the neighbor sees" {
+  tab = open_tab("/")
+  tab.click("Peek from Miss Pym's doorstep")
+  expect shown_scene(tab) == " ..."
+  expect tab.is_visible("Your table doesn't have B, C and D for “All is well” yet.")
+  expect cells_with(tab, "unseen") == ["well A", "tea A", "shopping A", "cat A", "doctor A"]
+
+  tab.click(role(:tab, "Call the doctor"))
+  expect shown_scene(tab) == " v.^"
+  expect tab.name_of(css(".scene")) == "Call the doctor: B lowered, C unknown and D raised"
+
+  // The answer has this blind lowered, and the peek doesn't let on.
+  tab.click(blind(:tea, 'C'))
+  expect shown_scene(tab) == " v^."
+}
+
+test "a peek says which messages look alike from there" {
+  tab = open_tab("/")
+  tab.click("Mr. Okafor's house, which sees A and B")
+  fill_in(tab, ["....", "^...", "^^..", "....", "...."])
+  expect tab.is_visible("So far, nothing else in your table looks like “Out of milk” from here.")
+  tab.click(role(:tab, "Come for tea"))
+  expect tab.is_visible(
+    "By your table, “Come for tea” looks just like “Call the doctor” from here."
+  )
+}
+
+test "the player can walk to every doorstep, and back to the plan" {
+  tab = open_tab("/")
+  tab.press_in("Dr. Rao's house, which sees A, B and C", "enter")
+  expect shown_scene(tab) == "^.. "
+  tab.click("Next door")
+  expect tab.is_visible("From Mr. Okafor's doorstep") and shown_scene(tab) == "^.  "
+  tab.click(remark(2, 3))
+  expect tab.is_visible("From Miss Pym's doorstep") and shown_scene(tab) == " v.."
+  tab.click("Plan")
+  expect tab.count(css(".plan")) == 1 and cells_with(tab, "unseen").is_empty()
+}
