@@ -101,6 +101,15 @@ tbody .aside > :is(:hover, :focus-within) { opacity: 1 }
   box-shadow: inset 0 2px #d99a1c, inset 0 -2px #d99a1c;
 }
 
+.target .blind {
+  box-shadow: inset 0 0 0 3px #e0561f;
+  animation: beckon 0.9s ease-in-out 3;
+}
+
+@keyframes beckon {
+  50% { background: #e0561f55 }
+}
+
 .unseen { background: light-dark(#4b5d3a30, #0005) }
 .unseen svg { opacity: 0.4 }
 

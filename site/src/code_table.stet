@@ -89,7 +89,11 @@ view BlindCell(play: session, blind: Blind, is_tab_stop: Bool, on.enter) {
     remark => remark.pair.has(blind.message) and windows.has(remark.view, blind.window)
   )
 
-  <td class.counted={@is_counted} class.unseen={not windows.has(play.in_view, blind.window)}>
+  <td
+    class.target={play.target == blind}
+    class.counted={@is_counted}
+    class.unseen={not windows.has(play.in_view, blind.window)}
+  >
     <button
       id={id_of(blind)}
       class="plain blind"

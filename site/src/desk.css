@@ -3,6 +3,7 @@
   grid-template:
     "header header"
     "picture table"
+    "guidance guidance"
     "talk talk"
     / minmax(0, 1fr) minmax(0, 1fr);
   gap: 10px 22px;
@@ -41,4 +42,5 @@ h1 {
 }
 
 .table { grid-area: table }
+.guidance { grid-area: guidance }
 .talk { grid-area: talk }

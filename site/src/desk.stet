@@ -2,6 +2,7 @@
 import ./code_table { CodeTable }
 import ./doorstep { Doorstep }
 import ./generator { Address }
+import ./guide { Guide }
 import ./neighbor_cards { NeighborCards }
 import ./plan { StreetPlan }
 import ./session { session }
@@ -21,6 +22,7 @@ pub view Desk(address: Address) {
       }
     </section>
     <section class="table" aria-label="Your table"><CodeTable play={@play}/></section>
+    <div class="guidance"><Guide play={@play}/></div>
     <div class="talk"><NeighborCards play={@play}/></div>
   </main>
 }

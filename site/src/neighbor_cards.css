@@ -14,6 +14,11 @@
   background: var(--sheet);
 }
 
+.asked {
+  border-color: var(--paint);
+  background: light-dark(#fff1c7, #40371f);
+}
+
 header {
   display: flex;
   align-items: center;

@@ -15,7 +15,7 @@ pub view NeighborCards(play: session) {
 view Card(play: session, speaker: Speaker) {
   live neighbor = play.neighbors[speaker]
 
-  <article class="neighbor neighbor-{speaker}">
+  <article class="neighbor neighbor-{speaker}" class.asked={play.asked.has(speaker)}>
     <header on.pointerenter={play.point_at(speaker)} on.pointerleave={play.point_at(none)}>
       <Portrait neighbor={@neighbor}/>
       <div>

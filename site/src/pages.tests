@@ -65,3 +65,5 @@ pub fn cells_with(tab: BrowserTab, class: Str) -> List<Text> {
 
   found
 }
+
+pub fn guide_text(tab: BrowserTab) -> Text { tab.texts(css(".guide p")).join("") }

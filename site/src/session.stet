@@ -1,8 +1,10 @@
 // The state of the puzzle that's open. It starts over whenever another one is opened.
+import ./advice { Depth }
 import ./board { Mark }
 import ./code { Blind, Message, Pair }
-import ./game { Game }
+import ./game { Game, Hint }
 import ./generator { Address }
+import ./hints { Lead }
 import ./remarks { Remark, Speaker }
 import ./windows { Windows }
 
@@ -15,17 +17,38 @@ pub helper session(address: Address) {
   // The remark that the player has picked, to see what it counts.
   pub var chosen: Remark? = none
 
-  // The remarks whose blinds are lit up in the table, which are all about one pair.
-  pub live lit: List<Remark> = if @chosen is some(remark) { [remark] } else { [] }
-  pub live pair: Pair? = @chosen?.pair
+  // A hint is about the table as it was when it was asked for, so any change puts it away.
+  pub var hint: Hint? = none
+  pub var depth = Depth.who
+  live lead: Lead? = if @hint is some(:lead(lead)) { lead } else { none }
+  live evidence: List<Remark> = @lead?.evidence(@game.puzzle.remarks) else []
+  pub live asked: List<Speaker> = @evidence.map(remark => remark.speaker)
+  pub live target: Blind? = if @depth == :who { none } else { @hint?.blind() }
+
+  // The remarks whose blinds are lit up in the table, and the pair that they're all about.
+  pub live lit: List<Remark> = if @chosen is some(remark) {
+    [remark]
+  } else if @depth == :who {
+    []
+  } else {
+    @evidence
+  }
+
+  pub live pair: Pair? = if @chosen is some(remark) {
+    remark.pair
+  } else if @depth == :who {
+    none
+  } else {
+    @lead?.step.pair
+  }
 
   var pointed_at: Speaker? = none
 
   // The neighbors whose lines of sight are lit up on the plan.
-  pub live speakers: List<Speaker> = if @pointed_at is some(speaker) {
-    [speaker]
-  } else {
-    @lit.map(remark => remark.speaker)
+  pub live speakers: List<Speaker> = match (@pointed_at, @chosen) {
+    (some(speaker), _) => [speaker]
+    (_, some(remark)) => [remark.speaker]
+    else => @asked
   }
 
   pub fn point_at(speaker: Speaker?) { @pointed_at = speaker }
@@ -60,7 +83,27 @@ pub helper session(address: Address) {
   }
 
   pub fn mark(blind: Blind, mark: Mark) {
-    @game.mark(blind, mark)
     @shown = blind.message
+    if @game.is_given(blind) or @game.board.mark(blind) == mark { return }
+    @game.mark(blind, mark)
+    drop_hint()
+  }
+
+  // Gives a hint, or the next part of the one that's showing, and at the end carries it out.
+  pub fn ask() {
+    @chosen = none
+    @peeker = none
+    match (@hint, @depth) {
+      (none, _) => @hint = @game.hint()
+      (_, :who) => @depth = :which
+      (some(:mistake(blind)), _) => mark(blind, :unknown)
+      (_, :which) => @depth = :why
+      (some(:lead(lead)), :why) => mark(lead.step.blind, board.mark_for(lead.step.is_raised))
+    }
+  }
+
+  pub fn drop_hint() {
+    @hint = none
+    @depth = :who
   }
 }

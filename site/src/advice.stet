@@ -1,0 +1,104 @@
+// Puts a hint into words, a little more each time that the player asks.
+import ./board { Board }
+import ./game { Game, Hint }
+import ./hints { Lead }
+import ./remarks { Remark }
+import ./solver
+import ./streets { Street }
+import ./windows { Windows }
+import ./wording { letters, series }
+
+// A hint first says whom to ask, then which blind they force, and last of all why.
+pub type Depth = who | which | why
+
+pub fn advise(hint: Hint, depth: Depth, game: Game, street: Street) -> Text {
+  match hint {
+    :mistake(blind) if depth == :who =>
+      "Before you ask anyone, check “{blind.message.words}”. You have a blind wrong there."
+    :mistake(blind) => "Window {windows.letter(blind.window)} isn't {game.board.mark(blind).name} for “{blind.message.words}”."
+    :lead(lead) => {
+      evidence = lead.evidence(game.puzzle.remarks)
+      match depth {
+        :who => whom_to_ask(evidence, street)
+        :which => which_blind(lead, evidence, street)
+        :why => "{what_is_counted(evidence, street)}{what_follows(lead, evidence, game.board)}"
+      }
+    }
+  }
+}
+
+fn name_of(remark: Remark, street: Street) -> Text { street.neighbors()[remark.speaker].name }
+
+fn whom_to_ask(evidence: [Remark], street: Street) -> Text {
+  if evidence.is_empty() {
+    return "You needn't ask anyone. Remember that no two messages use the same blinds."
+  }
+
+  names = series(evidence.map(remark => name_of(remark, street)))
+  if evidence.size == 1 { return "Ask {names}, whose view is enough to force a blind." }
+
+  shared = overlap(evidence)
+  if shared == 0 { return "Ask {names}. Together, their views force a blind." }
+  "Ask {names}. Their views overlap at {letters(shared)}, and together they force a blind."
+}
+
+// Returns the windows that two or more of the speakers see.
+fn overlap(evidence: [Remark]) -> Windows {
+  var shared: Windows = 0
+  for index, remark in evidence { shared |= remark.view & seen_by_any(evidence[..index]) }
+  shared
+}
+
+fn seen_by_any(evidence: [Remark]) -> Windows {
+  var seen: Windows = 0
+  for remark in evidence { seen |= remark.view }
+  seen
+}
+
+fn which_blind(lead: Lead, evidence: [Remark], street: Street) -> Text {
+  (pair, blind) = (lead.step.pair, lead.step.blind)
+  names = series(evidence.map(remark => name_of(remark, street)))
+  source = if evidence.is_empty() { "in your table" } else { "as seen by {names}" }
+  "Compare “{pair.first.words}” with “{pair.second.words}”, {source}. That settles window {windows.letter(blind.window)} for “{blind.message.words}”."
+}
+
+fn what_is_counted(evidence: [Remark], street: Street) -> Text {
+  evidence
+    .map(remark => {
+      differences = ["no difference", "one difference", "two differences"][remark.count]
+      "{name_of(remark, street)} sees {differences} in {letters(remark.view)}. "
+    })
+    .join("")
+}
+
+fn what_follows(lead: Lead, evidence: [Remark], board: Board) -> Text {
+  (pair, blind) = (lead.step.pair, lead.step.blind)
+  letter = windows.letter(blind.window)
+  outcome = "{if lead.step.is_raised { "raised" } else { "lowered" }} for “{blind.message.words}”."
+  seen = seen_by_any(evidence)
+
+  // A blind that none of them sees can only be forced by the rule against twins.
+  if not windows.has(seen, blind.window) {
+    return "The two messages match everywhere but {letter}, and no two may be the same. So {letter} is {outcome}"
+  }
+
+  var ways = List<Windows>()
+  for set in solver.possibilities(board, evidence, pair) {
+    if not ways.has(set & seen) { ways.push(set & seen) }
+  }
+
+  relation = if windows.has(ways[0], blind.window) { "differs" } else { "matches" }
+  "{places(ways)} window {letter} {relation}, and is {outcome}"
+}
+
+// Says where the differences could be, and leads into the conclusion.
+fn places(ways: [Windows]) -> Text {
+  listed = ways.map(letters).join(", or ")
+  match ways {
+    [0] => "So"
+    [_] => "Given your table, that can only mean {listed}. So"
+    [_, _] => "Given your table, that can only mean {listed}. Either way,"
+    [_, _, _] => "Given your table, that can only mean {listed}. In each case,"
+    else => "Given your table, there are {ways.size} ways to place them. In each case,"
+  }
+}

@@ -1,0 +1,30 @@
+.guide {
+  display: flex;
+  align-items: center;
+  gap: 6px 16px;
+  min-height: 58px;
+  padding: 5px 10px 5px 16px;
+  border: 1px solid var(--rule);
+  border-radius: var(--radius);
+  background: var(--sheet);
+  transition: background-color 0.25s;
+}
+
+.hinting {
+  border-color: #d99a1c;
+  background: light-dark(#fff1c7, #40371f);
+}
+
+p {
+  flex: 1;
+  margin: 0;
+  font: 1.05rem/1.3 var(--font-heading);
+}
+
+.buttons {
+  display: flex;
+  gap: 4px;
+}
+
+/* The button keeps its size as its words change, so that it can be pressed again in place. */
+.hint { min-width: 9.2rem }

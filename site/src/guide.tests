@@ -1,0 +1,91 @@
+import test_tabs { css, open_tab }
+import ./pages { blind, cells_with, fill_in, first_answer, guide_text, shown_table }
+
+with test_tabs
+
+test "a hint names a neighbor, then the blind, then the reason, and then fills it in" {
+  tab = open_tab("/")
+  tab.click("Hint")
+  expect guide_text(tab) == "Ask Mr. Okafor, whose view is enough to force a blind."
+  expect tab.texts(css(".asked h2")) == ["Mr. Okafor"]
+  expect cells_with(tab, "target").is_empty() and cells_with(tab, "counted").is_empty()
+
+  tab.click("Which blind?")
+  expect guide_text(tab)
+    == "Compare “All is well” with “Come for tea”, as seen by Mr. Okafor. That settles window A for “Come for tea”."
+  expect cells_with(tab, "target") == ["tea A"]
+
+  tab.click("Why?")
+  expect guide_text(tab)
+    == "Mr. Okafor sees no difference in A and B. So window A matches, and is raised for “Come for tea”."
+  tab.click("Raise it")
+  expect shown_table(tab)[1] == "^v.." and tab.count(css(".asked")) == 0
+}
+
+test "when no one neighbor is enough, a hint names those whose views overlap" {
+  tab = open_tab("/")
+  fill_in(tab, [".v..", "^..v"])
+  tab.click("Hint")
+  expect guide_text(tab)
+    == "Ask Miss Pym and Dr. Rao. Their views overlap at B and C, and together they force a blind."
+  expect tab.count(css(".sight.lit")) == 2 and tab.count(css(".sight.lit.neighbor-0")) == 0
+
+  tab.click("Which blind?")
+  tab.click("Why?")
+  expect guide_text(tab)
+    == "Miss Pym sees two differences in B, C and D. Dr. Rao sees one difference in A, B and C. Given your table, that can only mean B and D, or C and D. Either way, window A matches, and is raised for “The cat is out”."
+}
+
+test "a hint names nobody when it's enough that no two messages are the same" {
+  tab = open_tab("/")
+  fill_in(tab, [".vv.", "^.vv"])
+  tab.click("Hint")
+  expect guide_text(tab)
+    == "You needn't ask anyone. Remember that no two messages use the same blinds."
+  tab.click("Which blind?")
+  tab.click("Why?")
+  expect guide_text(tab)
+    == "The two messages match everywhere but D, and no two may be the same. So D is raised for “All is well”."
+}
+
+test "a hint points out a wrong blind that no remark has caught yet" {
+  tab = open_tab("/")
+  fill_in(tab, ["....", "....", "^..."])
+  expect guide_text(tab).starts_with("Mrs. Wren signals five messages")
+  tab.click("Hint")
+  expect guide_text(tab)
+    == "Before you ask anyone, check “Out of milk”. You have a blind wrong there."
+  tab.click("Which blind?")
+  expect guide_text(tab) == "Window A isn't raised for “Out of milk”."
+  tab.click("Clear it")
+  expect shown_table(tab)[2] == "..v."
+}
+
+test "a hint goes when the table changes, and the next one starts from the beginning" {
+  tab = open_tab("/")
+  tab.click("Hint")
+  tab.click("Which blind?")
+  tab.click(blind(:well, 'A'))
+  expect cells_with(tab, "target") == ["tea A"]
+  tab.click(blind(:tea, 'A'))
+  expect cells_with(tab, "target").is_empty()
+  tab.click("Hint")
+  expect tab.is_visible("Which blind?")
+  tab.click("Put the hint away")
+  expect tab.is_visible("Hint")
+}
+
+test "the guide says when the table breaks a rule" {
+  tab = open_tab("/")
+  fill_in(tab, ["....", "v.^."])
+  expect guide_text(tab) == "Your table disagrees with 1 remark."
+  fill_in(tab, ["....", "^..^", "....", "....", "..^."])
+  expect guide_text(tab)
+    == "“Come for tea” and “Call the doctor” have the same blinds, and no two messages may."
+}
+
+test "the hints alone finish the puzzle" {
+  tab = open_tab("/")
+  for _ in 0..13 * 4 { tab.click(css(".hint")) }
+  expect shown_table(tab) == first_answer
+}
