@@ -48,7 +48,7 @@ pub fn Board.set(edit self, blind: Blind, mark: Mark) {
     if (old self).fits(code) and mark == mark_for(code.is_raised(blind)) { @fits(code) }
   }
 
-  (row, bit) = (Int(blind.message), windows.only(blind.window))
+  (row, bit) = (Int(blind.message), windows.only(blind.window) & @house())
   @known[row] &= ~bit
   @raised.rows[row] &= ~bit
   if mark != :unknown { @known[row] |= bit }

@@ -29,3 +29,9 @@ test "a code fits if it agrees with what's filled in, and has no other windows" 
   expect not board.fits(code_of(["AB", "", "", "", "B"]))
   expect not board.fits(code_of(["AB", "C", "", "", "A"]))
 }
+
+test "marking a window that the house doesn't have changes nothing" {
+  var board = Board(7)
+  board.set(Blind { message: :well, window: 7 }, :lowered)
+  expect board == Board(7)
+}

@@ -1,4 +1,6 @@
 // Lays out one puzzle.
+import icons { Icon }
+import widgets/tooltips
 import ./code_table { CodeTable }
 import ./doorstep { Doorstep }
 import ./generator { Address }
@@ -13,6 +15,24 @@ pub view Desk(address: Address) {
   <main class="desk season-{address.street.season}">
     <header>
       <h1>"A Code of Window Blinds"</h1>
+      <Tool
+        label="Undo"
+        icon={icons.undo_2}
+        disabled={not @play.history.can_undo()}
+        on.click={@play.step_back()}
+      />
+      <Tool
+        label="Redo"
+        icon={icons.redo_2}
+        disabled={not @play.history.can_redo()}
+        on.click={@play.step_forward()}
+      />
+      <Tool
+        label="Start over"
+        icon={icons.eraser}
+        disabled={@play.game.is_untouched()}
+        on.click={@play.start_over()}
+      />
     </header>
     <section id="picture" class="picture" aria-label="The street" tabindex="-1">
       if @play.peeker is some(speaker) {
@@ -24,5 +44,10 @@ pub view Desk(address: Address) {
     <section class="table" aria-label="Your table"><CodeTable play={@play}/></section>
     <div class="guidance"><Guide play={@play}/></div>
     <div class="talk"><NeighborCards play={@play}/></div>
+    <tooltips.Tooltips/>
   </main>
+}
+
+view Tool(label: Str, icon: icons.Drawing, ...button) {
+  <button class="ghost icon" aria-label={label} data-tip={label} ...><Icon name={icon}/></button>
 }

@@ -1,4 +1,5 @@
 // The state of the puzzle that's open. It starts over whenever another one is opened.
+import extra/undo
 import ./advice { Depth }
 import ./board { Mark }
 import ./code { Blind, Message, Pair }
@@ -6,13 +7,26 @@ import ./game { Game, Hint }
 import ./generator { Address }
 import ./hints { Lead }
 import ./remarks { Remark, Speaker }
+import ./saves
 import ./windows { Windows }
 
 pub helper session(address: Address) {
   pub live street = address.street
-  pub var game = Game(generator.generate(address))
-
   pub live neighbors = address.street.neighbors()
+  pub live entry = saves.book.entry(address)
+  pub var game = saves.book.entry(address).resume(generator.generate(address))
+  pub var history = undo.History<Game>.new()
+
+  // If another tab changes this puzzle, undoing a step from here would erase its work.
+  task follow_other_tabs {
+    restart on @entry
+
+    saved = @entry.resume(@game.puzzle)
+    if saved == @game { return }
+    @game = saved
+    @history.clear()
+    drop_hint()
+  }
 
   // The remark that the player has picked, to see what it counts.
   pub var chosen: Remark? = none
@@ -85,8 +99,26 @@ pub helper session(address: Address) {
   pub fn mark(blind: Blind, mark: Mark) {
     @shown = blind.message
     if @game.is_given(blind) or @game.board.mark(blind) == mark { return }
-    @game.mark(blind, mark)
+    @history.change(edit @game, game => game.mark(blind, mark))
+    save()
+  }
+
+  pub fn start_over() {
+    @history.change(edit @game, game => game = Game(game.puzzle))
+    save()
+  }
+
+  pub fn step_back() {
+    if @history.undo(edit @game) { save() }
+  }
+
+  pub fn step_forward() {
+    if @history.redo(edit @game) { save() }
+  }
+
+  fn save() {
     drop_hint()
+    saves.record(address, @game)
   }
 
   // Gives a hint, or the next part of the one that's showing, and at the end carries it out.
@@ -94,7 +126,10 @@ pub helper session(address: Address) {
     @chosen = none
     @peeker = none
     match (@hint, @depth) {
-      (none, _) => @hint = @game.hint()
+      (none, _) => {
+        @hint = @game.hint()
+        saves.count_hint(address)
+      }
       (_, :who) => @depth = :which
       (some(:mistake(blind)), _) => mark(blind, :unknown)
       (_, :which) => @depth = :why

@@ -1,0 +1,62 @@
+// What's kept between visits.
+import json { Json }
+import ./board { Mark }
+import ./code { Blind, Message }
+import ./game { Game }
+import ./generator { Address }
+import ./puzzle { Puzzle }
+
+// Only the player's marks are saved, since the puzzle can be made again from its address. A row has
+// a character for each window. `was_solved` stays true if the player starts over.
+pub data Entry is Json { rows: List<Text> = [], hints: u16 = 0, was_solved: Bool = false }
+
+pub data Notebook is Json { entries: Map<Text, Entry> = Map() }
+
+table symbol(mark: Mark) -> u8 {
+  :raised  => '^'
+  :lowered => 'v'
+  :unknown => '.'
+}
+
+fn key_of(address: Address) -> Text { "{address.street.name}-{address.number}" }
+
+pub fn Notebook.entry(self, address: Address) -> Entry {
+  @entries.get(key_of(address)) else Entry {}
+}
+
+pub fn Notebook.record(edit self, address: Address, game: Game) {
+  edit entry = @entries.get_or_insert(key_of(address), Entry {})
+  entry.rows = if game.is_untouched() {
+    []
+  } else {
+    Message.all.map(message => row_text(game, message))
+  }
+
+  if game.is_solved() { entry.was_solved = true }
+}
+
+pub fn Notebook.count_hint(edit self, address: Address) {
+  edit entry = @entries.get_or_insert(key_of(address), Entry {})
+  entry.hints = entry.hints.saturating_add(1)
+}
+
+fn row_text(game: Game, message: Message) -> Text {
+  var text = ""
+  for window in 0..game.board.width {
+    text.push(symbol(game.board.mark(Blind { message, window })))
+  }
+
+  text
+}
+
+// Whatever in the entry makes no sense is left unknown, and the givens are never overwritten.
+pub fn Entry.resume(self, puzzle: Puzzle) -> Game {
+  var game = Game(puzzle)
+  for blind in game.board.blinds() {
+    row = @rows.get(Int(blind.message)) else continue
+    saved = row.bytes.get(blind.window) else continue
+    game.mark(blind, Mark.all.first_where(mark => symbol(mark) == saved) else continue)
+  }
+
+  game
+}

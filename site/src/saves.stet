@@ -1,0 +1,13 @@
+// The notebook, as the browser keeps it for every tab.
+import storage
+import ./game { Game }
+import ./generator { Address }
+import ./notebook { Notebook }
+
+live slot = storage.slot("window-blinds", Notebook {})
+
+pub live book = @slot.value
+
+pub fn record(address: Address, game: Game) { @slot.change(it => it.record(address, game)) }
+
+pub fn count_hint(address: Address) { @slot.change(it => it.count_hint(address)) }
