@@ -1,12 +1,13 @@
 import random
-import ./generator { Address }
+import ./address { Address }
+import ./generator
 
 // Players who have skipped ahead reach tables that the hints alone never would.
 test "every reason is short enough to read, in every puzzle" {
   set_time_limit(120s)
   street = Street.all[each(0..4)]
   var rng = random.new(1)
-  for number in 1..=generator.codes_per_street {
+  for number in 1..=address.codes_per_street {
     var game = Game(generator.generate(Address { street, number }))
     for blind in rng.sample(game.board.blinds(), rng.below(6)) {
       game.mark(blind, board.mark_for(game.puzzle.answer.is_raised(blind)))

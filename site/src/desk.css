@@ -25,6 +25,12 @@ h1 {
   letter-spacing: 0;
 }
 
+.choose {
+  margin-inline-end: 8px;
+  background: var(--sheet);
+  font: 600 1rem var(--font-heading);
+}
+
 .picture {
   grid-area: picture;
   position: relative;

@@ -1,20 +1,25 @@
 // Lays out one puzzle.
 import icons { Icon }
 import widgets/tooltips
+import ./address { Address }
 import ./code_table { CodeTable }
 import ./doorstep { Doorstep }
-import ./generator { Address }
 import ./guide { Guide }
 import ./neighbor_cards { NeighborCards }
+import ./picker { Picker }
 import ./plan { StreetPlan }
 import ./session { session }
 
 pub view Desk(address: Address) {
   live play = session(address)
+  var is_picking = false
 
   <main class="desk season-{address.street.season}">
     <header>
       <h1>"A Code of Window Blinds"</h1>
+      <button class="choose" aria-haspopup="dialog" on.click={@is_picking = true}>
+        {address.title()}<Icon name={icons.chevron_down}/>
+      </button>
       <Tool
         label="Undo"
         icon={icons.undo_2}
@@ -44,6 +49,9 @@ pub view Desk(address: Address) {
     <section class="table" aria-label="Your table"><CodeTable play={@play}/></section>
     <div class="guidance"><Guide play={@play}/></div>
     <div class="talk"><NeighborCards play={@play}/></div>
+    if @is_picking {
+      <Picker current={address} on.close={@is_picking = false}/>
+    }
     <tooltips.Tooltips/>
   </main>
 }

@@ -18,6 +18,8 @@ pub fn Game.is_given(self, blind: Blind) -> Bool { @puzzle.givens.mark(blind) !=
 
 pub fn Game.is_untouched(self) -> Bool { @board == @puzzle.givens }
 
+pub fn Game.start_over(edit self) { @board = @puzzle.givens }
+
 pub fn Game.mark(edit self, blind: Blind, mark: Mark) {
   claim @puzzle == old @puzzle
   claim if blind.window < @board.width and not @is_given(blind) { @board.mark(blind) == mark }

@@ -1,26 +1,13 @@
 // Makes up puzzles. It only proposes them, and `Puzzle.of` decides whether they're sound.
 import random { Rng }
+import ./address { Address }
 import ./board { Board, Width }
 import ./code { Blind, Code, Message }
 import ./hints
 import ./puzzle { Puzzle }
 import ./remarks { Remark }
 import ./solver
-import ./streets { Street }
 import ./windows { Windows }
-
-pub const codes_per_street = 25
-
-pub type Number = Int where 1 <= it <= codes_per_street
-
-// Names one of the puzzles.
-pub data Address { street: Street, number: Number }
-
-// Returns the address that follows this one, which may be on the next street.
-pub fn Address.next(self) -> Address? {
-  if Number.of(@number + 1) is some(number) { return Address { street: @street, number } }
-  Address { street: try Street.all.get(Int(@street) + 1), number: 1 }
-}
 
 const max_remarks_each = 4
 

@@ -1,16 +1,24 @@
 // What's kept between visits.
 import json { Json }
+import ./address { Address }
 import ./board { Mark }
 import ./code { Blind, Message }
 import ./game { Game }
-import ./generator { Address }
 import ./puzzle { Puzzle }
+import ./streets { Street }
 
 // Only the player's marks are saved, since the puzzle can be made again from its address. A row has
 // a character for each window. `was_solved` stays true if the player starts over.
 pub data Entry is Json { rows: List<Text> = [], hints: u16 = 0, was_solved: Bool = false }
 
-pub data Notebook is Json { entries: Map<Text, Entry> = Map() }
+pub type Progress = new | begun | solved
+
+pub fn Entry.progress(self) -> Progress {
+  if @was_solved { :solved } else if @rows.is_empty() { :new } else { :begun }
+}
+
+// `latest` is the puzzle that was last worked on.
+pub data Notebook is Json { entries: Map<Text, Entry> = Map(), latest: Address = address.first }
 
 table symbol(mark: Mark) -> u8 {
   :raised  => '^'
@@ -24,7 +32,17 @@ pub fn Notebook.entry(self, address: Address) -> Entry {
   @entries.get(key_of(address)) else Entry {}
 }
 
+pub fn Notebook.solved_on(self, street: Street) -> Int {
+  var solved = 0
+  for number in 1..=address.codes_per_street {
+    if @entry(Address { street, number }).was_solved { solved += 1 }
+  }
+
+  solved
+}
+
 pub fn Notebook.record(edit self, address: Address, game: Game) {
+  @latest = address
   edit entry = @entries.get_or_insert(key_of(address), Entry {})
   entry.rows = if game.is_untouched() {
     []

@@ -1,11 +1,13 @@
-const address = Address { street: :linden, number: 2 }
-const sample = generator.generate(address)
+import ./generator
+
+const place = Address { street: :linden, number: 2 }
+const sample = generator.generate(place)
 
 test "a table reads back as it was saved" (moves: List<(Blind, Mark)>) {
   var game = Game(sample), book = Notebook {}
   for (blind, mark) in moves { game.mark(blind, mark) }
-  book.record(address, game)
-  expect json.decode<Notebook>(json.encode(book)).entry(address).resume(sample) == game
+  book.record(place, game)
+  expect json.decode<Notebook>(json.encode(book)).entry(place).resume(sample) == game
   expect book.entry(Address { street: :maple, number: 2 }) == Entry {}
 }
 

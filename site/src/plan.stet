@@ -32,8 +32,8 @@ pub view StreetPlan(play: session) {
     for speaker, neighbor in play.neighbors key speaker {
       <g
         class="sight neighbor-{speaker}"
-        class.lit={play.speakers.has(speaker)}
-        class.aside={not play.speakers.is_empty() and not play.speakers.has(speaker)}
+        class.lit={play.speakers.has(Speaker(speaker))}
+        class.aside={not play.speakers.is_empty() and not play.speakers.has(Speaker(speaker))}
       >
         <SightLines
           street={play.street}

@@ -1,7 +1,7 @@
 // The notebook, as the browser keeps it for every tab.
 import storage
+import ./address { Address }
 import ./game { Game }
-import ./generator { Address }
 import ./notebook { Notebook }
 
 live slot = storage.slot("window-blinds", Notebook {})

@@ -1,10 +1,11 @@
 // The state of the puzzle that's open. It starts over whenever another one is opened.
 import extra/undo
+import ./address { Address }
 import ./advice { Depth }
 import ./board { Mark }
 import ./code { Blind, Message, Pair }
 import ./game { Game, Hint }
-import ./generator { Address }
+import ./generator
 import ./hints { Lead }
 import ./remarks { Remark, Speaker }
 import ./saves
@@ -104,7 +105,7 @@ pub helper session(address: Address) {
   }
 
   pub fn start_over() {
-    @history.change(edit @game, game => game = Game(game.puzzle))
+    @history.change(edit @game, game => game.start_over())
     save()
   }
 

@@ -1,4 +1,5 @@
 // The four streets, from the easiest to the hardest, and the people who live on them.
+import json { Json }
 import ./board { Width }
 import ./sight { Point, Tree }
 import ./windows { Windows }
@@ -9,6 +10,8 @@ pub table Street | title: Str       | resident: Str  | season: Literal | width: 
   maple          | "Maple Crescent" | "Mrs. Kowal"   | "autumn"        | 6
   juniper        | "Juniper Circle" | "Granny Frost" | "winter"        | 7
 }
+
+pub Street is Json
 
 // What sets a neighbor's portrait apart.
 pub type Look = bun | cap | curls | beard | bob
