@@ -11,6 +11,9 @@
   --rule: light-dark(#e0d3b9, #3b3f50);
   --wall: light-dark(#f3dfc1, #3a3543);
   --roof: light-dark(#a8503c, #7e3f35);
+  --blank-glass: light-dark(#e9e2d6, #2b2c39);
+  --blank-frame: light-dark(#fffaf0, #565264);
+  --pencil: light-dark(#857560, #9a95ab);
   --lamplight: #ffd470;
   --cloth: #2f6470;
 }

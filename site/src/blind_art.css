@@ -4,7 +4,7 @@
 .glass { fill: var(--lamplight) }
 .glow { fill: #fff0bd }
 .bars { stroke: #b07d2e; stroke-width: 1.2 }
-.query { opacity: 0; fill: var(--muted-foreground); font: italic 19px var(--font-heading); text-anchor: middle }
+.query { opacity: 0; fill: var(--pencil); font: italic 19px var(--font-heading); text-anchor: middle }
 
 .cloth { transform-origin: 0 4px }
 .cloth rect, .hem path { fill: var(--cloth) }
@@ -15,9 +15,9 @@
 .is-raised .hem, .is-unknown .hem { transform: translateY(-31px) }
 
 .is-unknown :is(.cloth, .hem, .glow, .bars) { opacity: 0 }
-.is-unknown .query { opacity: 0.8 }
-.is-unknown .glass { fill: light-dark(#e9e2d6, #2b2c39) }
-.is-unknown :is(.frame, .sill) { fill: light-dark(#fffaf0, #565264); stroke: light-dark(#b9a58a, #777287) }
+.is-unknown .query { opacity: 1 }
+.is-unknown .glass { fill: var(--blank-glass) }
+.is-unknown :is(.frame, .sill) { fill: var(--blank-frame); stroke: var(--pencil); stroke-opacity: 0.6 }
 
 .window-box path { fill: #8a4a2d }
 .leaf { fill: #4f8a45 }

@@ -78,7 +78,7 @@ tbody th {
   user-select: none;
 }
 
-.blind.given { cursor: default }
+.blind[aria-disabled="true"] { opacity: 1; cursor: default }
 
 .blind svg {
   display: block;
@@ -89,7 +89,7 @@ tbody th {
 }
 
 @media (hover: hover) {
-  .blind:not(.given):hover svg { scale: 1.07 }
+  .blind:not([aria-disabled="true"]):hover svg { scale: 1.07 }
 }
 
 tbody tr > * { transition: opacity 0.2s, background-color 0.2s }

@@ -97,7 +97,7 @@ view BlindCell(play: session, blind: Blind, is_tab_stop: Bool, on.enter) {
     <button
       id={id_of(blind)}
       class="plain blind"
-      class.given={@is_given}
+      aria-disabled={@is_given or play.is_solved}
       aria-label="{blind.message.words}, window {windows.letter(blind.window)}: {@state}"
       tabindex={if is_tab_stop { 0 } else { -1 }}
       on.focus={on.enter()}

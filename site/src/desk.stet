@@ -4,6 +4,7 @@ import widgets/tooltips
 import ./address { Address }
 import ./code_table { CodeTable }
 import ./doorstep { Doorstep }
+import ./finale { Finale }
 import ./guide { Guide }
 import ./neighbor_cards { NeighborCards }
 import ./picker { Picker }
@@ -42,12 +43,14 @@ pub view Desk(address: Address) {
     <section id="picture" class="picture" aria-label="The street" tabindex="-1">
       if @play.peeker is some(speaker) {
         <Doorstep play={@play} speaker={speaker}/>
+      } else if @play.is_solved {
+        <Finale play={@play}/>
       } else {
         <StreetPlan play={@play}/>
       }
     </section>
     <section class="table" aria-label="Your table"><CodeTable play={@play}/></section>
-    <div class="guidance"><Guide play={@play}/></div>
+    <div class="guidance"><Guide play={@play} next={address.next()}/></div>
     <div class="talk"><NeighborCards play={@play}/></div>
     if @is_picking {
       <Picker current={address} on.close={@is_picking = false}/>

@@ -1,48 +1,31 @@
 // A peek from a neighbor's doorstep. It shows the player's own table, and never the answer.
 import icons { Icon }
-import widgets/tabs
-import ./code { Message }
-import ./labels { MessageIcon }
+import ./outlook { Outlook }
 import ./portrait { Portrait }
 import ./remarks { Speaker }
 import ./scene { Scene }
 import ./session { session }
 import ./sight
-import ./windows
 import ./wording
 
 pub view Doorstep(play: session, speaker: Speaker) {
   live neighbor = play.neighbors[speaker]
   live shadows = play.street.trees().map(tree => sight.shadow(tree, @neighbor.door))
 
-  <div class="doorstep neighbor-{speaker}">
-    <header>
+  <Outlook class="neighbor-{speaker}" play={play} caption={caption(play)}>
+    view heading() {
       <Portrait neighbor={@neighbor}/>
       <h2>"From {@neighbor.name}'s doorstep"</h2>
-      <button class="ghost small" on.click={play.peek_from((speaker + 1) % play.neighbors.size)}>
+      <button class="ghost small" on.click={play.peek_next_door()}>
         <Icon name={icons.footprints}/>"Next door"
       </button>
       <button class="ghost small" on.click={play.stop_peeking()}>
-        <Icon name={icons.map}/>"Plan"
+        <Icon name={icons.map}/>
+        if play.is_solved { "Back" } else { "Plan" }
       </button>
-    </header>
-    <tabs.Panel id="peek" class="outlook">
-      <Scene board={play.game.board} message={play.shown} seen={play.in_view} shadows={@shadows}/>
-      <p class="caption">{caption(play)}</p>
-    </tabs.Panel>
-    <tabs.Tabs
-      id="peek"
-      class="messages"
-      aria-label="The message to show"
-      items={Message.all}
-      selected={play.shown}
-      on.select={play.show(value)}
-    >
-      view label(message) {
-        <MessageIcon message={message}/><span>{message.words}</span>
-      }
-    </tabs.Tabs>
-  </div>
+    }
+    <Scene board={play.game.board} message={play.shown} seen={play.in_view} shadows={@shadows}/>
+  </Outlook>
 }
 
 fn caption(play: session) -> Text {

@@ -1,12 +1,7 @@
-import test_tabs { BrowserTab, css, open_tab, role }
-import ./pages { blind, cells_with, drawn_mark, fill_in, remark }
+import test_tabs { css, open_tab, role }
+import ./pages { blind, cells_with, fill_in, remark, shown_scene }
 
 with test_tabs
-
-// A window that's hidden is a space.
-fn shown_scene(tab: BrowserTab) -> Text {
-  List.filled_by(4, window => "{drawn_mark(tab, ".scene .at-{window}")}").join("")
-}
 
 test "a peek shows the player's own blinds, at only the windows that the neighbor sees" {
   tab = open_tab("/")

@@ -15,6 +15,11 @@
   background: light-dark(#fff1c7, #40371f);
 }
 
+.won {
+  border-color: var(--success);
+  background: var(--success-soft);
+}
+
 p {
   flex: 1;
   margin: 0;

@@ -67,3 +67,8 @@ pub fn cells_with(tab: BrowserTab, class: Str) -> List<Text> {
 }
 
 pub fn guide_text(tab: BrowserTab) -> Text { tab.texts(css(".guide p")).join("") }
+
+// Reads the view of a house with four windows. One that's hidden is a space.
+pub fn shown_scene(tab: BrowserTab) -> Text {
+  List.filled_by(4, window => "{drawn_mark(tab, ".scene .at-{window}")}").join("")
+}

@@ -6,7 +6,9 @@
   user-select: none;
 
   /* The picture keeps its own light when the page is dark. */
-  color-scheme: light;
+  --blank-glass: #e9e2d6;
+  --blank-frame: #fffaf0;
+  --pencil: #857560;
 }
 
 text {

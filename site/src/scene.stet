@@ -9,9 +9,15 @@ import ./wording
 
 // Across, the scene uses the plan's units, so that each tree covers just the stretch that it hides.
 const window_level = 126.0
-const ground_level = 226.0
+pub const ground_level = 226.0
 
-pub view Scene(board: Board, message: Message, seen: Windows, shadows: List<Span>) {
+pub view Scene(
+  board: Board,
+  message: Message,
+  seen: Windows,
+  shadows: List<Span>,
+  children: view(),
+) {
   live house = sight.house_span(board.width)
   live description = wording.series(
     windows.list(seen)
@@ -38,6 +44,7 @@ pub view Scene(board: Board, message: Message, seen: Windows, shadows: List<Span
       </g>
     }
     for index, shadow in shadows key index { <StandingTree shadow={shadow}/> }
+    children()
   </svg>
 }
 

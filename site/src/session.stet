@@ -16,6 +16,7 @@ pub helper session(address: Address) {
   pub live neighbors = address.street.neighbors()
   pub live entry = saves.book.entry(address)
   pub var game = saves.book.entry(address).resume(generator.generate(address))
+  pub live is_solved = @game.is_solved()
   pub var history = undo.History<Game>.new()
 
   // If another tab changes this puzzle, undoing a step from here would erase its work.
@@ -87,6 +88,8 @@ pub helper session(address: Address) {
     Window.scroll_into_view("picture")
   }
 
+  pub fn peek_next_door() { peek_from(((@peeker else -1) + 1) % @neighbors.size) }
+
   pub fn stop_peeking() { @peeker = none }
 
   pub fn show(message: Message) { @shown = message }
@@ -99,9 +102,16 @@ pub helper session(address: Address) {
 
   pub fn mark(blind: Blind, mark: Mark) {
     @shown = blind.message
-    if @game.is_given(blind) or @game.board.mark(blind) == mark { return }
+    if @is_solved or @game.is_given(blind) or @game.board.mark(blind) == mark { return }
     @history.change(edit @game, game => game.mark(blind, mark))
     save()
+    if @is_solved { celebrate() }
+  }
+
+  fn celebrate() {
+    @chosen = none
+    @peeker = none
+    Window.scroll_into_view("picture")
   }
 
   pub fn start_over() {

@@ -1,4 +1,4 @@
-.doorstep {
+.outlook {
   display: grid;
   grid-template: auto minmax(0, 1fr) auto / minmax(0, 1fr);
   background: var(--sheet);
@@ -13,17 +13,18 @@ header {
   display: flex;
   align-items: center;
   gap: 6px;
-  padding: 5px 8px;
+  min-height: 46px;
+  padding: 5px 10px;
 }
 
-h2 {
+header :global(h2) {
   flex: 1;
   margin: 0;
-  color: var(--ink);
+  color: var(--ink, inherit);
   font: 700 1.1rem/1.1 var(--font-heading);
 }
 
-.outlook {
+.panel {
   display: grid;
   grid-template: minmax(0, 1fr) auto / minmax(0, 1fr);
   margin: 0;

@@ -1,0 +1,53 @@
+import test_tabs { css, open_tab, role, wait }
+import ./address { Address }
+import ./generator
+import ./streets { Street }
+import ./windows { Windows }
+import ./pages { blind, fill_in, first_answer, guide_text, shown_scene, shown_table }
+
+with test_tabs
+
+test "the right table wins, stays as it is, and leads on to the next code" {
+  tab = open_tab("/")
+  tab.click("Hint")
+  fill_in(tab, first_answer)
+  expect guide_text(tab).starts_with("You've worked out the whole code, with 1 hint.")
+  expect tab.count(css(".remark.is-kept")) == 6
+  tab.press_in(blind(:cat, 'D'), "r")
+  tab.reload()
+  expect shown_table(tab) == first_answer and tab.is_visible("You can read Mrs. Wren's blinds!")
+  tab.click("Next code")
+  expect tab.address() == "/?street=blossom&code=2" and tab.is_visible("Hint")
+}
+
+test "a full table that suits every remark doesn't win if two messages are the same" {
+  tab = open_tab("/")
+  fill_in(tab, ["^vv^", "^vvv", "^^vv", "^^vv", "^v^^"])
+  expect tab.count(css(".remark.is-kept")) == 6 and tab.count(css(".won")) == 0
+  fill_in(tab, ["....", "....", "v..."])
+  expect guide_text(tab).starts_with("You've worked out the whole code, without a hint.")
+}
+
+test "she runs through her signals and ends with tea, unless the player picks one" {
+  tab = open_tab("/")
+  fill_in(tab, [".vv^", "^.vv", "v^.v", "^^.v", "..^."])
+  wait(10s)
+  expect shown_scene(tab) == "^vvv" and tab.has_text(css(".caption"), "The kettle's on.")
+  tab.reload()
+  tab.click(role(:tab, "The cat is out"))
+  wait(10s)
+  expect shown_scene(tab) == "^^vv"
+}
+
+fn row_of(raised: Windows, width: Size) -> Text {
+  List.filled_by(width, window => if windows.has(raised, window) { "^" } else { "v" }).join("")
+}
+
+test "the last code of a street leads to the next street, and the very last leads nowhere" {
+  (street, has_next) = each((Street.blossom, true), (Street.juniper, false))
+  tab = open_tab("/?street={street.name}&code=25")
+  answer = generator.generate(Address { street, number: 25 }).answer
+  fill_in(tab, answer.rows.map(row => row_of(row, street.width)))
+  expect tab.is_visible("Next code") == has_next
+  expect guide_text(tab).contains("Linden Green, where the house has 5 windows") == has_next
+}
