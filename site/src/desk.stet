@@ -1,64 +1,96 @@
-// Lays out one puzzle.
+// Lays out one puzzle, and runs the commands of its toolbar and its keys.
 import icons { Icon }
+import widgets/shortcuts
 import widgets/tooltips
 import ./address { Address }
 import ./code_table { CodeTable }
+import ./commands { Action, commands }
 import ./doorstep { Doorstep }
 import ./finale { Finale }
 import ./guide { Guide }
+import ./help { Help }
 import ./neighbor_cards { NeighborCards }
 import ./picker { Picker }
 import ./plan { StreetPlan }
 import ./session { session }
 
+type Dialog = picker | help
+
 pub view Desk(address: Address) {
   live play = session(address)
-  var is_picking = false
+  var dialog: Dialog? = none
+  var listener = shortcuts.Listener()
 
-  <main class="desk season-{address.street.season}">
-    <header>
-      <h1>"A Code of Window Blinds"</h1>
-      <button class="choose" aria-haspopup="dialog" on.click={@is_picking = true}>
-        {address.title()}<Icon name={icons.chevron_down}/>
-      </button>
-      <Tool
-        label="Undo"
-        icon={icons.undo_2}
-        disabled={not @play.history.can_undo()}
-        on.click={@play.step_back()}
-      />
-      <Tool
-        label="Redo"
-        icon={icons.redo_2}
-        disabled={not @play.history.can_redo()}
-        on.click={@play.step_forward()}
-      />
-      <Tool
-        label="Start over"
-        icon={icons.eraser}
-        disabled={@play.game.is_untouched()}
-        on.click={@play.start_over()}
-      />
-    </header>
-    <section id="picture" class="picture" aria-label="The street" tabindex="-1">
-      if @play.peeker is some(speaker) {
-        <Doorstep play={@play} speaker={speaker}/>
-      } else if @play.is_solved {
-        <Finale play={@play}/>
-      } else {
-        <StreetPlan play={@play}/>
-      }
-    </section>
+  fn run(command: Action) {
+    match command {
+      :hint => @play.ask()
+      :peek => @play.peek_next_door()
+      :dismiss => @play.dismiss()
+      :undo => @play.step_back()
+      :redo => @play.step_forward()
+      :choose => @dialog = :picker
+      :help => @dialog = :help
+    }
+  }
+
+  <main
+    class="desk season-{address.street.season}"
+    on.keydown={if @listener.press(event, commands) is some(command) { run(command) }}
+  >
+    <Toolbar play={@play} title={address.title()} on.run={run(value)}/>
+    <Picture play={@play}/>
     <section class="table" aria-label="Your table"><CodeTable play={@play}/></section>
     <div class="guidance"><Guide play={@play} next={address.next()}/></div>
     <div class="talk"><NeighborCards play={@play}/></div>
-    if @is_picking {
-      <Picker current={address} on.close={@is_picking = false}/>
+    match @dialog {
+      none => {}
+      some(:picker) => <Picker current={address} on.close={@dialog = none}/>
+      some(:help) => <Help on.close={@dialog = none}/>
     }
     <tooltips.Tooltips/>
   </main>
 }
 
+view Toolbar(play: session, title: Str, on.run: Action) {
+  <header>
+    <h1>"A Code of Window Blinds"</h1>
+    <button class="choose" aria-haspopup="dialog" on.click={on.run(:choose)}>
+      {title}<Icon name={icons.chevron_down}/>
+    </button>
+    <Tool
+      label="Undo"
+      icon={icons.undo_2}
+      disabled={not play.history.can_undo()}
+      on.click={on.run(:undo)}
+    />
+    <Tool
+      label="Redo"
+      icon={icons.redo_2}
+      disabled={not play.history.can_redo()}
+      on.click={on.run(:redo)}
+    />
+    <Tool
+      label="Start over"
+      icon={icons.eraser}
+      disabled={play.game.is_untouched()}
+      on.click={play.start_over()}
+    />
+    <Tool label="How to play" icon={icons.circle_question_mark} on.click={on.run(:help)}/>
+  </header>
+}
+
 view Tool(label: Str, icon: icons.Drawing, ...button) {
   <button class="ghost icon" aria-label={label} data-tip={label} ...><Icon name={icon}/></button>
+}
+
+view Picture(play: session) {
+  <section id="picture" class="picture" aria-label="The street" tabindex="-1">
+    if play.peeker is some(speaker) {
+      <Doorstep play={play} speaker={speaker}/>
+    } else if play.is_solved {
+      <Finale play={play}/>
+    } else {
+      <StreetPlan play={play}/>
+    }
+  </section>
 }

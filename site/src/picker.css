@@ -1,23 +1,7 @@
-.picker {
-  width: min(920px, 100vw - 20px);
-  max-width: none;
-  background: var(--sheet);
-}
-
-header {
-  display: flex;
-  align-items: center;
-  justify-content: space-between;
-}
-
-h2, h3 {
+h3 {
   margin: 0;
-  font-family: var(--font-heading);
-  letter-spacing: 0;
+  font: 700 1.15rem var(--font-heading);
 }
-
-h2 { font-size: 1.5rem }
-h3 { font-size: 1.15rem }
 
 .streets {
   display: grid;

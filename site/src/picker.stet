@@ -1,19 +1,12 @@
 // The dialog in which to choose a puzzle, which also shows how far the player has come.
-import icons { Icon }
-import widgets/dialog
 import ./address { Address, codes_per_street }
 import ./saves
+import ./sheet { Sheet }
 import ./streets { Street }
 import ./tree_art { Crown }
 
 pub view Picker(current: Address, on.close) {
-  <dialog.Dialog class="picker" aria-label="Choose a code" on.close={on.close()}>
-    <header>
-      <h2>"Choose a code"</h2>
-      <button class="ghost icon" aria-label="Close" on.click={on.close()}>
-        <Icon name={icons.x}/>
-      </button>
-    </header>
+  <Sheet title="Choose a code" on.close={on.close()}>
     <div class="streets">
       for street in Street.all {
         <StreetCodes street={street} current={current} on.pick={on.close()}/>
@@ -22,7 +15,7 @@ pub view Picker(current: Address, on.close) {
     <p class="muted">
       "A lit window is a code that you've solved, and a half-raised blind is one that you've begun."
     </p>
-  </dialog.Dialog>
+  </Sheet>
 }
 
 view StreetCodes(street: Street, current: Address, on.pick) {

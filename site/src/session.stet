@@ -134,6 +134,7 @@ pub helper session(address: Address) {
 
   // Gives a hint, or the next part of the one that's showing, and at the end carries it out.
   pub fn ask() {
+    if @is_solved { return }
     @chosen = none
     @peeker = none
     match (@hint, @depth) {
@@ -145,6 +146,17 @@ pub helper session(address: Address) {
       (some(:mistake(blind)), _) => mark(blind, :unknown)
       (_, :which) => @depth = :why
       (some(:lead(lead)), :why) => mark(lead.step.blind, board.mark_for(lead.step.is_raised))
+    }
+  }
+
+  // Puts away one thing at a time, beginning with the one that's most in the way.
+  pub fn dismiss() {
+    if @peeker is not none {
+      @peeker = none
+    } else if @chosen is not none {
+      @chosen = none
+    } else {
+      drop_hint()
     }
   }
 

@@ -1,0 +1,50 @@
+import test_tabs { css, open_tab }
+import ./pages { blind, fill_in, first_answer, first_givens, guide_text, remark, shown_table }
+
+with test_tabs
+
+test "the keys ask for hints, undo and redo" {
+  tab = open_tab("/")
+  for _ in 0..4 { tab.press("h") }
+  expect shown_table(tab)[1] == "^v.."
+  tab.press_in(blind(:well, 'B'), "ctrl+z")
+  expect shown_table(tab) == first_givens
+  tab.press("ctrl+shift+z")
+  expect shown_table(tab)[1] == "^v.."
+}
+
+test "Escape puts away the peek, then the remark, and then the hint" {
+  tab = open_tab("/")
+  tab.press("h")
+  tab.click(remark(1, 1))
+  tab.press("p")
+  expect tab.is_visible("From Mr. Okafor's doorstep")
+  tab.press("escape")
+  expect tab.count(css(".plan")) == 1 and tab.count(css(".remark.lit")) == 1
+  tab.press("escape")
+  expect tab.count(css(".remark.lit")) == 0 and tab.is_visible("Which blind?")
+  tab.press("escape")
+  expect tab.is_visible("Hint")
+}
+
+test "the keys do nothing behind the help" {
+  tab = open_tab("/")
+  tab.press("?")
+  expect tab.is_visible("When you're stuck")
+  tab.press("h")
+  tab.press("escape")
+  expect tab.count(css("dialog")) == 0 and tab.is_visible("Hint")
+}
+
+test "the hint key costs nothing once the code is solved" {
+  tab = open_tab("/")
+  fill_in(tab, first_answer)
+  tab.press("h")
+  expect guide_text(tab).contains("without a hint")
+}
+
+test "no run of presses breaks the page" {
+  set_time_limit(120s)
+  tab = open_tab(each("/", "/?street=juniper&code=3"))
+  tab.run_random_steps(80)
+}
