@@ -5,8 +5,8 @@ pub table Message | words: Str {
   well            | "All is well"
   tea             | "Come for tea"
   shopping        | "Out of milk"
-  cat             | "The cat is out"
-  doctor          | "Call the doctor"
+  cat             | "Cat is out"
+  doctor          | "Get a doctor"
 }
 
 // Two different messages, in the order of the table.

@@ -42,7 +42,7 @@ th, td {
 }
 
 th:first-child {
-  width: var(--label-width, 10.5rem);
+  width: 10.5rem;
   padding-inline: 0.75rem 0.25rem;
   text-align: start;
 }
@@ -83,7 +83,7 @@ tbody th {
 .blind svg {
   display: block;
   width: 100%;
-  height: 46px;
+  height: clamp(40px, min(5.3vh, 4vw), 60px);
   overflow: visible;
   transition: scale 0.15s;
 }
@@ -128,6 +128,8 @@ tfoot th {
   white-space: nowrap;
 }
 
+.verb { font-weight: 400 }
+
 .tally {
   float: right;
   padding-inline: 0.45em;
@@ -146,4 +148,17 @@ tfoot th {
   font-size: 0.66rem;
   font-weight: 700;
   line-height: 14px;
+}
+
+@media (max-width: 520px), (761px <= width <= 1000px) {
+  .house { padding-inline: 4px }
+  .roof { margin-inline: -4px }
+  th:first-child { width: 6.2rem; padding-inline: 0.4rem 2px }
+  tbody th { font-size: 0.84rem; line-height: 1.1 }
+  tbody th :global(.message-name) { display: flex; align-items: center; white-space: normal }
+  tfoot th { font-size: 0.72rem }
+
+  /* There's only room for the number. */
+  .tally { font-size: 0; padding-inline: 5px }
+  .tally::after { content: attr(data-count); font-size: 0.75rem; vertical-align: top }
 }

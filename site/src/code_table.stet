@@ -121,7 +121,10 @@ view ViewRow(play: session, speaker: Speaker) {
   <tr class="neighbor-{speaker}" class.aside={play.pair is not none and @said is none}>
     <th scope="row">
       {play.neighbors[speaker].name}
-      if @said is some(remark) { <b class="tally">{wording.tally(remark.count)}</b> }
+      if play.pair is none { <span class="verb" aria-hidden="true">" sees"</span> }
+      if @said is some(remark) {
+        <b class="tally" data-count={remark.count}>{wording.tally(remark.count)}</b>
+      }
     </th>
     for window in 0..play.game.board.width {
       <td>

@@ -7,7 +7,7 @@
     "talk talk"
     / minmax(0, 1fr) minmax(0, 1fr);
   gap: 10px 22px;
-  max-width: 1320px;
+  max-width: 1400px;
   margin-inline: auto;
   padding: 10px 22px 22px;
 }
@@ -34,7 +34,7 @@ h1 {
 .picture {
   grid-area: picture;
   position: relative;
-  min-height: 400px;
+  min-height: 380px;
   overflow: hidden;
   border-radius: 14px;
   outline: none;
@@ -50,3 +50,21 @@ h1 {
 .table { grid-area: table }
 .guidance { grid-area: guidance }
 .talk { grid-area: talk }
+
+@media (max-width: 760px) {
+  .desk {
+    grid-template: "header" "picture" "table" "talk" "guidance" / minmax(0, 1fr);
+    padding: 8px 8px 0;
+  }
+
+  header { flex-wrap: wrap; gap: 2px }
+  h1 { flex-basis: 100%; font-size: 1.45rem }
+  .choose { margin-inline-end: auto }
+  .picture { min-height: 0; aspect-ratio: 640 / 480 }
+  .guidance { padding-bottom: 4px }
+}
+
+/* The guide stays in reach, unless the screen is too short to spare the room. */
+@media (max-width: 760px) and (min-height: 600px) {
+  .guidance { position: sticky; bottom: 0; z-index: 1 }
+}

@@ -48,3 +48,12 @@ test "no run of presses breaks the page" {
   tab = open_tab(each("/", "/?street=juniper&code=3"))
   tab.run_random_steps(80)
 }
+
+test "the widest house fits a small phone" {
+  tab = open_tab("/?street=juniper&code=4")
+  tab.resize(360, 740)
+  tab.click(remark(1, 1))
+  expect not tab.overflows_horizontally(css("html"))
+    and not tab.overflows_horizontally(css(".house"))
+  expect tab.bounding_box(blind(:cat, 'G')).width >= 32.0
+}

@@ -10,9 +10,9 @@ test "a peek shows the player's own blinds, at only the windows that the neighbo
   expect tab.is_visible("Your table doesn't have B, C and D for “All is well” yet.")
   expect cells_with(tab, "unseen") == ["well A", "tea A", "shopping A", "cat A", "doctor A"]
 
-  tab.click(role(:tab, "Call the doctor"))
+  tab.click(role(:tab, "Get a doctor"))
   expect shown_scene(tab) == " v.^"
-  expect tab.name_of(css(".scene")) == "Call the doctor: B lowered, C unknown and D raised"
+  expect tab.name_of(css(".scene")) == "Get a doctor: B lowered, C unknown and D raised"
 
   // The answer has this blind lowered, and the peek doesn't let on.
   tab.click(blind(:tea, 'C'))
@@ -25,9 +25,7 @@ test "a peek says which messages look alike from there" {
   fill_in(tab, ["....", "^...", "^^..", "....", "...."])
   expect tab.is_visible("So far, nothing else in your table looks like “Out of milk” from here.")
   tab.click(role(:tab, "Come for tea"))
-  expect tab.is_visible(
-    "By your table, “Come for tea” looks just like “Call the doctor” from here."
-  )
+  expect tab.is_visible("By your table, “Come for tea” looks just like “Get a doctor” from here.")
 }
 
 test "the player can walk to every doorstep, and back to the plan" {

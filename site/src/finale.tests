@@ -34,7 +34,7 @@ test "she runs through her signals and ends with tea, unless the player picks on
   wait(10s)
   expect shown_scene(tab) == "^vvv" and tab.has_text(css(".caption"), "The kettle's on.")
   tab.reload()
-  tab.click(role(:tab, "The cat is out"))
+  tab.click(role(:tab, "Cat is out"))
   wait(10s)
   expect shown_scene(tab) == "^^vv"
 }

@@ -33,3 +33,11 @@ p {
 
 /* The button keeps its size as its words change, so that it can be pressed again in place. */
 .hint { min-width: 9.2rem }
+
+@media (max-width: 760px) {
+  .guide { gap: 8px; padding: 6px 6px 6px 10px; box-shadow: 0 0 14px #0003 }
+  p { font-size: 0.92rem; line-height: 1.25 }
+  .buttons { flex-direction: column; align-items: end; align-self: end }
+  .hint { width: 4.6rem; min-width: 0; padding-inline: 4px; line-height: 1.1; white-space: normal }
+  .hint :global(svg) { display: none }
+}

@@ -33,7 +33,7 @@ test "when no one neighbor is enough, a hint names those whose views overlap" {
   tab.click("Which blind?")
   tab.click("Why?")
   expect guide_text(tab)
-    == "Miss Pym sees two differences in B, C and D. Dr. Rao sees one difference in A, B and C. Given your table, that can only mean B and D, or C and D. Either way, window A matches, and is raised for “The cat is out”."
+    == "Miss Pym sees two differences in B, C and D. Dr. Rao sees one difference in A, B and C. Given your table, that can only mean B and D, or C and D. Either way, window A matches, and is raised for “Cat is out”."
 }
 
 test "a hint names nobody when it's enough that no two messages are the same" {
@@ -81,7 +81,7 @@ test "the guide says when the table breaks a rule" {
   expect guide_text(tab) == "Your table disagrees with 1 remark."
   fill_in(tab, ["....", "^..^", "....", "....", "..^."])
   expect guide_text(tab)
-    == "“Come for tea” and “Call the doctor” have the same blinds, and no two messages may."
+    == "“Come for tea” and “Get a doctor” have the same blinds, and no two messages may."
 }
 
 test "the hints alone finish the puzzle" {

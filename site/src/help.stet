@@ -3,10 +3,10 @@ import widgets/shortcuts
 import ./blind_art { WindowArt }
 import ./board { Mark }
 import ./commands { commands }
-import ./sheet { Sheet }
+import ./wide_dialog { WideDialog }
 
 pub view Help(on.close) {
-  <Sheet title="How to play" on.close={on.close()}>
+  <WideDialog title="How to play" on.close={on.close()}>
     <div class="help">
       <section>
         <p>
@@ -36,7 +36,7 @@ pub view Help(on.close) {
         <shortcuts.Sheet commands={commands}/>
       </section>
     </div>
-  </Sheet>
+  </WideDialog>
 }
 
 view Sample(mark: Mark, label: Str, is_given: Bool = false) {

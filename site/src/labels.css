@@ -5,6 +5,7 @@
 
 .message-name :global(svg) {
   display: inline;
+  flex: none;
   width: 1.05em;
   height: 1.05em;
   margin-inline-end: 0.25em;

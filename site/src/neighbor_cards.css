@@ -1,9 +1,7 @@
 .cards {
   display: grid;
-  grid-auto-columns: minmax(236px, 1fr);
-  grid-auto-flow: column;
+  grid-template-columns: repeat(auto-fit, minmax(228px, 1fr));
   gap: 10px;
-  overflow-x: auto;
 }
 
 .neighbor {
@@ -42,11 +40,13 @@ h2 {
   font-size: 0.78rem;
   font-weight: 600;
   line-height: 1.3;
+  white-space: nowrap;
 }
 
 .peek {
-  gap: 4px;
-  padding-inline: 6px;
+  gap: 3px;
+  margin-inline-start: -10px;
+  padding-inline: 4px;
   color: var(--ink);
 }
 
@@ -64,16 +64,17 @@ li { margin: 0 }
   position: relative;
   display: block;
   width: 100%;
-  padding: 3px 5px;
+  padding: 2px 5px;
   border-radius: 6px;
   outline-offset: -2px;
-  font: 0.88rem/1.3 var(--font-heading);
+  font: 0.86rem/1.3 var(--font-heading);
   text-align: start;
   cursor: pointer;
 }
 
 .remark em {
-  display: block;
+  display: inline-block;
+  padding-inline-end: 16px;
   font-size: 0.95rem;
 }
 
@@ -93,4 +94,22 @@ li { margin: 0 }
 .remark.is-broken {
   background: var(--destructive-soft);
   color: var(--destructive);
+}
+
+/* With fewer neighbors, the cards have room for larger words. */
+@media (min-width: 1100px) {
+  .cards:not(:has(.neighbor-4)) .remark { padding-block: 4px; font-size: 1rem }
+  .cards:not(:has(.neighbor-4)) em { display: block; font-size: 1.05rem }
+}
+
+/* On a phone the cards scroll sideways, which keeps all of them next to the table. */
+@media (max-width: 760px) {
+  .cards {
+    grid: auto / auto-flow 256px;
+    overflow-x: auto;
+    scroll-snap-type: x proximity;
+  }
+
+  .neighbor { scroll-snap-align: center }
+  .remark { padding-block: 4px }
 }

@@ -9,8 +9,8 @@ test "each card says what its neighbor sees and says" {
   expect tab.texts(css(".sees")) == ["sees A and B", "sees B, C and D", "sees A, B and C"]
   expect tab.texts(css(".neighbor-0 .words")) == ["All is well and Come for tea look the same."]
   expect tab.texts(css(".neighbor-2 .words")) == [
-    "All is well and The cat is out differ by one blind.",
-    "The cat is out and Call the doctor differ by two blinds.",
+    "All is well and Cat is out differ by one blind.",
+    "Cat is out and Get a doctor differ by two blinds.",
   ]
   expect tab.texts(css("tfoot .neighbor-1 td")) == ["", "sees B", "sees C", "sees D"]
 }
@@ -39,5 +39,5 @@ test "picking a remark lights the blinds that it counts, and shows who else spea
 test "two messages with the same blinds are marked in the table" {
   tab = open_tab("/")
   fill_in(tab, [".v^^", "....", "....", "....", "..^."])
-  expect tab.texts(css(".twin th")) == ["All is well", "Call the doctor"]
+  expect tab.texts(css(".twin th")) == ["All is well", "Get a doctor"]
 }

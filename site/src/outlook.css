@@ -55,3 +55,20 @@ header :global(h2) {
   padding-inline: 4px;
   font: 600 0.9rem var(--font-heading);
 }
+
+/* Without room for all the names, only the message that's showing has one. */
+@media (max-width: 620px), (761px <= width <= 1260px) {
+  .messages :global([aria-selected="false"]) span {
+    position: absolute;
+    width: 1px;
+    overflow: hidden;
+    clip-path: inset(50%);
+  }
+}
+
+@media (max-width: 520px), (761px <= width <= 1000px) {
+  header { gap: 4px; padding-inline: 6px }
+  header :global(h2) { font-size: 0.95rem }
+  header :global(button) { padding-inline: 4px }
+  .caption { font-size: 0.88rem }
+}

@@ -1,12 +1,12 @@
 // The dialog in which to choose a puzzle, which also shows how far the player has come.
 import ./address { Address, codes_per_street }
 import ./saves
-import ./sheet { Sheet }
+import ./wide_dialog { WideDialog }
 import ./streets { Street }
 import ./tree_art { Crown }
 
 pub view Picker(current: Address, on.close) {
-  <Sheet title="Choose a code" on.close={on.close()}>
+  <WideDialog title="Choose a code" on.close={on.close()}>
     <div class="streets">
       for street in Street.all {
         <StreetCodes street={street} current={current} on.pick={on.close()}/>
@@ -15,7 +15,7 @@ pub view Picker(current: Address, on.close) {
     <p class="muted">
       "A lit window is a code that you've solved, and a half-raised blind is one that you've begun."
     </p>
-  </Sheet>
+  </WideDialog>
 }
 
 view StreetCodes(street: Street, current: Address, on.pick) {

@@ -10,6 +10,7 @@ import ./wording
 // Across, the scene uses the plan's units, so that each tree covers just the stretch that it hides.
 const window_level = 126.0
 pub const ground_level = 226.0
+const widest_crown = 140.0
 
 pub view Scene(
   board: Board,
@@ -83,21 +84,27 @@ view Facade(span: Span) {
   </g>
 }
 
+// A tree that's close by or far to one side hides a long stretch, which takes several crowns.
 view StandingTree(shadow: Span) {
-  live half_width = shadow.width() / 2.0
-  live girth = (@half_width / 7.0).clamp(4.0, 11.0)
+  live radius = min(shadow.width() / 2.0, widest_crown / 2.0)
+  live spread = shadow.width() - @radius * 2.0
+  live gaps = (@spread / @radius / 1.25).ceil().to_int_clamped(0, 20)
+  live girth = (shadow.width() / 14.0).clamp(4.0, 13.0)
 
   <g class="tree">
-    <ellipse class="shade" cx={shadow.middle()} cy="250" rx={@half_width * 0.7} ry="6"/>
+    <ellipse class="shade" cx={shadow.middle()} cy="250" rx={shadow.width() * 0.35} ry="6"/>
     <path
       class="trunk"
       d="M{shadow.middle() - @girth * 1.6} 250q{@girth} -30 {@girth * 0.8} -110h{@girth * 1.6}q{@girth * -0.2} 80 {@girth * 0.8} 110z"
     />
-    <Crown
-      x={shadow.middle()}
-      y={window_level}
-      half_width={@half_width}
-      half_height={@half_width.clamp(54.0, 84.0)}
-    />
+    for index in 0..=@gaps {
+      is_inner = 0 < index < @gaps
+      <Crown
+        x={shadow.left + @radius + @spread * F64(index) / F64(max(@gaps, 1))}
+        y={if is_inner { window_level - F64(6 + index % 2 * 16) } else { window_level }}
+        half_width={@radius}
+        half_height={if is_inner { 80.0 } else { max(@radius, 52.0) }}
+      />
+    }
   </g>
 }

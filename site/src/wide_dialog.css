@@ -1,4 +1,4 @@
-.sheet {
+.wide-dialog {
   width: min(920px, 100vw - 20px);
   max-width: none;
   background: var(--sheet);

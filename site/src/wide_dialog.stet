@@ -2,8 +2,8 @@
 import icons { Icon }
 import widgets/dialog
 
-pub view Sheet(title: Str, children: view(), on.close) {
-  <dialog.Dialog class="sheet" aria-label={title} on.close={on.close()}>
+pub view WideDialog(title: Str, children: view(), on.close) {
+  <dialog.Dialog class="wide-dialog" aria-label={title} on.close={on.close()}>
     <header>
       <h2>{title}</h2>
       <button class="ghost icon" aria-label="Close" on.click={on.close()}>
