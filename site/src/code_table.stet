@@ -58,7 +58,7 @@ pub view CodeTable(play: session) {
       <tbody on.keydown={press(event)}>
         for message in Message.all {
           <tr
-            class.aside={play.pair?.has(message) == false}
+            class.aside={play.lit.pair?.has(message) == false}
             class.twin={@twins.any(pair => pair.has(message))}
           >
             <th scope="row"><MessageName message={message}/></th>
@@ -85,13 +85,10 @@ view BlindCell(play: session, blind: Blind, is_tab_stop: Bool, on.enter) {
   live mark = play.game.board.mark(blind)
   live is_given = play.game.is_given(blind)
   live state = if @is_given { "{@mark.name}, given" } else { "{@mark.name}" }
-  live is_counted = play.lit.any(
-    remark => remark.pair.has(blind.message) and windows.has(remark.view, blind.window)
-  )
 
   <td
-    class.target={play.target == blind}
-    class.counted={@is_counted}
+    class.target={play.lit.target == blind}
+    class.counted={play.lit.counts(blind)}
     class.unseen={not windows.has(play.in_view, blind.window)}
   >
     <button
@@ -115,13 +112,13 @@ view BlindCell(play: session, blind: Blind, is_tab_stop: Bool, on.enter) {
 // compared.
 view ViewRow(play: session, speaker: Speaker) {
   live said = play.game.puzzle.remarks.first_where(
-    remark => remark.speaker == speaker and remark.pair == play.pair
+    remark => remark.speaker == speaker and remark.pair == play.lit.pair
   )
 
-  <tr class="neighbor-{speaker}" class.aside={play.pair is not none and @said is none}>
+  <tr class="neighbor-{speaker}" class.aside={play.lit.pair is not none and @said is none}>
     <th scope="row">
       {play.neighbors[speaker].name}
-      if play.pair is none { <span class="verb" aria-hidden="true">" sees"</span> }
+      if play.lit.pair is none { <span class="verb" aria-hidden="true">" sees"</span> }
       if @said is some(remark) {
         <b class="tally" data-count={remark.count}>{wording.tally(remark.count)}</b>
       }

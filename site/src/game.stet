@@ -56,13 +56,6 @@ pub fn Game.is_solved(self) -> Bool {
 // Reasoning from a wrong blind would lead the player further astray, so that's pointed out first.
 pub type Hint = mistake(Blind) | lead(Lead)
 
-pub fn Hint.blind(self) -> Blind {
-  match self {
-    :mistake(blind) => blind
-    :lead(lead) => lead.step.blind
-  }
-}
-
 pub fn Game.hint(self) -> Hint? {
   claim (result is none) == @is_solved()
   claim if result is some(:mistake(blind)) { @is_wrong(blind) }

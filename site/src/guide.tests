@@ -89,3 +89,13 @@ test "the hints alone finish the puzzle" {
   for _ in 0..13 * 4 { tab.click(css(".hint")) }
   expect shown_table(tab) == first_answer
 }
+
+test "a peek has the table to itself, and the hint's lights come back afterward" {
+  tab = open_tab("/")
+  tab.click("Hint")
+  tab.click("Which blind?")
+  tab.click("Peek from Dr. Rao's doorstep")
+  expect cells_with(tab, "counted").is_empty()
+  tab.click("Plan")
+  expect cells_with(tab, "counted") == ["well A", "well B", "tea A", "tea B"]
+}

@@ -46,8 +46,8 @@ view RemarkButton(play: session, remark: Remark) {
 
   <button
     class="plain remark is-{@verdict.name}"
-    class.lit={play.lit.has(remark)}
-    class.related={play.pair == remark.pair}
+    class.lit={play.lit.remarks.has(remark)}
+    class.related={play.lit.pair == remark.pair}
     aria-pressed={play.chosen == remark}
     on.click={play.choose(remark)}
   >

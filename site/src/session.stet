@@ -3,21 +3,59 @@ import extra/undo
 import ./address { Address }
 import ./advice { Depth }
 import ./board { Mark }
-import ./code { Blind, Message, Pair }
+import ./code { Blind, Message }
 import ./game { Game, Hint }
 import ./generator
-import ./hints { Lead }
 import ./remarks { Remark, Speaker }
 import ./saves
+import ./spotlight { Spotlight }
 import ./windows { Windows }
 
 pub helper session(address: Address) {
+  pub var game = saves.book.entry(address).resume(generator.generate(address))
+  pub var history = undo.History<Game>.new()
+
+  // A hint is about the table as it was when it was asked for, so any change puts it away.
+  pub var hint: Hint? = none
+  pub var depth = Depth.who
+
+  // The remark that the player has picked, to see what it counts.
+  pub var chosen: Remark? = none
+
+  // The neighbor whose doorstep the player is on, and the message that's shown from there.
+  pub var peeker: Speaker? = none
+  pub var shown = Message.well
+
+  var pointed_at: Speaker? = none
+
   pub live street = address.street
   pub live neighbors = address.street.neighbors()
   pub live entry = saves.book.entry(address)
-  pub var game = saves.book.entry(address).resume(generator.generate(address))
   pub live is_solved = @game.is_solved()
-  pub var history = undo.History<Game>.new()
+
+  pub live in_view: Windows = match @peeker {
+    some(speaker) => @game.puzzle.views[speaker]
+    none => @game.board.house()
+  }
+
+  pub live lit: Spotlight = match (@chosen, @hint) {
+    (some(remark), _) => spotlight.on_remark(remark)
+    (_, some(hint)) if @peeker is none => spotlight.on_hint(hint, @depth, @game.puzzle.remarks)
+    else => Spotlight {}
+  }
+
+  // The neighbors whom the hint names.
+  pub live asked: List<Speaker> = match @hint {
+    some(:lead(lead)) => lead.evidence(@game.puzzle.remarks).map(remark => remark.speaker)
+    else => []
+  }
+
+  // The neighbors whose lines of sight are lit up on the plan.
+  pub live speakers: List<Speaker> = match (@pointed_at, @chosen) {
+    (some(speaker), _) => [speaker]
+    (_, some(remark)) => [remark.speaker]
+    else => @asked
+  }
 
   // If another tab changes this puzzle, undoing a step from here would erase its work.
   task follow_other_tabs {
@@ -30,54 +68,63 @@ pub helper session(address: Address) {
     drop_hint()
   }
 
-  // The remark that the player has picked, to see what it counts.
-  pub var chosen: Remark? = none
-
-  // A hint is about the table as it was when it was asked for, so any change puts it away.
-  pub var hint: Hint? = none
-  pub var depth = Depth.who
-  live lead: Lead? = if @hint is some(:lead(lead)) { lead } else { none }
-  live evidence: List<Remark> = @lead?.evidence(@game.puzzle.remarks) else []
-  pub live asked: List<Speaker> = @evidence.map(remark => remark.speaker)
-  pub live target: Blind? = if @depth == :who { none } else { @hint?.blind() }
-
-  // The remarks whose blinds are lit up in the table, and the pair that they're all about.
-  pub live lit: List<Remark> = if @chosen is some(remark) {
-    [remark]
-  } else if @depth == :who {
-    []
-  } else {
-    @evidence
+  pub fn mark(blind: Blind, mark: Mark) {
+    @shown = blind.message
+    if @is_solved or @game.is_given(blind) or @game.board.mark(blind) == mark { return }
+    @history.change(edit @game, game => game.mark(blind, mark))
+    after_change()
   }
 
-  pub live pair: Pair? = if @chosen is some(remark) {
-    remark.pair
-  } else if @depth == :who {
-    none
-  } else {
-    @lead?.step.pair
+  pub fn start_over() {
+    @history.change(edit @game, game => game.start_over())
+    after_change()
   }
 
-  var pointed_at: Speaker? = none
+  pub fn step_back() {
+    if @history.undo(edit @game) { after_change() }
+  }
 
-  // The neighbors whose lines of sight are lit up on the plan.
-  pub live speakers: List<Speaker> = match (@pointed_at, @chosen) {
-    (some(speaker), _) => [speaker]
-    (_, some(remark)) => [remark.speaker]
-    else => @asked
+  pub fn step_forward() {
+    if @history.redo(edit @game) { after_change() }
+  }
+
+  fn after_change() {
+    drop_hint()
+    saves.record(address, @game)
+    if @is_solved {
+      clear_the_view()
+      Window.scroll_into_view("picture")
+    }
+  }
+
+  // Gives a hint, or the next part of the one that's showing, and at the end carries it out.
+  pub fn ask() {
+    if @is_solved { return }
+    clear_the_view()
+    match (@hint, @depth) {
+      (none, _) => {
+        @hint = @game.hint()
+        saves.count_hint(address)
+      }
+      (_, :who) => @depth = :which
+      (some(:mistake(blind)), _) => mark(blind, :unknown)
+      (_, :which) => @depth = :why
+      (some(:lead(lead)), :why) => mark(lead.step.blind, board.mark_for(lead.step.is_raised))
+    }
+  }
+
+  pub fn drop_hint() {
+    @hint = none
+    @depth = :who
+  }
+
+  pub fn choose(remark: Remark) {
+    @chosen = if @chosen == remark { none } else { remark }
+    if @peeker is not none { @peeker = remark.speaker }
+    if not remark.pair.has(@shown) { @shown = remark.pair.first }
   }
 
   pub fn point_at(speaker: Speaker?) { @pointed_at = speaker }
-
-  // The neighbor whose doorstep the player is on, and the message that's shown from there.
-  pub var peeker: Speaker? = none
-  pub var shown = Message.well
-
-  pub live in_view: Windows = if @peeker is some(speaker) {
-    @game.puzzle.views[speaker]
-  } else {
-    @game.board.house()
-  }
 
   pub fn peek_from(speaker: Speaker) {
     @peeker = speaker
@@ -94,61 +141,6 @@ pub helper session(address: Address) {
 
   pub fn show(message: Message) { @shown = message }
 
-  pub fn choose(remark: Remark) {
-    @chosen = if @chosen == remark { none } else { remark }
-    if @peeker is not none { @peeker = remark.speaker }
-    if not remark.pair.has(@shown) { @shown = remark.pair.first }
-  }
-
-  pub fn mark(blind: Blind, mark: Mark) {
-    @shown = blind.message
-    if @is_solved or @game.is_given(blind) or @game.board.mark(blind) == mark { return }
-    @history.change(edit @game, game => game.mark(blind, mark))
-    save()
-    if @is_solved { celebrate() }
-  }
-
-  fn celebrate() {
-    @chosen = none
-    @peeker = none
-    Window.scroll_into_view("picture")
-  }
-
-  pub fn start_over() {
-    @history.change(edit @game, game => game.start_over())
-    save()
-  }
-
-  pub fn step_back() {
-    if @history.undo(edit @game) { save() }
-  }
-
-  pub fn step_forward() {
-    if @history.redo(edit @game) { save() }
-  }
-
-  fn save() {
-    drop_hint()
-    saves.record(address, @game)
-  }
-
-  // Gives a hint, or the next part of the one that's showing, and at the end carries it out.
-  pub fn ask() {
-    if @is_solved { return }
-    @chosen = none
-    @peeker = none
-    match (@hint, @depth) {
-      (none, _) => {
-        @hint = @game.hint()
-        saves.count_hint(address)
-      }
-      (_, :who) => @depth = :which
-      (some(:mistake(blind)), _) => mark(blind, :unknown)
-      (_, :which) => @depth = :why
-      (some(:lead(lead)), :why) => mark(lead.step.blind, board.mark_for(lead.step.is_raised))
-    }
-  }
-
   // Puts away one thing at a time, beginning with the one that's most in the way.
   pub fn dismiss() {
     if @peeker is not none {
@@ -160,8 +152,9 @@ pub helper session(address: Address) {
     }
   }
 
-  pub fn drop_hint() {
-    @hint = none
-    @depth = :who
+  fn clear_the_view() {
+    @chosen = none
+    @peeker = none
+    @pointed_at = none
   }
 }

@@ -1,0 +1,29 @@
+// Decides what's lit up in the table and on the cards.
+import ./advice { Depth }
+import ./code { Blind, Pair }
+import ./game { Hint }
+import ./remarks { Remark }
+import ./windows
+
+// The remarks are all about the pair.
+pub data Spotlight { remarks: List<Remark> = [], pair: Pair? = none, target: Blind? = none }
+
+pub fn on_remark(remark: Remark) -> Spotlight { Spotlight { remarks: [remark], pair: remark.pair } }
+
+// Nothing is lit while a hint has only said whom to ask.
+pub fn on_hint(hint: Hint, depth: Depth, all: [Remark]) -> Spotlight {
+  match hint {
+    _ if depth == :who => Spotlight {}
+    :mistake(blind) => Spotlight { target: blind }
+    :lead(lead) => Spotlight {
+      remarks: lead.evidence(all),
+      pair: lead.step.pair,
+      target: lead.step.blind,
+    }
+  }
+}
+
+// Whether one of the remarks counts this blind.
+pub fn Spotlight.counts(self, blind: Blind) -> Bool {
+  @remarks.any(remark => remark.pair.has(blind.message) and windows.has(remark.view, blind.window))
+}
