@@ -21,20 +21,21 @@ pub fn advise(hint: Hint, depth: Depth, game: Game, street: Street) -> Text {
       match depth {
         :who => whom_to_ask(evidence, street)
         :which => which_blind(lead, evidence, street)
-        :why => "{what_is_counted(evidence, street)}{what_follows(lead, evidence, game.board)}"
+        :why => {
+          sightings = evidence.map(remark => wording.sighting(remark, street))
+          (sightings + [what_follows(lead, evidence, game.board)]).join(" ")
+        }
       }
     }
   }
 }
-
-fn name_of(remark: Remark, street: Street) -> Text { street.neighbors()[remark.speaker].name }
 
 fn whom_to_ask(evidence: [Remark], street: Street) -> Text {
   if evidence.is_empty() {
     return "You needn't ask anyone. Remember that no two messages use the same blinds."
   }
 
-  names = series(evidence.map(remark => name_of(remark, street)))
+  names = series(evidence.map(remark => wording.speaker_name(remark, street)))
   if evidence.size == 1 { return "Ask {names}, whose view is enough to force a blind." }
 
   shared = overlap(evidence)
@@ -57,18 +58,9 @@ fn seen_by_any(evidence: [Remark]) -> Windows {
 
 fn which_blind(lead: Lead, evidence: [Remark], street: Street) -> Text {
   (pair, blind) = (lead.step.pair, lead.step.blind)
-  names = series(evidence.map(remark => name_of(remark, street)))
+  names = series(evidence.map(remark => wording.speaker_name(remark, street)))
   source = if evidence.is_empty() { "in your table" } else { "as seen by {names}" }
   "Compare “{pair.first.words}” with “{pair.second.words}”, {source}. That settles window {windows.letter(blind.window)} for “{blind.message.words}”."
-}
-
-fn what_is_counted(evidence: [Remark], street: Street) -> Text {
-  evidence
-    .map(remark => {
-      differences = ["no difference", "one difference", "two differences"][remark.count]
-      "{name_of(remark, street)} sees {differences} in {letters(remark.view)}. "
-    })
-    .join("")
 }
 
 fn what_follows(lead: Lead, evidence: [Remark], board: Board) -> Text {

@@ -2,12 +2,11 @@
 import icons { Icon }
 import ./address { Address }
 import ./advice
-import ./game { Game }
+import ./commentary
 import ./session { session }
-import ./streets { Street }
 
 pub view Guide(play: session, next: Address?) {
-  live trouble = trouble_in(play.game)
+  live trouble = commentary.trouble(play.game)
 
   <section
     class="guide"
@@ -17,13 +16,18 @@ pub view Guide(play: session, next: Address?) {
   >
     <p role="status">
       if play.is_solved {
-        {congratulations(play.entry.hints, next)}
+        {commentary.congratulations(play.entry.hints, next)}
       } else if play.hint is some(hint) {
         {advice.advise(hint, play.depth, play.game, play.street)}
       } else if @trouble is some(trouble) {
         <span class="danger">{trouble}</span>
+        if play.chosen is some(remark) {
+          " {commentary.standing(remark, play.game.board, play.street)}"
+        }
+      } else if play.chosen is some(remark) {
+        {commentary.standing(remark, play.game.board, play.street)}
       } else {
-        {introduction(play.street)}
+        {commentary.progress(play.game, play.street)}
       }
     </p>
     <div class="buttons">
@@ -43,33 +47,6 @@ pub view Guide(play: session, next: Address?) {
       }
     </div>
   </section>
-}
-
-fn introduction(street: Street) -> Text {
-  "{street.resident} signals five messages with her blinds, no two alike. Each neighbor counts only the windows they can see. Press a window to raise or lower its blind, until every remark is true."
-}
-
-fn congratulations(hints: Int, next: Address?) -> Text {
-  help = if hints == 0 { "without a hint" } else { "with {hints.with_noun("hint", "hints")}" }
-  outlook = match next {
-    none => "That's the last code on the last street."
-    some(address) if address.number == 1 =>
-      "Word has reached {address.street.title}, where the house has {address.street.width} windows."
-    else => "Of course, now that everyone knows it, she'll have to change it."
-  }
-
-  "You've worked out the whole code, {help}. {outlook}"
-}
-
-// Only says what the player could see for themselves, and so gives nothing away.
-fn trouble_in(game: Game) -> Text? {
-  if game.board.twins().first() is some(pair) {
-    return "“{pair.first.words}” and “{pair.second.words}” have the same blinds, and no two messages may."
-  }
-
-  broken = game.puzzle.remarks.count(remark => game.board.judge(remark) == :broken)
-  if broken == 0 { return none }
-  "Your table disagrees with {broken.with_noun("remark", "remarks")}."
 }
 
 fn next_request(play: session) -> Str {

@@ -1,5 +1,5 @@
 import test_tabs { css, open_tab }
-import ./pages { blind, cells_with, fill_in, first_answer, guide_text, shown_table }
+import ./pages { blind, cells_with, fill_in, first_answer, guide_text, remark, shown_table }
 
 with test_tabs
 
@@ -51,7 +51,7 @@ test "a hint names nobody when it's enough that no two messages are the same" {
 test "a hint points out a wrong blind that no remark has caught yet" {
   tab = open_tab("/")
   fill_in(tab, ["....", "....", "^..."])
-  expect guide_text(tab).starts_with("Mrs. Wren signals five messages")
+  expect guide_text(tab).starts_with("12 blinds to go.")
   tab.click("Hint")
   expect guide_text(tab)
     == "Before you ask anyone, check “Out of milk”. You have a blind wrong there."
@@ -98,4 +98,16 @@ test "a peek has the table to itself, and the hint's lights come back afterward"
   expect cells_with(tab, "counted").is_empty()
   tab.click("Plan")
   expect cells_with(tab, "counted") == ["well A", "well B", "tea A", "tea B"]
+}
+
+test "the guide sets a picked remark beside what the table has" {
+  tab = open_tab("/")
+  expect guide_text(tab).starts_with("Mrs. Wren signals five messages")
+  tab.click(remark(2, 3))
+  sighting = "Miss Pym sees two differences in B, C and D."
+  expect guide_text(tab) == "{sighting} Your table has none, with C and D still to compare."
+  fill_in(tab, ["....", "...v"])
+  expect guide_text(tab) == "{sighting} Your table has 1, at D, with C still to compare."
+  fill_in(tab, ["....", "..^.", "....", "....", "..^."])
+  expect guide_text(tab) == "Your table disagrees with 1 remark. {sighting} Your table has 1, at D."
 }

@@ -1,5 +1,6 @@
 // Puts windows and remarks into words.
-import ./remarks { Count }
+import ./remarks { Count, Remark }
+import ./streets { Street }
 import ./windows { Windows }
 
 // Joins words as in "A, B and C".
@@ -9,6 +10,15 @@ pub fn series(words: [Text]) -> Text {
 }
 
 pub fn letters(set: Windows) -> Text { series(windows.list(set).map(windows.letter)) }
+
+pub fn speaker_name(remark: Remark, street: Street) -> Text {
+  street.neighbors()[remark.speaker].name
+}
+
+pub fn sighting(remark: Remark, street: Street) -> Text {
+  differences = ["no difference", "one difference", "two differences"][remark.count]
+  "{speaker_name(remark, street)} sees {differences} in {letters(remark.view)}."
+}
 
 pub table likeness(count: Count) -> Str {
   0    => "look the same"
