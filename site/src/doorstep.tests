@@ -39,3 +39,11 @@ test "the player can walk to every doorstep, and back to the plan" {
   tab.click("Plan")
   expect tab.count(css(".plan")) == 1 and cells_with(tab, "unseen").is_empty()
 }
+
+// By hand, the tree at (272, 196) hides the front from 201.6 to 271.9 from Miss Pym's doorstep at
+// (324, 350). That covers window A, which runs from 215 to 245.
+test "a tree stands in front of just the stretch that it hides" {
+  tab = open_tab("/")
+  tab.click("Peek from Miss Pym's doorstep")
+  expect tab.count(css(".scene .crown[transform^='translate(236.7'][transform*='scale(1.75']")) == 1
+}

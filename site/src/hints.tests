@@ -1,4 +1,8 @@
-import ./code { Blind }
+import random
+import ./address { Address }
+import ./code { Blind, Message, Pair }
+import ./generator
+import ./windows
 import ./samples { board_of, says, small_answer, small_givens, small_remarks }
 
 const first_row_known = board_of(["^^^^", "....", "....", "....", "...."])
@@ -35,4 +39,62 @@ test "following the leads fills in each open blind of the answer" {
   leads = walk_through(small_givens, small_remarks)
   expect leads.size == 11
   expect leads.all(lead => small_answer.is_raised(lead.step.blind) == lead.step.is_raised)
+}
+
+// Lists each way to finish one row of the table.
+fn ways_to_finish(board: Board, message: Message) -> List<List<Bool>> {
+  var rows: List<List<Bool>> = [[]]
+  for window in 0..board.width {
+    choices: List<Bool> = match board.mark(Blind { message, window }) {
+      :raised => [true]
+      :lowered => [false]
+      :unknown => [true, false]
+    }
+
+    rows = rows.flat_map(row => choices.map(choice => row + [choice]))
+  }
+
+  rows
+}
+
+// This model tries every way to finish two rows, and shares none of the solver's reasoning.
+fn settles_a_blind(board: Board, heard: [Remark], pair: Pair) -> Bool {
+  var ways = List<List<Bool>>()
+  for first in ways_to_finish(board, pair.first) {
+    for second in ways_to_finish(board, pair.second) {
+      is_true = heard.all(remark => {
+        remark.pair != pair
+          or windows.list(remark.view).count(at => first[at] != second[at]) == remark.count
+      })
+
+      if is_true and first != second { ways.push(first + second) }
+    }
+  }
+
+  blinds = board.blinds().filter(blind => pair.has(blind.message))
+  for at, blind in blinds {
+    if board.mark(blind) == :unknown and ways.all(way => way[at] == ways[0][at]) { return true }
+  }
+
+  false
+}
+
+test "a lead names just as few neighbors as a search of every group finds" {
+  set_time_limit(120s)
+  puzzle = generator.generate(Address { street: :linden, number: each(1, 12, 25) })
+  var rng = random.new(7), reached = copy puzzle.givens
+  while find_lead(reached, puzzle.remarks) is some(lead) {
+    expect settles_a_blind(reached, lead.evidence(puzzle.remarks), lead.step.pair)
+    for group in 0..16 {
+      if group.count_ones() >= lead.size() { continue }
+      heard = puzzle.remarks.filter(remark => (group & (1 << remark.speaker)) != 0)
+      expect not code.pairs.any(pair => settles_a_blind(reached, heard, pair))
+    }
+
+    // The player mostly follows the lead, and now and then guesses some other blind right.
+    blind = if rng.below(5) > 0 { lead.step.blind } else { rng.sample(reached.blinds(), 1)[0] }
+    reached.set(blind, board.mark_for(puzzle.answer.is_raised(blind)))
+  }
+
+  expect reached.is_full()
 }
