@@ -57,13 +57,27 @@ pub fn Board.set(edit self, blind: Blind, mark: Mark) {
 
 // Whether the code is for this house, and agrees with every blind that's filled in.
 pub fn Board.fits(self, code: Code) -> Bool {
-  claim if result {
-    every blind: Blind {
-      @mark(blind) == :unknown or @mark(blind) == mark_for(code.is_raised(blind))
+  claim result == every blind: Blind { @allows(blind, code.is_raised(blind)) }
+
+  prove every message: Message {
+    if not @row_fits(message, code.raised(message)) {
+      any blind: Blind { not @allows(blind, code.is_raised(blind)) }
+    }
+  } by {
+    spec row = code.raised(message)
+    spec misfits = ((row ^ @raised.raised(message)) & @known_in(message)) | (row & ~@house())
+    if misfits != 0 {
+      spec blind = Blind { message, window: misfits.trailing_zeros() }
+      prove not @allows(blind, code.is_raised(blind))
     }
   }
 
   Message.all.all(message => @row_fits(message, code.raised(message)))
+}
+
+spec fn Board.allows(self, blind: Blind, is_raised: Bool) -> Bool {
+  if blind.window >= @width { return not is_raised }
+  @mark(blind) == :unknown or @mark(blind) == mark_for(is_raised)
 }
 
 fn Board.row_fits(self, message: Message, row: Windows) -> Bool {
@@ -107,7 +121,13 @@ pub proof fn covers_each_row(more: Board, less: Board) {
   }
 }
 
-pub fn Board.is_full(self) -> Bool { Message.all.all(message => @known_in(message) == @house()) }
+pub fn Board.is_full(self) -> Bool {
+  claim if result {
+    every blind: Blind { blind.window >= @width or @mark(blind) != :unknown }
+  }
+
+  Message.all.all(message => @known_in(message) == @house())
+}
 
 // A full table leaves room for only one code.
 pub proof fn full_board_fits_once(board: Board, one: Code, other: Code) {

@@ -36,7 +36,7 @@ pub fn find_lead(board: Board, all: [Remark]) -> Lead? {
 
   claim if result is none { solver.is_stuck(board, all) }
 
-  prove said_by(31, all) == all
+  prove said_by(0b11111, all) == all
   for size in 0..=remarks.max_neighbors {
     for group in 0..1 << remarks.max_neighbors {
       if group.count_ones() != size { continue }
