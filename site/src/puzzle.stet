@@ -38,7 +38,7 @@ pub fn Puzzle.of(views: [Windows], remarks: [Remark], givens: Board, answer: Cod
   prove every other: Board {
     if other.covers(reached) { other.is_full() }
   } by {
-    if other.covers(reached) { board.covers_each_row(other, reached) }
+    if other.covers(reached) { board.covering_a_full_board(other, reached) }
   }
 
   Puzzle { views, remarks, givens, answer }

@@ -208,5 +208,4 @@ proof fn step_stays_open(less: Board, more: Board, remarks: [Remark], step: Step
   }
 
   prove not forces(more, remarks, step.pair, step.blind.window)
-  prove not windows.has(half_known(more, step.pair), step.blind.window)
 }
