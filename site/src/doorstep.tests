@@ -22,7 +22,9 @@ test "a peek shows the player's own blinds, at only the windows that the neighbo
 test "a peek says which messages look alike from there" {
   tab = open_tab("/")
   tab.click("Mr. Okafor's house, which sees A and B")
-  fill_in(tab, ["....", "^...", "^^..", "....", "...."])
+
+  // Tea differs from the doctor at D, which he can't see.
+  fill_in(tab, ["....", "^..v", "^^..", "....", "...."])
   expect tab.is_visible("So far, nothing else in your table looks like “Out of milk” from here.")
   tab.click(role(:tab, "Come for tea"))
   expect tab.is_visible("By your table, “Come for tea” looks just like “Get a doctor” from here.")

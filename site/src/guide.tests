@@ -111,3 +111,13 @@ test "the guide sets a picked remark beside what the table has" {
   fill_in(tab, ["....", "..^.", "....", "....", "..^."])
   expect guide_text(tab) == "Your table disagrees with 1 remark. {sighting} Your table has 1, at D."
 }
+
+test "a hint can find that a window differs, and lower its blind" {
+  tab = open_tab("/")
+  fill_in(tab, [".v..", "^..."])
+  for _ in 0..3 { tab.click(css(".hint")) }
+  expect guide_text(tab)
+    == "Miss Pym sees two differences in B, C and D. Given your table, that can only mean C and D. So window D differs, and is lowered for “Come for tea”."
+  tab.click("Lower it")
+  expect shown_table(tab)[1] == "^v.v"
+}

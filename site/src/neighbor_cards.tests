@@ -30,6 +30,7 @@ test "picking a remark lights the blinds that it counts, and shows who else spea
   tab = open_tab("/")
   tab.click(remark(2, 2))
   expect cells_with(tab, "counted") == ["well B", "well C", "well D", "cat B", "cat C", "cat D"]
+  expect tab.texts(css("tbody .aside th")) == ["Come for tea", "Out of milk", "Get a doctor"]
   expect tab.texts(css("tfoot .neighbor-1 .tally")) == ["2 differ"]
   expect tab.texts(css(".tally")) == ["2 differ", "1 differs"]
   tab.click(remark(2, 2))
