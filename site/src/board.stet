@@ -1,6 +1,6 @@
 // A table of messages against windows that's only partly filled in.
 import ./code { Blind, Code, Message, Pair }
-import ./remarks { Remark }
+import ./remarks { Count, Remark }
 import ./windows { Window, Windows }
 
 pub type Mark = unknown | raised | lowered
@@ -122,8 +122,18 @@ pub proof fn covers_each_row(more: Board, less: Board) {
 }
 
 pub fn Board.is_full(self) -> Bool {
-  claim if result {
-    every blind: Blind { blind.window >= @width or @mark(blind) != :unknown }
+  claim result == every blind: Blind { blind.window >= @width or @mark(blind) != :unknown }
+
+  prove every message: Message {
+    if @known_in(message) != @house() {
+      any blind: Blind { blind.window < @width and @mark(blind) == :unknown }
+    }
+  } by {
+    spec open = @house() & ~@known_in(message)
+    if open != 0 {
+      spec blind = Blind { message, window: open.trailing_zeros() }
+      prove blind.window < @width and @mark(blind) == :unknown
+    }
   }
 
   Message.all.all(message => @known_in(message) == @house())
@@ -149,6 +159,11 @@ pub proof fn full_board_fits_once(board: Board, one: Code, other: Code) {
 // Returns the windows that are filled in for both messages.
 pub fn Board.compared(self, pair: Pair) -> Windows {
   @known_in(pair.first) & @known_in(pair.second)
+}
+
+// Returns the windows of a view that aren't yet filled in for both messages.
+pub fn Board.left_to_compare(self, pair: Pair, view: Windows) -> Windows {
+  view & @house() & ~@compared(pair)
 }
 
 // Returns the windows at which the two messages are already known to differ.
@@ -190,25 +205,47 @@ pub proof fn knowing_more_narrows(more: Board, less: Board, code: Code, pair: Pa
   )
 }
 
+// Finishes the table so that a pair differs at just these windows. Where that leaves a choice, the
+// first message has the blinds in `free` raised.
+pub spec fn Board.finished(self, pair: Pair, differences: Windows, free: Windows) -> Code {
+  (first, second) = (@known_in(pair.first), @known_in(pair.second))
+  row = (@raised.raised(pair.first) & first)
+    | ((@raised.raised(pair.second) ^ differences) & second & ~first)
+    | (free & @house() & ~first & ~second)
+
+  var made = Code { rows: [0; 5] }
+  for index in 0..5 { made.rows[index] = @raised.rows[index] & @house() }
+  made.rows[Int(pair.first)] = row
+  made.rows[Int(pair.second)] = row ^ differences
+  made
+}
+
+// A pair can differ in any way that the table hasn't already ruled out.
+pub proof fn can_be_finished(board: Board, pair: Pair, differences: Windows, free: Windows) {
+  require windows.is_within(differences, board.house())
+  require (differences & board.compared(pair)) == board.differences(pair)
+  claim board.fits(board.finished(pair, differences, free))
+  claim board.finished(pair, differences, free).differences(pair) == differences
+}
+
 pub type Verdict = open | kept | broken
 
-// Says how a remark stands. It's open for as long as a blind that it counts could still change
+// Says how a remark stands. It's open for just as long as a blind that it counts could still change
 // that.
 pub fn Board.judge(self, remark: Remark) -> Verdict {
-  claim if result == :kept {
-    every code: Code {
-      if @fits(code) { remark.is_true_of(code) }
-    }
+  claim (result == :kept) == every code: Code {
+    if @fits(code) { remark.is_true_of(code) }
   }
 
-  claim if result == :broken {
-    every code: Code {
-      if @fits(code) { not remark.is_true_of(code) }
-    }
+  claim (result == :broken) == every code: Code {
+    if @fits(code) { not remark.is_true_of(code) }
   }
+
+  // Nobody who has filled in the whole table is left without a tick or a cross.
+  claim if @is_full() { result != :open }
 
   found = windows.count(@differences(remark.pair) & remark.view)
-  left = windows.count(~@compared(remark.pair) & remark.view)
+  left = windows.count(@left_to_compare(remark.pair, remark.view))
   prove every code: Code {
     if @fits(code) {
       found <= windows.count(code.differences(remark.pair) & remark.view) <= found + left
@@ -217,13 +254,22 @@ pub fn Board.judge(self, remark: Remark) -> Verdict {
     count_is_bounded(self, code, remark)
   }
 
+  proof count_can_be(self, remark, 0)
+  if left > 0 {
+    proof count_can_be(self, remark, 1)
+  }
+
+  if left > 1 {
+    proof count_can_be(self, remark, 2)
+  }
+
   if found > remark.count or found + left < remark.count { return :broken }
   if left == 0 { :kept } else { :open }
 }
 
 proof fn count_is_bounded(board: Board, code: Code, remark: Remark) {
   spec found = windows.count(board.differences(remark.pair) & remark.view)
-  spec left = windows.count(~board.compared(remark.pair) & remark.view)
+  spec left = windows.count(board.left_to_compare(remark.pair, remark.view))
   claim if board.fits(code) {
     found <= windows.count(code.differences(remark.pair) & remark.view) <= found + left
   }
@@ -231,11 +277,61 @@ proof fn count_is_bounded(board: Board, code: Code, remark: Remark) {
   if board.fits(code) { shows_true_differences(board, code, remark.pair) }
 }
 
+// The windows that are left to compare can supply any number of differences that there's room for.
+proof fn count_can_be(board: Board, remark: Remark, more: Count) {
+  spec found = windows.count(board.differences(remark.pair) & remark.view)
+  spec open = board.left_to_compare(remark.pair, remark.view)
+
+  require more <= windows.count(open)
+
+  claim any code: Code {
+    board.fits(code) and windows.count(code.differences(remark.pair) & remark.view) == found + more
+  }
+
+  spec added = windows.leftmost(open, more)
+  spec differences = board.differences(remark.pair) | added
+  windows.counts_add_up(board.differences(remark.pair), added, remark.view)
+  can_be_finished(board, remark.pair, differences, 0)
+  spec code = board.finished(remark.pair, differences, 0)
+  prove board.fits(code)
+    and windows.count(code.differences(remark.pair) & remark.view) == found + more
+}
+
 // Returns the pairs of messages that are filled in, and are the same, at every window of a view.
 pub fn Board.lookalikes(self, view: Windows) -> List<Pair> {
+  claim every pair: Pair { result.has(pair) == @looks_alike(pair, view) }
+
+  prove every pair: Pair {
+    @looks_alike(pair, view)
+      == (windows.is_within(view, @compared(pair)) and (@differences(pair) & view) == 0)
+  } by {
+    spec unlike = view & (~@compared(pair) | @differences(pair))
+    if unlike != 0 {
+      prove not @is_alike_at(pair, unlike.trailing_zeros())
+      prove windows.has(view, unlike.trailing_zeros())
+    }
+  }
+
   code.pairs.filter(
     pair => windows.is_within(view, @compared(pair)) and (@differences(pair) & view) == 0
   )
 }
 
-pub fn Board.twins(self) -> List<Pair> { @lookalikes(@house()) }
+spec fn Board.looks_alike(self, pair: Pair, view: Windows) -> Bool {
+  every window: Window {
+    if windows.has(view, window) { @is_alike_at(pair, window) }
+  }
+}
+
+spec fn Board.is_alike_at(self, pair: Pair, window: Window) -> Bool {
+  mark = @mark(Blind { message: pair.first, window })
+  mark != :unknown and mark == @mark(Blind { message: pair.second, window })
+}
+
+pub fn Board.twins(self) -> List<Pair> {
+  claim every pair: Pair {
+    result.has(pair) == @looks_alike(pair, windows.first(@width))
+  }
+
+  @lookalikes(@house())
+}

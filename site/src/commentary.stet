@@ -30,7 +30,7 @@ pub fn trouble(game: Game) -> Text? {
 // Sets what a neighbor counts beside what the table has.
 pub fn standing(remark: Remark, board: Board, street: Street) -> Text {
   found = board.differences(remark.pair) & remark.view
-  open = ~board.compared(remark.pair) & remark.view
+  open = board.left_to_compare(remark.pair, remark.view)
   shown = if found == 0 { "none" } else { "{windows.count(found)}, at {wording.letters(found)}" }
   rest = if open == 0 { "" } else { ", with {wording.letters(open)} still to compare" }
   "{wording.sighting(remark, street)} Your table has {shown}{rest}."

@@ -22,6 +22,22 @@ pub proof fn overlap_is_within(a: Windows, b: Windows, around_a: Windows, around
   } by bits
 }
 
+// Keeps this many windows of a set, from the left.
+pub spec fn leftmost(set: Windows, how_many: Int) -> Windows {
+  claim is_within(result, set)
+  claim if 0 <= how_many <= count(set) { count(result) == how_many }
+
+  if how_many <= 0 or set == 0 { return 0 }
+  next = only(set.trailing_zeros())
+  next | leftmost(set & ~next, how_many - 1)
+}
+
+pub proof fn counts_add_up(some_windows: Windows, others: Windows, view: Windows) {
+  claim if (some_windows & others) == 0 and is_within(others, view) {
+    count((some_windows | others) & view) == count(some_windows & view) + count(others)
+  } by bits
+}
+
 // Returns every window of a house that has this many.
 pub fn first(how_many: Int) -> Windows {
   require 0 <= how_many <= max_windows
