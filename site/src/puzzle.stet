@@ -12,6 +12,12 @@ pub type Puzzle {
   pub readonly givens: Board,
   pub readonly answer: Code,
 }
+  // Each neighbor sees some of the house's windows, and not all of them.
+  claim every view in @views {
+    view != 0 and view != @givens.house() and windows.is_within(view, @givens.house())
+  }
+  // A hint names a neighbor for each remark that it uses, so a repeat would name someone twice.
+  claim remarks.has_no_repeats(@remarks)
   claim every remark in @remarks { @views.get(remark.speaker) == remark.view }
   claim is_solution(@answer, @givens, @remarks)
   claim every code: Code {
@@ -23,10 +29,20 @@ pub type Puzzle {
   }
 
 // Returns none unless the answer keeps the rules, and the solver can reach it from the givens.
-pub fn Puzzle.of(views: [Windows], remarks: [Remark], givens: Board, answer: Code) -> Puzzle? {
-  if not remarks.all(remark => views.get(remark.speaker) == remark.view) { return none }
-  if not is_solution(answer, givens, remarks) { return none }
-  reached = solver.solve(givens, remarks)
+pub fn Puzzle.of(views: [Windows], said: [Remark], givens: Board, answer: Code) -> Puzzle? {
+  claim if result is some(made) {
+    made.views == views and made.remarks == said and made.givens == givens and made.answer == answer
+  }
+
+  house = givens.house()
+  if not views.all(view => view != 0 and view != house and windows.is_within(view, house)) {
+    return none
+  }
+
+  if not remarks.has_no_repeats(said) { return none }
+  if not said.all(remark => views.get(remark.speaker) == remark.view) { return none }
+  if not is_solution(answer, givens, said) { return none }
+  reached = solver.solve(givens, said)
   if not reached.is_full() { return none }
 
   prove every code: Code {
@@ -41,5 +57,5 @@ pub fn Puzzle.of(views: [Windows], remarks: [Remark], givens: Board, answer: Cod
     if other.covers(reached) { board.covering_a_full_board(other, reached) }
   }
 
-  Puzzle { views, remarks, givens, answer }
+  Puzzle { views, remarks: said, givens, answer }
 }

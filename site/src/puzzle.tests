@@ -19,3 +19,14 @@ test "a puzzle is refused if two messages use the same blinds" {
   givens = board_of(["^vv", "^v^", "v^v", "v^^", "^vv"])
   expect Puzzle.of(small_views, [], givens, code_of(["A", "AC", "B", "BC", "A"])) is none
 }
+
+test "a puzzle is refused if a neighbor says the same thing twice" {
+  repeated = small_remarks + [small_remarks[each(0..small_remarks.size)]]
+  expect Puzzle.of(small_views, repeated, small_givens, small_answer) is none
+}
+
+test "a puzzle is refused if someone sees no window, all of them, or one that isn't there" {
+  (view, is_fair) = each(("AC", true), ("", false), ("ABC", false), ("CD", false))
+  made = Puzzle.of(small_views + [windows.named(view)], small_remarks, small_givens, small_answer)
+  expect (made is not none) == is_fair
+}

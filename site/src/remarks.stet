@@ -45,6 +45,23 @@ pub proof fn hidden_windows_never_count(remark: Remark, code: Code, other: Code)
   claim remark.is_true_of(code) == remark.is_true_of(other)
 }
 
+// Whether no neighbor speaks twice of the same two messages.
+pub fn has_no_repeats(all: [Remark]) -> Bool {
+  claim result == every later in 0..all.size {
+    every earlier in 0..later {
+      all[earlier].speaker != all[later].speaker or all[earlier].pair != all[later].pair
+    }
+  }
+
+  for index, remark in all {
+    if all[..index].any(other => other.speaker == remark.speaker and other.pair == remark.pair) {
+      return false
+    }
+  }
+
+  true
+}
+
 // Returns all that could truly be said by neighbors who have these views.
 pub fn true_remarks(answer: Code, views: [Windows]) -> List<Remark> {
   require views.size <= max_neighbors

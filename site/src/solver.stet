@@ -1,6 +1,6 @@
 // Works out blinds as a person would, by comparing two messages at a time. It never guesses.
 import ./board { Board }
-import ./code { Blind, Code, Pair }
+import ./code { Blind, Code, Message, Pair }
 import ./remarks { Remark }
 import ./windows { Window, Windows }
 
@@ -9,6 +9,14 @@ pub data Step { pair: Pair, blind: Blind, is_raised: Bool }
 
 // Whether a code keeps all the rules of a puzzle.
 pub fn is_solution(code: Code, board: Board, remarks: [Remark]) -> Bool {
+  // The other claims lean on this function, so this one keeps it to the rules and to no others.
+  claim result
+    == (board.fits(code)
+      and (every a: Message {
+        every b: Message { a == b or code.raised(a) != code.raised(b) }
+      })
+      and every remark in remarks { remark.is_true_of(code) })
+
   board.fits(code) and code.is_unambiguous() and remarks.all(remark => remark.is_true_of(code))
 }
 
