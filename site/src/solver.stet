@@ -30,11 +30,12 @@ pub fn could_differ_at(board: Board, remarks: [Remark], pair: Pair, differences:
 
 // No solution is ruled out by looking at only two of its messages.
 proof fn solutions_are_possible(code: Code, start: Board, remarks: [Remark], pair: Pair) {
-  claim if is_solution(code, start, remarks) {
+  claim if is_solution(code, start, remarks) { suits(code, start, remarks, pair) }
+  claim if suits(code, start, remarks, pair) {
     could_differ_at(start, remarks, pair, code.differences(pair))
   }
 
-  if is_solution(code, start, remarks) { board.shows_true_differences(start, code, pair) }
+  if start.fits(code) { board.shows_true_differences(start, code, pair) }
 }
 
 // Lists the sets of windows at which a pair could differ.
@@ -83,11 +84,27 @@ spec fn must_be(
   }
 }
 
-// A step is sound if it fills in a new blind, and does so as every solution has it.
-pub spec fn is_sound(step: Step, board: Board, remarks: [Remark]) -> Bool {
+// Whether a code keeps the rules, for someone who looks at only these two of its messages.
+pub spec fn suits(code: Code, board: Board, remarks: [Remark], pair: Pair) -> Bool {
+  board.fits(code)
+    and code.raised(pair.first) != code.raised(pair.second)
+    and every remark in remarks { remark.pair != pair or remark.is_true_of(code) }
+}
+
+// Whether a step fills in a new blind in the only way that suits its pair. This says what can be
+// worked out from two messages without saying how, so that it can judge the solver.
+pub spec fn follows(step: Step, board: Board, remarks: [Remark]) -> Bool {
   step.blind.window < board.width
     and board.mark(step.blind) == :unknown
     and step.pair.has(step.blind.message)
+    and every code: Code {
+      if suits(code, board, remarks, step.pair) { code.is_raised(step.blind) == step.is_raised }
+    }
+}
+
+// A step is sound if it fills in a new blind, and does so as every solution has it.
+pub spec fn is_sound(step: Step, board: Board, remarks: [Remark]) -> Bool {
+  follows(step, board, remarks)
     and forces(board, remarks, step.pair, step.blind.window)
     and every code: Code {
       if is_solution(code, board, remarks) { code.is_raised(step.blind) == step.is_raised }
@@ -127,7 +144,7 @@ fn copy_across(board: Board, remarks: [Remark], pair: Pair, window: Window, diff
   claim is_sound(result, board, remarks)
 
   prove every code: Code {
-    if is_solution(code, board, remarks) { windows.has(code.differences(pair), window) == differs }
+    if suits(code, board, remarks, pair) { windows.has(code.differences(pair), window) == differs }
   } by {
     solutions_are_possible(code, board, remarks, pair)
   }
@@ -153,6 +170,51 @@ pub spec fn is_stuck(board: Board, remarks: [Remark]) -> Bool {
   every pair: Pair {
     every window: Window { not forces(board, remarks, pair, window) }
   }
+}
+
+// The solver misses nothing that can be worked out from two messages, unless no code suits them.
+pub proof fn stuck_means_nothing_follows(start: Board, remarks: [Remark], code: Code, step: Step) {
+  require is_stuck(start, remarks) and suits(code, start, remarks, step.pair)
+  claim not follows(step, start, remarks)
+
+  spec (pair, window) = (step.pair, step.blind.window)
+  if not follows(step, start, remarks) { return }
+  if windows.has(half_known(start, pair), window) {
+    // The pair can differ there or not, and one of those gives the blind the other way.
+    spec other = Blind { message: pair.other(step.blind.message), window }
+    spec differs = (start.mark(other) == :raised) != step.is_raised
+    prove every set: Windows {
+      if could_differ_at(start, remarks, pair, set) { windows.has(set, window) == differs }
+    } by {
+      possibilities_are_real(start, remarks, pair, set, 0)
+      spec finished = start.finished(pair, set, 0)
+      prove finished.is_raised(step.blind) == step.is_raised
+      prove finished.is_raised(other) == (start.mark(other) == :raised)
+    }
+
+    prove forces(start, remarks, pair, window)
+  } else {
+    // Neither message has that blind yet, so both can be turned over together.
+    solutions_are_possible(code, start, remarks, pair)
+    possibilities_are_real(start, remarks, pair, code.differences(pair), 0)
+    possibilities_are_real(start, remarks, pair, code.differences(pair), 255)
+    prove start.finished(pair, code.differences(pair), 0).is_raised(step.blind)
+      != start.finished(pair, code.differences(pair), 255).is_raised(step.blind)
+  }
+}
+
+proof fn possibilities_are_real(
+  start: Board,
+  remarks: [Remark],
+  pair: Pair,
+  set: Windows,
+  free: Windows,
+) {
+  require could_differ_at(start, remarks, pair, set)
+  claim suits(start.finished(pair, set, free), start, remarks, pair)
+  claim start.finished(pair, set, free).differences(pair) == set
+
+  board.can_be_finished(start, pair, set, free)
 }
 
 // Whether a player has filled in more than `start`, with no mistake, and can't get any further.
