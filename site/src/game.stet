@@ -65,6 +65,16 @@ pub fn Game.hint(self) -> Hint? {
       and hints.find_lead(@board, @puzzle.remarks) == lead
   }
 
+  // Nobody is led on from a wrong blind.
+  claim if result is some(:lead(_)) {
+    every blind: Blind { not @is_wrong(blind) }
+  }
+
+  // The neighbors whom the player is told to ask are enough, and fewer would get nowhere.
+  claim if result is some(:lead(lead)) {
+    hints.are_fewest_for(lead.step, lead.evidence(@puzzle.remarks), @board, @puzzle.remarks)
+  }
+
   if @board.disagreement(@puzzle.answer) is some(blind) { return :mistake(blind) }
   prove Board(@board.width).fits(@puzzle.answer)
   prove @board.fits(@puzzle.answer) and @board.covers(@puzzle.givens)
@@ -74,6 +84,7 @@ pub fn Game.hint(self) -> Hint? {
 
   lead = try hints.find_lead(@board, @puzzle.remarks)
   prove solver.is_solution(@puzzle.answer, @board, hints.said_by(lead.group, @puzzle.remarks))
+  proof hints.evidence_is_fewest(lead, @board, @puzzle.remarks, @puzzle.answer)
   :lead(lead)
 }
 

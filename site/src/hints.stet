@@ -1,5 +1,6 @@
 // Finds the fewest neighbors whose remarks force another blind.
 import ./board { Board }
+import ./code { Code }
 import ./remarks { Remark, Speaker }
 import ./solver { Step }
 
@@ -18,8 +19,15 @@ pub data Lead { group: Group, step: Step }
 
 pub fn Lead.size(self) -> Int { @group.count_ones() }
 
-// Returns the remarks that the player has to put together.
+// Returns the remarks that the player has to put together. A hint names the speaker of each.
 pub fn Lead.evidence(self, all: [Remark]) -> List<Remark> {
+  claim every remark: Remark {
+    result.has(remark)
+      == (all.has(remark) and is_in(@group, remark.speaker) and remark.pair == @step.pair)
+  }
+
+  claim if remarks.has_no_repeats(all) { result.all_distinct(remark => remark.speaker) }
+
   said_by(@group, all).filter(remark => remark.pair == @step.pair)
 }
 
@@ -38,7 +46,15 @@ pub fn find_lead(board: Board, all: [Remark]) -> Lead? {
 
   prove said_by(0b11111, all) == all
   for size in 0..=remarks.max_neighbors {
+    invariant every tried: Group {
+      tried.count_ones() >= size or solver.is_stuck(board, said_by(tried, all))
+    }
+
     for group in 0..1 << remarks.max_neighbors {
+      invariant every tried: Group {
+        tried.count_ones() != size or tried >= group or solver.is_stuck(board, said_by(tried, all))
+      }
+
       if group.count_ones() != size { continue }
       if solver.next_step(board, said_by(group, all)) is some(step) { return Lead { group, step } }
     }
@@ -56,4 +72,77 @@ pub fn walk_through(start: Board, all: [Remark]) -> List<Lead> {
   }
 
   leads
+}
+
+// Counts the neighbors who made these remarks.
+spec fn voices(heard: [Remark]) -> Int {
+  var count = 0
+  for speaker in 0..remarks.max_neighbors {
+    if heard.any(remark => remark.speaker == speaker) { count += 1 }
+  }
+
+  count
+}
+
+// Whether a step follows from the quoted remarks, and no step at all follows from fewer neighbors.
+// This doesn't depend on how a group is kept, or on how the solver reasons.
+pub spec fn are_fewest_for(step: Step, quoted: [Remark], board: Board, all: [Remark]) -> Bool {
+  (every remark in quoted { all.has(remark) and remark.pair == step.pair })
+    and quoted.all_distinct(remark => remark.speaker)
+    and solver.follows(step, board, quoted)
+    and every heard: List<Remark> {
+      if heard.all(remark => all.has(remark)) and voices(heard) < voices(quoted) {
+        every other: Step { not solver.follows(other, board, heard) }
+      }
+    }
+}
+
+// The claims of `find_lead` are about a group. This carries them over to the remarks that are
+// quoted.
+pub proof fn evidence_is_fewest(lead: Lead, board: Board, all: [Remark], answer: Code) {
+  require find_lead(board, all) == lead
+  require remarks.has_no_repeats(all) and solver.is_solution(answer, board, all)
+  claim are_fewest_for(lead.step, lead.evidence(all), board, all)
+
+  spec quoted = lead.evidence(all)
+  prove every code: Code {
+    if solver.suits(code, board, quoted, lead.step.pair) {
+      solver.suits(code, board, said_by(lead.group, all), lead.step.pair)
+    }
+  }
+
+  group_has_its_voices(lead.group, quoted)
+  prove every heard: List<Remark> {
+    if heard.all(remark => all.has(remark)) and voices(heard) < voices(quoted) {
+      every other: Step { not solver.follows(other, board, heard) }
+    }
+  } by {
+    spec group = group_of(heard)
+    prove solver.is_stuck(board, said_by(group, all))
+    solver.nothing_follows_from_less(board, said_by(group, all), heard, answer)
+  }
+}
+
+proof fn group_has_its_voices(group: Group, heard: [Remark]) {
+  require every remark in heard { is_in(group, remark.speaker) }
+  claim voices(heard) <= group.count_ones()
+
+  prove group.count_ones()
+    == (group & 1)
+      + ((group >> 1) & 1)
+      + ((group >> 2) & 1)
+      + ((group >> 3) & 1)
+      + ((group >> 4) & 1) by bits
+}
+
+spec fn group_of(heard: [Remark]) -> Group {
+  claim result.count_ones() == voices(heard)
+  claim every remark in heard { is_in(result, remark.speaker) }
+
+  var group = 0
+  for speaker in 0..remarks.max_neighbors {
+    if heard.any(remark => remark.speaker == speaker) { group += 1 << speaker }
+  }
+
+  group
 }

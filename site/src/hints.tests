@@ -20,6 +20,21 @@ test "a lead names the two neighbors whose views overlap, and leaves out the oth
   expect lead.step.blind == Blind { message: :tea, window: 2 } and not lead.step.is_raised
 }
 
+// With one difference in each of AB, BC and ACD, either B differs and so does D, or both A and C
+// do, which is one too many for the third neighbor.
+test "a lead names three neighbors if no two are enough" {
+  all: List<Remark> = [
+    says(0, "AB", :well, :tea, 1),
+    says(1, "AB", :well, :cat, 1),
+    says(2, "BC", :well, :tea, 1),
+    says(4, "ACD", :well, :tea, 1),
+  ]
+
+  lead = find_lead(first_row_known, all) else panic("there's a lead")
+  expect lead.evidence(all) == [all[0], all[2], all[3]] and lead.size() == 3
+  expect lead.step.blind == Blind { message: :tea, window: 0 } and lead.step.is_raised
+}
+
 test "one neighbor is preferred to two, even for a later blind" {
   all = overlapping + [says(3, "D", :well, :doctor, 0)]
   lead = find_lead(first_row_known, all) else panic("there's a lead")

@@ -172,8 +172,28 @@ pub spec fn is_stuck(board: Board, remarks: [Remark]) -> Bool {
   }
 }
 
+// Where the solver is stuck, nothing follows from the remarks or from any part of them.
+pub proof fn nothing_follows_from_less(
+  board: Board,
+  remarks: [Remark],
+  part: [Remark],
+  answer: Code,
+) {
+  require is_stuck(board, remarks) and is_solution(answer, board, remarks)
+  require every remark in part { remarks.has(remark) }
+  claim every step: Step { not follows(step, board, part) }
+
+  prove every step: Step { not follows(step, board, part) } by {
+    solutions_are_possible(answer, board, remarks, step.pair)
+    stuck_means_nothing_follows(board, remarks, answer, step)
+    prove every code: Code {
+      if suits(code, board, remarks, step.pair) { suits(code, board, part, step.pair) }
+    }
+  }
+}
+
 // The solver misses nothing that can be worked out from two messages, unless no code suits them.
-pub proof fn stuck_means_nothing_follows(start: Board, remarks: [Remark], code: Code, step: Step) {
+proof fn stuck_means_nothing_follows(start: Board, remarks: [Remark], code: Code, step: Step) {
   require is_stuck(start, remarks) and suits(code, start, remarks, step.pair)
   claim not follows(step, start, remarks)
 
