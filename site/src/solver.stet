@@ -29,7 +29,7 @@ pub fn could_differ_at(board: Board, remarks: [Remark], pair: Pair, differences:
 }
 
 // No solution is ruled out by looking at only two of its messages.
-proof fn solutions_are_possible(code: Code, start: Board, remarks: [Remark], pair: Pair) {
+pub proof fn solutions_are_possible(code: Code, start: Board, remarks: [Remark], pair: Pair) {
   claim if is_solution(code, start, remarks) { suits(code, start, remarks, pair) }
   claim if suits(code, start, remarks, pair) {
     could_differ_at(start, remarks, pair, code.differences(pair))
@@ -223,7 +223,8 @@ proof fn stuck_means_nothing_follows(start: Board, remarks: [Remark], code: Code
   }
 }
 
-proof fn possibilities_are_real(
+// Each way that a pair could differ is how it does in some code that suits it.
+pub proof fn possibilities_are_real(
   start: Board,
   remarks: [Remark],
   pair: Pair,

@@ -47,6 +47,9 @@ pub fn first(how_many: Int) -> Windows {
 }
 
 pub fn list(set: Windows) -> List<Window> {
+  claim every window: Window { result.has(window) == has(set, window) }
+  claim every index in 1..result.size { result[index - 1] < result[index] }
+
   var found = List<Window>()
   for window in 0..max_windows {
     if has(set, window) { found.push(window) }

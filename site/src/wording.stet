@@ -5,6 +5,8 @@ import ./windows { Windows }
 
 // Joins words as in "A, B and C".
 pub fn series(words: [Text]) -> Text {
+  claim every word in words { result.contains(word) }
+
   last = words.last() else return ""
   if words.size == 1 { last } else { "{words[..words.size - 1].join(", ")} and {last}" }
 }
@@ -16,6 +18,8 @@ pub fn speaker_name(remark: Remark, street: Street) -> Text {
 }
 
 pub fn sighting(remark: Remark, street: Street) -> Text {
+  claim result.contains(speaker_name(remark, street))
+
   differences = ["no difference", "one difference", "two differences"][remark.count]
   "{speaker_name(remark, street)} sees {differences} in {letters(remark.view)}."
 }
