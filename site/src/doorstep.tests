@@ -1,5 +1,7 @@
 import test_tabs { css, open_tab, role }
-import ./pages { blind, cells_with, fill_in, remark, shown_scene }
+import ./code { Message }
+import ./streets { Street }
+import ./pages { blind, cells_with, fill_in, middle_of, remark, shown_scene, shown_table, views_on }
 
 with test_tabs
 
@@ -42,10 +44,106 @@ test "the player can walk to every doorstep, and back to the plan" {
   expect tab.count(css(".plan")) == 1 and cells_with(tab, "unseen").is_empty()
 }
 
+test "the next door after the last is the first, however long the street" {
+  street = Street.all[each(0..4)]
+  tab = open_tab("/?street={street.name}&code=1")
+  for neighbor in street.neighbors() + [street.neighbors()[0]] {
+    tab.press("p")
+    expect tab.is_visible("From {neighbor.name}'s doorstep")
+  }
+}
+
 // By hand, the tree at (272, 196) hides the front from 201.6 to 271.9 from Miss Pym's doorstep at
 // (324, 350). That covers window A, which runs from 215 to 245.
 test "a tree stands in front of just the stretch that it hides" {
   tab = open_tab("/")
   tab.click("Peek from Miss Pym's doorstep")
   expect tab.count(css(".scene .crown[transform^='translate(236.7'][transform*='scale(1.75']")) == 1
+}
+
+// No two rows or columns of this are alike, so a blind that's drawn in the wrong place shows.
+const scribbles: List<Text> = ["^v.^^v.", "v^^.v^v", ".^vv.^^", "v.^v^.v", "vv^.^^^"]
+
+test "on every street, a peek shows each window in view as the table has it, and no other" {
+  set_time_limit(120s)
+  street = Street.all[each(0..4)]
+  tab = open_tab("/?street={street.name}&code=1")
+  fill_in(tab, scribbles.map(row => row.first_bytes(street.width)))
+  rows = shown_table(tab)
+  for speaker, view in views_on(street) {
+    tab.click("Peek from {street.neighbors()[speaker].name}'s doorstep")
+    expect tab.texts(css(".scene g[class^='at-'] > text")).join("") == view
+    expect tab.count(css(".scene .window")) == view.size
+    for letter in view.bytes {
+      left = middle_of(letter, street) - 17
+      expect tab.count(css(".scene .at-{letter - 'A'}[transform^='translate({left} ']")) == 1
+    }
+
+    hidden = "ABCDEFG".bytes[..street.width].filter(letter => not view.has(letter))
+    expect cells_with(tab, "unseen")
+      == Message.all.flat_map(message => hidden.map(letter => "{message.name} {Char(letter)}"))
+
+    for index, message in Message.all {
+      tab.click(role(:tab, message.words))
+      var expected = "", described = List<Text>()
+      for window, mark in rows[index].bytes {
+        letter = u8('A' + window)
+        expected.push(if view.has(letter) { mark } else { ' ' })
+        if view.has(letter) { described.push("{Char(letter)} {word_for(mark)}") }
+      }
+
+      expect shown_scene(tab) == expected
+      expect tab.name_of(css(".scene")).replace(" and ", ", ")
+        == "{message.words}: {described.join(", ")}"
+    }
+  }
+}
+
+table word_for(mark: u8) -> Str {
+  '^'  => "raised"
+  'v'  => "lowered"
+  else => "unknown"
+}
+
+test "a peek's caption goes by all the windows in view, on the widest house too" {
+  tab = open_tab("/?street=juniper&code=1")
+  caption = css(".caption")
+  tab.click("Ms. Rossi's house, which sees A, B, F and G")
+  expect tab.texts(caption) == ["Your table doesn't have A and F for “All is well” yet."]
+
+  // Tea differs from the other two at G, and the cat from both at D, which she can't see.
+  fill_in(tab, ["^....v.", "^v.^.vv", ".......", "^v...v^"])
+  expect tab.texts(caption)
+    == ["By your table, “Cat is out” looks just like “All is well” from here."]
+  fill_in(tab, [".......", "......^"])
+  expect tab.texts(caption)
+    == ["By your table, “Come for tea” looks just like “All is well” and “Cat is out” from here."]
+}
+
+// This one measures what Chromium draws, so a slip in the styles or the view box shows too.
+test "a window in view is inside the picture and clear of the trees, and the rest are behind them" {
+  set_time_limit(120s)
+  street = Street.all[each(0..4)]
+  tab = open_tab("/?street={street.name}&code=1")
+  for speaker, view in views_on(street) {
+    tab.click("Peek from {street.neighbors()[speaker].name}'s doorstep")
+    picture = tab.bounding_box(css(".scene"))
+    frames = tab.bounding_boxes(css(".scene .frame"))
+    expect frames.size == view.size
+    expect frames.all(
+      frame => picture.x < frame.x and frame.x + frame.width < picture.x + picture.width
+    )
+
+    // The middle of a crown is three quarters as wide as its leaves reach.
+    crowns = tab.bounding_boxes(css(".scene .leaves[r='15']"))
+    spacing = (frames[1].x - frames[0].x) / F64(view[1] - view[0])
+    for letter in "ABCDEFG".bytes[..street.width] {
+      left = frames[0].x + spacing * F64(Int(letter) - view[0])
+      for x in [left, left + frames[0].width] {
+        is_covered =
+          crowns.any(crown => (crown.x + crown.width / 2.0 - x).abs() < crown.width / 1.5)
+        expect is_covered != view.has(letter)
+      }
+    }
+  }
 }

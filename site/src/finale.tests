@@ -1,5 +1,6 @@
 import test_tabs { css, open_tab, role, wait }
 import ./address { Address }
+import ./code { Message }
 import ./generator
 import ./streets { Street }
 import ./windows { Windows }
@@ -50,4 +51,22 @@ test "the last code of a street leads to the next street, and the very last lead
   fill_in(tab, answer.rows.map(row => row_of(row, street.width)))
   expect tab.is_visible("Next code") == has_next
   expect guide_text(tab).contains("Linden Green, where the house has 5 windows") == has_next
+}
+
+test "the ending shows every window of each signal, on the widest house too" {
+  tab = open_tab("/?street=juniper&code=2")
+  rows = generator.generate(Address { street: :juniper, number: 2 }).answer.rows
+    .map(row => row_of(row, 7))
+  fill_in(tab, rows)
+  wait(10s)
+  for index, message in Message.all {
+    tab.click(role(:tab, message.words))
+    expect shown_scene(tab) == rows[index]
+  }
+
+  // A peek still has its trees, and leads back to the ending, where she begins again.
+  tab.click("Peek from Mr. Lund's doorstep")
+  expect shown_scene(tab) == "{rows[4].first_bytes(3)}    "
+  tab.click("Back")
+  expect shown_scene(tab) == rows[0]
 }

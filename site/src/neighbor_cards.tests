@@ -1,5 +1,6 @@
 import test_tabs { css, open_tab }
-import ./pages { blind, cells_with, fill_in, remark }
+import ./streets { Street }
+import ./pages { blind, cells_with, fill_in, remark, spelled_out, views_on }
 
 with test_tabs
 
@@ -13,6 +14,20 @@ test "each card says what its neighbor sees and says" {
     "Cat is out and Get a doctor differ by two blinds.",
   ]
   expect tab.texts(css("tfoot .neighbor-1 td")) == ["", "sees B", "sees C", "sees D"]
+}
+
+test "on every street, the cards and the table's footer give each neighbor's view" {
+  street = Street.all[each(0..4)]
+  tab = open_tab("/?street={street.name}&code=1")
+  letters = "ABCDEFG".bytes[..street.width]
+  expect tab.texts(css("thead th")) == ["Window"] + letters.map(letter => "{Char(letter)}")
+  expect tab.texts(css(".neighbor h2")) == street.neighbors().map(neighbor => neighbor.name)
+  expect tab.texts(css(".sees")) == views_on(street).map(view => "sees {spelled_out(view)}")
+  for speaker, view in views_on(street) {
+    expect tab.has_text(css("tfoot .neighbor-{speaker} th"), street.neighbors()[speaker].name)
+    expect tab.texts(css("tfoot .neighbor-{speaker} td"))
+      == letters.map(letter => if view.has(letter) { "sees {Char(letter)}" } else { "" })
+  }
 }
 
 test "a remark is ticked or crossed by the windows in view, and by no others" {

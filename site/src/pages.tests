@@ -1,6 +1,7 @@
 // Helpers for the tests that open the page.
 import test_tabs { BrowserTab, css }
 import ./code { Message }
+import ./streets { Street }
 
 pub fn blind(message: Message, letter: Char) -> Text {
   css("#blind-{message.name}-{Int(letter) - 'A'}")
@@ -11,9 +12,7 @@ pub fn shown_table(tab: BrowserTab) -> List<Text> {
   var rows = List<Text>()
   for message in Message.all {
     var row = ""
-    for window in 0..tab.count(css("tbody tr:first-child .blind")) {
-      row.add(drawn_mark(tab, "#blind-{message.name}-{window}"))
-    }
+    for window in 0..shown_width(tab) { row.add(drawn_mark(tab, "#blind-{message.name}-{window}")) }
 
     rows.push(row)
   }
@@ -68,7 +67,30 @@ pub fn cells_with(tab: BrowserTab, class: Str) -> List<Text> {
 
 pub fn guide_text(tab: BrowserTab) -> Text { tab.texts(css(".guide p")).join("") }
 
-// Reads the view of a house with four windows. One that's hidden is a space.
+// Reads the view of the house. A window that's hidden is a space.
 pub fn shown_scene(tab: BrowserTab) -> Text {
-  List.filled_by(4, window => "{drawn_mark(tab, ".scene .at-{window}")}").join("")
+  List.filled_by(shown_width(tab), window => "{drawn_mark(tab, ".scene .at-{window}")}").join("")
+}
+
+fn shown_width(tab: BrowserTab) -> Size { tab.count(css("tbody tr:first-child .blind")) }
+
+// The windows that each neighbor sees, written out by hand.
+pub fn views_on(street: Street) -> List<Text> {
+  match street {
+    :blossom => ["AB", "BCD", "ABC"]
+    :linden => ["AB", "BCD", "ABC", "CDE"]
+    :maple => ["ABF", "BCDE", "ABCF", "CEF", "DEF"]
+    :juniper => ["ABC", "CDE", "ABCE", "ADEG", "ABFG"]
+  }
+}
+
+// Turns "ABF" into "A, B and F".
+pub fn spelled_out(view: Str) -> Text {
+  letters = view.bytes.map(byte => "{Char(byte)}")
+  "{letters[..letters.size - 1].join(", ")} and {letters[letters.size - 1]}"
+}
+
+// The windows are 60 apart, and the middle of the house is at 320.
+pub fn middle_of(letter: u8, street: Street) -> Int {
+  320 + (Int(letter) - 'A') * 60 - (street.width - 1) * 30
 }

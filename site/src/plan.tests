@@ -1,5 +1,6 @@
 import test_tabs { css, open_tab }
-import ./pages { remark }
+import ./streets { Street }
+import ./pages { middle_of, remark, spelled_out, views_on }
 
 with test_tabs
 
@@ -18,6 +19,32 @@ test "the plan has a line from each doorstep to just the windows that it sees" {
     for end in ends {
       expect tab.count(css(".sight.neighbor-{speaker} line[x1='{door}'][x2='{end}']")) == 1
     }
+  }
+}
+
+test "on every street, the plan marks each view, and has the trees that make it" {
+  street = Street.all[each(0..4)]
+  tab = open_tab("/?street={street.name}&code=1")
+  expect tab.texts(css(".plan .letter")).join("") == "ABCDEFG".first_bytes(street.width)
+  for letter in "ABCDEFG".bytes[..street.width] {
+    expect tab.texts(css(".plan .letter[x='{middle_of(letter, street)}']")) == ["{Char(letter)}"]
+  }
+
+  for speaker, view in views_on(street) {
+    neighbor = street.neighbors()[speaker]
+    (x, y) = (neighbor.door.x, neighbor.door.y)
+    expect tab.name_of(css(".cottage.neighbor-{speaker}[transform='translate({x} {y})']"))
+      == "{neighbor.name}'s house, which sees {spelled_out(view)}"
+    expect tab.count(css(".sight.neighbor-{speaker} line")) == view.size
+    for letter in view.bytes {
+      line = "line[x1='{x}'][y1='{y}'][x2='{middle_of(letter, street)}']"
+      expect tab.count(css(".sight.neighbor-{speaker} {line}")) == 1
+    }
+  }
+
+  for tree in street.trees() {
+    place = "translate({tree.x} {tree.y}) scale({tree.radius / 20.0} {tree.radius / 20.0})"
+    expect tab.count(css(".plan .crown[transform='{place}']")) == 1
   }
 }
 
