@@ -36,6 +36,38 @@ test "when no one neighbor is enough, a hint names those whose views overlap" {
     == "Miss Pym sees two differences in B, C and D. Dr. Rao sees one difference in A, B and C. Given your table, that can only mean B and D, or C and D. Either way, window A matches, and is raised for “Cat is out”."
 }
 
+// By hand: Mrs. Osei sees one more difference than Mr. Lund, so E differs. That's the one that
+// Miss Vane sees, so C doesn't. A and B are seen by the first and the third, and not the second.
+test "a hint that needs three neighbors names them, lights them up and quotes them all" {
+  tab = open_tab("/?street=juniper&code=24")
+  for _ in 0..4 { tab.click(css(".hint")) }
+  expect shown_table(tab) == [".v^^..v", ".......", "^......", ".v^.v^.", "......."]
+
+  tab.click("Hint")
+  expect guide_text(tab)
+    == "Ask Mr. Lund, Miss Vane and Mrs. Osei. Their views overlap at A, B, C and E, and together they force a blind."
+  expect tab.texts(css(".asked h2")) == ["Mr. Lund", "Miss Vane", "Mrs. Osei"]
+  expect [0, 1, 2, 3, 4].map(speaker => tab.count(css(".sight.lit.neighbor-{speaker}")))
+    == [1, 1, 1, 0, 0]
+
+  tab.click("Which blind?")
+  expect guide_text(tab)
+    == "Compare “All is well” with “Get a doctor”, as seen by Mr. Lund, Miss Vane and Mrs. Osei. That settles window C for “Get a doctor”."
+  expect tab.count(css(".remark.lit")) == 3 and cells_with(tab, "target") == ["doctor C"]
+  expect cells_with(tab, "counted").join(", ")
+    == "well A, well B, well C, well D, well E, doctor A, doctor B, doctor C, doctor D, doctor E"
+
+  // A fourth neighbor speaks of this pair too, and isn't needed.
+  expect tab.count(css(".remark.related")) == 4
+  expect tab.texts(css(".tally")) == ["1 differs", "1 differs", "2 differ", "1 differs"]
+
+  tab.click("Why?")
+  expect guide_text(tab)
+    == "Mr. Lund sees one difference in A, B and C. Miss Vane sees one difference in C, D and E. Mrs. Osei sees two differences in A, B, C and E. Given your table, that can only mean A and E, or B and E. Either way, window C matches, and is raised for “Get a doctor”."
+  tab.click("Raise it")
+  expect shown_table(tab)[4] == "..^...."
+}
+
 test "a hint names nobody when it's enough that no two messages are the same" {
   tab = open_tab("/")
   fill_in(tab, [".vv.", "^.vv"])
