@@ -1,5 +1,8 @@
 import codec
 import sha256
+import test_tabs { css, open_tab }
+import ./streets { Street }
+import ./pages { shown_table, spelled_out, views_on }
 
 fn every_address() -> List<Address> {
   var found: List<Address> = [Address { street: :blossom, number: 1 }]
@@ -40,4 +43,34 @@ test "the puzzles are the ones that people have saved their work on" {
   }
 
   expect codec.hex(sha256.sha256(numbers))[..16] == "ddd5bbb2541ee1f2"
+}
+
+// The tests above run as native code, and players get JavaScript. A puzzle has only one answer, so
+// one that shows the same givens, views and remarks is the same puzzle.
+test "the page makes the same hundred puzzles as native code does" with test_tabs {
+  set_time_limit(120s)
+  street = Street.all[each(0..4)]
+  tab = open_tab("/")
+  for number in 1..=address.codes_per_street {
+    puzzle = generate(Address { street, number })
+    tab.visit("/?street={street.name}&code={number}")
+    expect tab.texts(css(".sees")) == views_on(street).map(view => "sees {spelled_out(view)}")
+    expect shown_table(tab) == Message.all.map(message => row_of(puzzle.givens, message))
+    for speaker in 0..puzzle.views.size {
+      expect tab.texts(css(".neighbor-{speaker} .words"))
+        == puzzle.remarks.filter(remark => remark.speaker == speaker).map(words_of)
+    }
+  }
+}
+
+fn row_of(givens: Board, message: Message) -> Text {
+  marks = List.filled_by(givens.width, window => givens.mark(Blind { message, window }))
+  marks
+    .map(mark => if mark == :unknown { "." } else if mark == :raised { "^" } else { "v" })
+    .join("")
+}
+
+fn words_of(remark: Remark) -> Text {
+  likeness = ["look the same", "differ by one blind", "differ by two blinds"][remark.count]
+  "{remark.pair.first.words} and {remark.pair.second.words} {likeness}."
 }

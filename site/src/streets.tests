@@ -36,3 +36,17 @@ test "a window in view is clear from edge to edge, and any other is wholly behin
     }
   }
 }
+
+// Browsers may round a tangent differently, and a view that changed would change every puzzle.
+test "no view hangs on the last digits of a shadow" {
+  street = Street.all[each(0..4)]
+  for neighbor in street.neighbors() {
+    for tree in street.trees() {
+      shadow = sight.shadow(tree, neighbor.door)
+      for window in 0..street.width {
+        span = sight.window_span(street.width, window)
+        expect (shadow.left - span.right).abs() > 0.5 and (shadow.right - span.left).abs() > 0.5
+      }
+    }
+  }
+}
