@@ -1,5 +1,5 @@
-import test_tabs { open_tab, wait }
-import ./pages { blind, fill_in, first_givens, shown_table }
+import test_tabs { BrowserTab, open_tab, wait }
+import ./pages { blind, fill_in, first_givens, guide_text, shown_table }
 
 with test_tabs
 
@@ -42,6 +42,76 @@ test "two tabs share a table, and neither can undo the other's work" {
   wait(1s)
   expect shown_table(one)[0] == "^^^." and shown_table(other)[0] == "^^^."
   expect one.is_disabled("Undo") and other.is_enabled("Undo")
+}
+
+test "tabs that take turns with no pause lose no blind, on one puzzle or on two" {
+  (one, other, elsewhere) = (open_tab("/"), open_tab("/"), open_tab("/?street=juniper&code=1"))
+  one.click(blind(:well, 'B'))
+  elsewhere.click(blind(:tea, 'G'))
+  other.click(blind(:well, 'C'))
+  one.click(blind(:well, 'D'))
+  elsewhere.click(blind(:tea, 'A'))
+  for tab in [one, other, elsewhere] { tab.reload() }
+  expect shown_table(one)[0] == "^^^^" and shown_table(other)[0] == "^^^^"
+  expect shown_table(elsewhere)[1] == "^.....^"
+}
+
+// A tab that's frozen, or that Back brings out of the cache, hasn't heard what was saved meanwhile.
+// This one has raised B, and misses another tab's lowering it and finishing the row.
+fn miss_a_save(tab: BrowserTab) {
+  saved = tab.stored(:local, "window-blinds") else panic("the blind was saved")
+  tab.store(:local, "window-blinds", saved.replace("^^..", "^vv^"), is_heard: false)
+}
+
+fn tab_that_fell_behind() -> BrowserTab {
+  tab = open_tab("/")
+  tab.click(blind(:well, 'B'))
+  miss_a_save(tab)
+  tab
+}
+
+test "a tab that fell behind doesn't erase the other's work with its next blind" {
+  tab = tab_that_fell_behind()
+  tab.click(blind(:tea, 'A'))
+  tab.reload()
+  expect shown_table(tab)[..2] == ["^vv^", "^v.."]
+}
+
+test "a tab that fell behind can't undo the other's work, or give a hint about its own old table" {
+  tab = tab_that_fell_behind()
+  pressed = each("Undo", "Hint")
+  tab.click(pressed)
+  wait(1s)
+  expect shown_table(tab)[0] == "^vv^"
+  expect guide_text(tab)
+    .starts_with(if pressed == "Hint" { "You needn't ask" } else { "10 blinds to go." })
+}
+
+test "a tab that fell behind can't redo over the other's work" {
+  tab = open_tab("/")
+  fill_in(tab, [".^^."])
+  tab.click("Undo")
+  miss_a_save(tab)
+  tab.click("Redo")
+  expect shown_table(tab)[0] == "^vv^"
+}
+
+test "if a tab that fell behind starts over, undoing that brings back the other's work" {
+  tab = tab_that_fell_behind()
+  tab.click("Start over")
+  expect shown_table(tab) == first_givens
+  tab.click("Undo")
+  expect shown_table(tab)[0] == "^vv^"
+}
+
+test "blinds that couldn't be saved stay in the table, and can be undone" {
+  tab = open_tab("/")
+  fill_in(tab, [".v.."])
+  tab.set_storage_full(true)
+  fill_in(tab, ["..v^", "^..."])
+  tab.click("Undo")
+  wait(1s)
+  expect shown_table(tab)[..2] == ["^vv^", ".v.."]
 }
 
 test "the puzzle can be played when nothing can be read or saved" {

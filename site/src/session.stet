@@ -57,10 +57,16 @@ pub helper session(address: Address) {
     else => @asked
   }
 
-  // If another tab changes this puzzle, undoing a step from here would erase its work.
   task follow_other_tabs {
     restart on @entry
 
+    catch_up()
+  }
+
+  // Takes up another tab's changes to this puzzle, which a save or an undo from here would erase. A
+  // tab that was frozen hasn't heard of them, so whatever changes the table does this first.
+  fn catch_up() {
+    saves.read_again()
     saved = @entry.resume(@game.puzzle)
     if saved == @game { return }
     @game = saved
@@ -69,6 +75,7 @@ pub helper session(address: Address) {
   }
 
   pub fn mark(blind: Blind, mark: Mark) {
+    catch_up()
     @shown = blind.message
     if @is_solved or @game.is_given(blind) or @game.board.mark(blind) == mark { return }
     @history.change(edit @game, game => game.mark(blind, mark))
@@ -76,15 +83,18 @@ pub helper session(address: Address) {
   }
 
   pub fn start_over() {
+    catch_up()
     @history.change(edit @game, game => game.start_over())
     after_change()
   }
 
   pub fn step_back() {
+    catch_up()
     if @history.undo(edit @game) { after_change() }
   }
 
   pub fn step_forward() {
+    catch_up()
     if @history.redo(edit @game) { after_change() }
   }
 
@@ -99,6 +109,7 @@ pub helper session(address: Address) {
 
   // Gives a hint, or the next part of the one that's showing, and at the end carries it out.
   pub fn ask() {
+    catch_up()
     if @is_solved { return }
     clear_the_view()
     match (@hint, @depth) {
