@@ -18,6 +18,7 @@ pub helper session(address: Address) {
   // A hint is about the table as it was when it was asked for, so any change puts it away.
   pub var hint: Hint? = none
   pub var depth = Depth.who
+  tested claim if @hint is not none { @hint == @game.hint() }
 
   // The remark that the player has picked, to see what it counts.
   pub var chosen: Remark? = none
