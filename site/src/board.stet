@@ -21,6 +21,8 @@ pub fn Board.house(self) -> Windows { windows.first(@width) }
 
 // Lists the blinds row by row.
 pub fn Board.blinds(self) -> List<Blind> {
+  claim every blind: Blind { result.has(blind) == (blind.window < @width) }
+
   var found = List<Blind>()
   for message in Message.all {
     for window in 0..@width { found.push(Blind { message, window }) }

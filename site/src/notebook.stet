@@ -42,6 +42,11 @@ pub fn Notebook.solved_on(self, street: Street) -> Int {
 }
 
 pub fn Notebook.record(edit self, address: Address, game: Game) {
+  claim @entry(address).holds(game)
+  claim @entry(address).hints == (old self).entry(address).hints
+  claim @entry(address).was_solved == ((old self).entry(address).was_solved or game.is_solved())
+  claim every other: Address { other == address or @entry(other) == (old self).entry(other) }
+
   @latest = address
   edit entry = @entries.get_or_insert(key_of(address), Entry {})
   entry.rows = if game.is_untouched() {
@@ -54,11 +59,23 @@ pub fn Notebook.record(edit self, address: Address, game: Game) {
 }
 
 pub fn Notebook.count_hint(edit self, address: Address) {
+  claim @entry(address) == Entry {
+    ..(old self).entry(address),
+    hints: (old self).entry(address).hints.saturating_add(1),
+  }
+
+  claim every other: Address { other == address or @entry(other) == (old self).entry(other) }
+
   edit entry = @entries.get_or_insert(key_of(address), Entry {})
   entry.hints = entry.hints.saturating_add(1)
 }
 
 fn row_text(game: Game, message: Message) -> Text {
+  claim result.size == game.board.width
+  claim every window in 0..game.board.width {
+    result[window] == symbol(game.board.mark(Blind { message, window }))
+  }
+
   var text = ""
   for window in 0..game.board.width {
     text.push(symbol(game.board.mark(Blind { message, window })))
@@ -67,14 +84,44 @@ fn row_text(game: Game, message: Message) -> Text {
   text
 }
 
-// Whatever in the entry makes no sense is left unknown, and the givens are never overwritten.
+// Whatever in the entry makes no sense is left unknown.
+fn Entry.mark(self, blind: Blind) -> Mark {
+  row = @rows.get(Int(blind.message)) else return :unknown
+  saved = row.bytes.get(blind.window) else return :unknown
+  Mark.all.first_where(mark => symbol(mark) == saved) else :unknown
+}
+
+// Whether the entry has each blind that the player can change, as it is in the game.
+spec fn Entry.holds(self, game: Game) -> Bool {
+  every blind: Blind {
+    blind.window >= game.board.width
+      or game.is_given(blind)
+      or @mark(blind) == game.board.mark(blind)
+  }
+}
+
+// The givens are never overwritten.
 pub fn Entry.resume(self, puzzle: Puzzle) -> Game {
+  claim result.puzzle == puzzle and @holds(result)
+
   var game = Game(puzzle)
-  for blind in game.board.blinds() {
-    row = @rows.get(Int(blind.message)) else continue
-    saved = row.bytes.get(blind.window) else continue
-    game.mark(blind, Mark.all.first_where(mark => symbol(mark) == saved) else continue)
+  blinds = game.board.blinds()
+  for index, blind in blinds {
+    invariant game.puzzle == puzzle
+    invariant every done in blinds[..index] {
+      game.is_given(done) or game.board.mark(done) == @mark(done)
+    }
+
+    game.mark(blind, @mark(blind))
   }
 
   game
+}
+
+// So a table that's recorded and then resumed has every blind as it was.
+pub proof fn resumes_as_recorded(entry: Entry, game: Game) {
+  require entry.holds(game)
+  claim every blind: Blind {
+    entry.resume(game.puzzle).board.mark(blind) == game.board.mark(blind)
+  }
 }
