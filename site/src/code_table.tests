@@ -1,4 +1,5 @@
-import test_tabs { open_tab }
+import test_tabs { css, open_tab }
+import ./code { Message }
 import ./pages { blind, first_givens, shown_table }
 
 with test_tabs
@@ -33,4 +34,37 @@ test "the keys move around the table, stop at its edges, and set blinds" {
 
   expect tab.is_focused(blind(:shopping, 'D'))
   expect shown_table(tab) == ["^v..", ".v.^", "..v.", "..v.", "^v.^"]
+}
+
+test "the keys reach the far end of the widest house, whose blinds are named by their windows" {
+  tab = open_tab("/?street=juniper&code=1")
+  tab.focus(blind(:tea, 'A'))
+  for key in ["end", "right", "r", "left", "l"] { tab.press(key) }
+  expect shown_table(tab)[1] == ".....v^"
+  expect tab.name_of(blind(:tea, 'F')) == "Come for tea, window F: lowered"
+  expect tab.name_of(blind(:tea, 'G')) == "Come for tea, window G: raised"
+}
+
+test "the given blinds have flowers, and no others do" {
+  tab = open_tab("/")
+  tab.click(blind(:well, 'B'))
+  for index, row in first_givens {
+    for window, mark in row.bytes {
+      flowers = css("#blind-{Message.all[index].name}-{window} .window-box")
+      expect tab.count(flowers) == if mark == '.' { 0 } else { 1 }
+    }
+  }
+}
+
+// The other tests go by a blind's class, and it's the styles that roll it up.
+test "a lowered blind covers its glass, and a raised one leaves it clear" {
+  tab = open_tab("/")
+  for (place, is_lowered) in [("#blind-doctor-0", false), ("#blind-doctor-1", true)] {
+    glass = tab.bounding_box(css("{place} .glass"))
+    for part in [".cloth", ".hem"] {
+      box = tab.bounding_box(css("{place} {part}"))
+      reach = (box.y + box.height - glass.y) / glass.height
+      expect if is_lowered { reach > 0.8 } else { reach < 0.2 }
+    }
+  }
 }

@@ -1,6 +1,8 @@
 import test_tabs { css, open_tab }
+import ./address { Address }
+import ./generator
 import ./streets { Street }
-import ./pages { blind, cells_with, fill_in, remark, spelled_out, views_on }
+import ./pages { blind, cells_with, fill_in, remark, shown_table, spelled_out, views_on }
 
 with test_tabs
 
@@ -41,6 +43,34 @@ test "a remark is ticked or crossed by the windows in view, and by no others" {
   expect tab.texts(verdict) == ["Your table disagrees."]
 }
 
+test "on the longest street, each card's remarks are judged by the table that's drawn" {
+  tab = open_tab("/?street=juniper&code=1")
+  said = generator.generate(Address { street: :juniper, number: 1 }).remarks
+  scribbles: List<Text> = ["^vv^^^^", "v^^vv^v", "^vv^v^^", "v^vv^^v", "v^^v^vv"]
+  var seen = Set<Text>()
+  for filled in 1..=5 {
+    fill_in(tab, scribbles[..filled])
+    rows = shown_table(tab)
+    expected = said.map(each_remark => verdict_on(each_remark, rows))
+    expect tab.texts(css(".verdict")) == expected
+    for verdict in expected { seen.add(verdict) }
+  }
+
+  expect seen.size == 3
+}
+
+fn verdict_on(said: Remark, rows: [Text]) -> Text {
+  var found = 0, left = 0
+  for letter in views_on(:juniper)[said.speaker].bytes {
+    (first, second) =
+      (rows[Int(said.pair.first)][letter - 'A'], rows[Int(said.pair.second)][letter - 'A'])
+    if first == '.' or second == '.' { left += 1 } else if first != second { found += 1 }
+  }
+
+  if not (found <= said.count <= found + left) { return "Your table disagrees." }
+  if left == 0 { "Your table agrees." } else { "" }
+}
+
 test "picking a remark lights the blinds that it counts, and shows who else speaks of that pair" {
   tab = open_tab("/")
   tab.click(remark(2, 2))
@@ -50,10 +80,14 @@ test "picking a remark lights the blinds that it counts, and shows who else spea
   expect tab.texts(css(".tally")) == ["2 differ", "1 differs"]
   tab.click(remark(2, 2))
   expect cells_with(tab, "counted").is_empty() and tab.count(css(".tally")) == 0
+  tab.click(remark(1, 1))
+  expect tab.texts(css(".tally")) == ["same"]
 }
 
 test "two messages with the same blinds are marked in the table" {
   tab = open_tab("/")
   fill_in(tab, [".v^^", "....", "....", "....", "..^."])
   expect tab.texts(css(".twin th")) == ["All is well", "Get a doctor"]
+  fill_in(tab, ["....", "....", "^^.^", "^^.^"])
+  expect tab.texts(css(".twin th")) == ["All is well", "Out of milk", "Cat is out", "Get a doctor"]
 }
