@@ -10,12 +10,10 @@ test "a picked remark is set beside every difference in view, and every window l
     == "Miss Vane sees no difference in C, D and E. Your table has none, with C, D and E still to compare."
 }
 
-fn widest_game() -> Game {
-  Game(generator.generate(Address { street: :juniper, number: 1 }))
-}
+const widest = Address { street: :juniper, number: 1 }
 
 test "the guide counts the blinds to go in every window" {
-  var game = widest_game()
+  var game = Game(generator.generate(widest))
   game.mark(Blind { message: :tea, window: 6 }, :raised)
 
   // There are 35 blinds, of which 10 are given.
@@ -23,7 +21,7 @@ test "the guide counts the blinds to go in every window" {
 }
 
 test "the guide counts each remark that one wrong blind breaks, whoever made it" {
-  var solved = widest_game(), counts = Set<Int>()
+  var solved = Game(generator.generate(widest)), counts = Set<Int>()
   for blind in solved.board.blinds() {
     solved.mark(blind, board.mark_for(solved.puzzle.answer.is_raised(blind)))
   }

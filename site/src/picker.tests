@@ -35,6 +35,17 @@ test "the list shows what's been begun and solved" {
     == ["1 of 25 solved", "0 of 25 solved", "0 of 25 solved", "0 of 25 solved"]
 }
 
+test "each entry of the list links to its own puzzle" {
+  tab = open_tab("/")
+  tab.click("Blossom Close, No. 1")
+  for street in Street.all {
+    for number in 1..=25 {
+      expect tab.name_of(css(".codes a[href='?street={street.name}&code={number}']"))
+        == "{street.title}, No. {number}, new"
+    }
+  }
+}
+
 test "an address that names no puzzle opens the one that was last worked on" {
   tab = open_tab("/?street=linden&code=25")
   for _ in 0..4 { tab.click(css(".hint")) }

@@ -37,8 +37,11 @@ test "on every street, the plan marks each view, and has the trees that make it"
       == "{neighbor.name}'s house, which sees {spelled_out(view)}"
     expect tab.count(css(".sight.neighbor-{speaker} line")) == view.size
     for letter in view.bytes {
-      line = "line[x1='{x}'][y1='{y}'][x2='{middle_of(letter, street)}']"
+      middle = middle_of(letter, street)
+      line = "line[x1='{x}'][y1='{y}'][x2='{middle}']"
+      wedge = "polygon[points='{x},{y} {middle - 15},96 {middle + 15},96']"
       expect tab.count(css(".sight.neighbor-{speaker} {line}")) == 1
+      expect tab.count(css(".sight.neighbor-{speaker} {wedge}")) == 1
     }
   }
 
@@ -55,6 +58,10 @@ test "a neighbor's lines light up while they're pointed at, or their remark is p
   expect tab.count(css(".sight.lit")) == 1 and tab.count(css(".sight.lit.neighbor-2")) == 1
   tab.hover(css(".neighbor.neighbor-0 header"))
   expect tab.count(css(".sight.lit")) == 1 and tab.count(css(".sight.lit.neighbor-0")) == 1
+  tab.hover(css("h1"))
+  expect tab.count(css(".sight.lit.neighbor-2")) == 1
+  tab.hover(css(".cottage.neighbor-1 .chimney"))
+  expect tab.count(css(".sight.lit")) == 1 and tab.count(css(".sight.lit.neighbor-1")) == 1
   tab.hover(css("h1"))
   expect tab.count(css(".sight.lit.neighbor-2")) == 1
 }

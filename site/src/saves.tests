@@ -1,4 +1,4 @@
-import test_tabs { BrowserTab, open_tab, wait }
+import test_tabs { BrowserTab, css, open_blank_tab, open_tab, wait }
 import ./pages { blind, fill_in, first_givens, guide_text, shown_table }
 
 with test_tabs
@@ -8,6 +8,22 @@ test "the table is still there after a reload" {
   fill_in(tab, [".v.^", "^..."])
   tab.reload()
   expect shown_table(tab) == ["^v.^", "^v..", "..v.", "..v.", "^v.^"]
+}
+
+// A round trip would still pass if the keys or the symbols changed, and people's tables wouldn't.
+test "a notebook that's already in someone's browser reads as it did" {
+  tab = open_blank_tab()
+  tab.store(
+    :local,
+    "window-blinds",
+    `{"entries":{"juniper-1":{"rows":[".v.^^.^","^v....^",".....^.","...v^..","v.^..v."],"hints":3,"was_solved":false},"maple-25":{"rows":[],"hints":0,"was_solved":true}},"latest":{"street":"juniper","number":1}}`,
+  )
+  tab.visit("/")
+  expect tab.address() == "/?street=juniper&code=1" and shown_table(tab)[1] == "^v....^"
+  tab.click("Juniper Circle, No. 1")
+  expect tab.name_of(css(".codes .is-solved")) == "Maple Crescent, No. 25, solved"
+  expect tab.texts(css(".street .solved"))
+    == ["0 of 25 solved", "0 of 25 solved", "1 of 25 solved", "0 of 25 solved"]
 }
 
 test "undo and redo go a blind at a time, and starting over can be undone" {
