@@ -119,12 +119,7 @@ fn ways_to_differ(board: Board, evidence: [Remark], pair: Pair) -> List<Windows>
   seen = seen_by_any(evidence)
   sets = solver.possibilities(board, evidence, pair)
   var ways = List<Windows>()
-  for index, set in sets {
-    invariant ways.all_distinct(way => way)
-    invariant every way: Windows {
-      ways.has(way) == sets[..index].any(earlier => (earlier & seen) == way)
-    }
-
+  for set in sets {
     if not ways.has(set & seen) { ways.push(set & seen) }
   }
 
@@ -141,8 +136,6 @@ fn ways_to_differ(board: Board, evidence: [Remark], pair: Pair) -> List<Windows>
   } by {
     if sets.first_where(set => (set & seen) == way) is some(set) {
       solver.possibilities_are_real(board, evidence, pair, set, 0)
-      spec code = board.finished(pair, set, 0)
-      prove solver.suits(code, board, evidence, pair) and way == (code.differences(pair) & seen)
     }
   }
 

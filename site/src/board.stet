@@ -141,15 +141,6 @@ pub fn Board.is_full(self) -> Bool {
   Message.all.all(message => @known_in(message) == @house())
 }
 
-pub proof fn covering_a_full_board(more: Board, full: Board) {
-  require more.covers(full) and full.is_full()
-  claim more.is_full()
-
-  covers_each_row(more, full)
-  prove every message: Message { windows.is_within(more.house(), more.known_in(message)) }
-  prove every message: Message { more.known_in(message) == more.house() }
-}
-
 // A full table leaves room for only one code.
 pub proof fn full_board_fits_once(board: Board, one: Code, other: Code) {
   require board.is_full() and board.fits(one) and board.fits(other)

@@ -51,11 +51,5 @@ pub fn Puzzle.of(views: [Windows], said: [Remark], givens: Board, answer: Code) 
     if reached.fits(code) { board.full_board_fits_once(reached, code, answer) }
   }
 
-  prove every other: Board {
-    if other.covers(reached) { other.is_full() }
-  } by {
-    if other.covers(reached) { board.covering_a_full_board(other, reached) }
-  }
-
   Puzzle { views, remarks: said, givens, answer }
 }

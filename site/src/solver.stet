@@ -184,7 +184,6 @@ pub proof fn nothing_follows_from_less(
   claim every step: Step { not follows(step, board, part) }
 
   prove every step: Step { not follows(step, board, part) } by {
-    solutions_are_possible(answer, board, remarks, step.pair)
     stuck_means_nothing_follows(board, remarks, answer, step)
     prove every code: Code {
       if suits(code, board, remarks, step.pair) { suits(code, board, part, step.pair) }
