@@ -122,6 +122,8 @@ test "if a tab that fell behind starts over, undoing that brings back the other'
 
 test "blinds that couldn't be saved stay in the table, and can be undone" {
   tab = open_tab("/")
+  was_ever_saved = each(true, false)
+  tab.set_storage_full(not was_ever_saved)
   fill_in(tab, [".v.."])
   tab.set_storage_full(true)
   fill_in(tab, ["..v^", "^..."])
