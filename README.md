@@ -23,19 +23,28 @@ It's written in Stet, whose pages are experimental. It has only been tried in Ch
 These are proved:
 
 - No two messages of a puzzle's answer use the same full set of blinds.
+- Each neighbor sees some of the windows and not all, and speaks at most once of any two messages.
 - A remark counts the windows in its speaker's view, and nothing at any other window can make it true or false. Every remark is true of the answer.
-- A puzzle has exactly one answer. The generator isn't proved, so each puzzle is checked as it's made, and the proof is that no other kind passes the check.
+- A puzzle has exactly one answer.
 - The given blinds never change, and a full table wins exactly when it keeps the rules.
-- A remark is only judged kept, or broken, if it would be however the table was finished.
-- There's a hint until the puzzle is solved, whatever you've filled in and in whatever order. A blind that it calls wrong is wrong, and one that it fills in is right.
-- The neighbors that a hint picks are enough to force its blind, and no smaller group lets the solver force any blind. The solver reasons as a person would, about two messages at a time. Someone who juggles three or more at once may sometimes manage with fewer neighbors.
+- A remark is judged kept exactly when it would be true however the table was finished, and broken exactly when it would be false. A full table leaves none open.
+- Two messages count as looking alike exactly when they're filled in, and the same, at each window in view.
+- There's a hint until the puzzle is solved, whatever you've filled in and in whatever order. If you have a blind wrong, it points to a wrong one. Otherwise it gives an empty blind as the answer has it.
+- The remarks that a hint quotes are enough to force its blind, and those of fewer neighbors would force no blind at all. "Force" means by comparing two messages, as a person would. Someone who juggles three or more at once may sometimes manage with fewer neighbors.
+- At each of its three stages, a hint's words include the name of everyone whom it quotes. The overlap that's worked out for it is the windows that two or more of them see. The ways that are worked out for its reason are just those that the two messages could differ in, each once.
+- A table that's recorded in the notebook resumes with every blind as it was. Recording it changes no other puzzle's entry, and keeps the count of hints and that it was once solved.
+
+The generator isn't proved. For the first four rules, each puzzle is checked as it's made, and the proof is that no other kind passes the check. The proofs also stop at the values and the words. None says what's drawn, what the browser stores, or that a call ends.
 
 These are only tested:
 
-- The generator comes up with all hundred puzzles, and they stay the same from one build to the next.
-- Each neighbor's view is what the trees on the plan leave clear, and no window is half hidden.
-- All that the page draws and says, including the names and the reasons in a hint, and that a peek shows only the windows in view.
-- Saving, undo, links, the keys, and two tabs on one puzzle.
+- The generator comes up with all hundred puzzles, and they stay the same from one build to the next. The page's JavaScript makes the same ones as native code.
+- Each neighbor's view is what the trees on the plan leave clear. No window is half hidden, or so near a shadow's edge that a browser's rounding could matter.
+- The rest of a hint's words: that they name nobody else, give the right name for each neighbor, and state the overlap, the ways and the conclusion truly. They're compared with a plain model all the way through every puzzle, from three starting tables each.
+- A hint that's showing is about the table as it stands. That's a `tested claim`, which the tests check after each event.
+- All that the page draws and the guide says. The plan, the cards and every peek are read back on all four streets. A peek shows each window in view as your table has it, and no other.
+- Saving to the browser and reading what's already there, undo, links and the keys.
+- Two tabs on one puzzle, including one that has missed the other's saves. It catches up at its next change to the table, or its next hint.
 
 ## The code
 
@@ -49,6 +58,6 @@ It's all in site/src, where each view's styles and tests are beside it.
 | The state | session, notebook, saves |
 | The views | app and desk, and those that they import |
 
-Only a player's marks are saved, and a puzzle is made again from its address. So a change to the generator or the streets would spoil saved tables, and a test in generator.tests is there to catch one.
+Only a player's marks are saved, and a puzzle is made again from its address. So a change to the generator or the streets would spoil saved tables, and two tests in generator.tests are there to catch one.
 
 The page uses Stet's look, icons, dialog, tabs, tooltips, shortcuts and extra/undo. The table takes its arrow keys from extra/data_table/cells, but leaves that package's `Table` and `Grid`. Those are for records to sort, filter and type into, and this is a fixed board of three-way buttons, with the neighbors' views lined up in its footer. It has no toasts either, since a hint has to stay until it's been used.
