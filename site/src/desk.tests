@@ -13,6 +13,16 @@ test "the keys ask for hints, undo and redo" {
   expect shown_table(tab)[1] == "^v.."
 }
 
+test "holding the hint key asks for one hint, and gives no blind away" {
+  tab = open_tab("/")
+  tab.key_down("h")
+  for _ in 0..60 { tab.key_repeat("h") }
+  tab.key_up("h")
+  expect shown_table(tab) == first_givens and tab.is_visible("Which blind?")
+  fill_in(tab, first_answer)
+  expect guide_text(tab).contains("with 1 hint.")
+}
+
 test "Escape puts away the peek, then the remark, and then the hint" {
   tab = open_tab("/")
   tab.press("h")
