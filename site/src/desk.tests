@@ -1,4 +1,4 @@
-import test_tabs { css, open_tab }
+import test_tabs { BrowserTab, css, open_tab }
 import ./pages { blind, fill_in, first_answer, first_givens, guide_text, remark, shown_table }
 
 with test_tabs
@@ -21,6 +21,32 @@ test "holding the hint key asks for one hint, and gives no blind away" {
   expect shown_table(tab) == first_givens and tab.is_visible("Which blind?")
   fill_in(tab, first_answer)
   expect guide_text(tab).contains("with 1 hint.")
+}
+
+// There are steps to undo and to redo, and a hint, a remark and a peek to put away.
+fn busy_tab(browser: Str) -> BrowserTab {
+  tab = open_tab("/", browser: browser)
+  fill_in(tab, first_answer[..2])
+  for _ in 0..3 { tab.click("Undo") }
+  tab.click("Hint")
+  tab.click(remark(1, 1))
+  tab.click("Peek from Mr. Okafor's doorstep")
+  tab
+}
+
+test "a shortcut that's held acts once, but undo and redo go on" {
+  set_time_limit(120s)
+  command = commands[each(0..commands.size)]
+  shortcut = command.keys.replace("mod", "ctrl")
+  keys = shortcut.split('+').list()
+  (held, pressed) = (busy_tab("held"), busy_tab("pressed"))
+  for key in keys { held.key_down(key) }
+  for _ in 0..2 { held.key_repeat(keys[keys.size - 1]) }
+  for key in keys { held.key_up(key) }
+
+  presses = if command.id is :undo | :redo { 3 } else { 1 }
+  for _ in 0..presses { pressed.press(shortcut) }
+  expect held.screen() == pressed.screen()
 }
 
 test "Escape puts away the peek, then the remark, and then the hint" {
