@@ -3,6 +3,9 @@ import widgets/shortcuts { Command }
 
 pub type Action = hint | peek | dismiss | undo | redo | choose | help
 
+// Whether it goes on while its key is held down. A hint that did would give the whole answer away.
+pub fn Action.repeats(self) -> Bool { self is :undo | :redo }
+
 pub const commands: List<Command<Action>> = [
   Command { id: :hint, label: "Ask for a hint, or for more of it", keys: "h" },
   Command { id: :peek, label: "Peek from the next doorstep", keys: "p" },

@@ -33,10 +33,12 @@ pub view Desk(address: Address) {
     }
   }
 
-  <main
-    class="desk season-{address.street.season}"
-    on.keydown={if @listener.press(event, commands) is some(command) { run(command) }}
-  >
+  fn press(key: KeyEvent) {
+    command = @listener.press(key, commands) else return
+    if command.repeats() or not key.repeat { run(command) }
+  }
+
+  <main class="desk season-{address.street.season}" on.keydown={press(event)}>
     <Toolbar play={@play} title={address.title()} on.run={run(value)}/>
     <Picture play={@play}/>
     <section class="table" aria-label="Your table"><CodeTable play={@play}/></section>
