@@ -1,4 +1,4 @@
-import test_tabs { BrowserTab, css, open_tab }
+import test_tabs { BrowserTab, css, open_tab, wait }
 import ./pages { blind, fill_in, first_answer, first_givens, guide_text, remark, shown_table }
 
 with test_tabs
@@ -92,4 +92,14 @@ test "the widest house fits a small phone" {
   expect not tab.overflows_horizontally(css("html"))
     and not tab.overflows_horizontally(css(".house"))
   expect tab.bounding_box(blind(:cat, 'G')).width >= 32.0
+}
+
+test "in a narrow window, the arrows don't take the focus behind the guide" {
+  tab = open_tab("/")
+  tab.resize(390, 664)
+  tab.focus(blind(:well, 'B'))
+  for _ in 0..4 { tab.press("down") }
+  wait(1s)
+  expect tab.is_focused(blind(:doctor, 'B'))
+  expect not tab.bounding_box(blind(:doctor, 'B')).overlaps(tab.bounding_box(css(".guide")))
 }
