@@ -103,3 +103,33 @@ test "in a narrow window, the arrows don't take the focus behind the guide" {
   expect tab.is_focused(blind(:doctor, 'B'))
   expect not tab.bounding_box(blind(:doctor, 'B')).overlaps(tab.bounding_box(css(".guide")))
 }
+
+fn focus_is_in_sight(tab: BrowserTab, height: Int) -> Bool {
+  focused = tab.bounding_box(css(":focus"))
+  0.0 < focused.y + focused.height / 2.0 < F64(height)
+    and (tab.count(css(".guide :focus")) == 1
+      or not focused.overlaps(tab.bounding_box(css(".guide"))))
+}
+
+test "wherever the keys take the focus, it's on the screen and clear of the guide" {
+  set_time_limit(120s)
+  (width, height) = each((320, 600), (390, 664), (520, 800), (760, 900), (640, 400), (1280, 650))
+  tab = open_tab("/?street=juniper&code=13")
+  tab.resize(width, height)
+
+  // The fourth hint's reason makes the guide as tall as it gets.
+  for _ in 0..15 { tab.press("h") }
+  expect guide_text(tab).size > 280
+
+  tab.focus(css(".choose"))
+  while not tab.is_focused(css(".neighbor:last-child li:last-child .remark")) {
+    is_above_last_row = tab.count(css("tbody tr:not(:last-child) :focus")) == 1
+    tab.press(if is_above_last_row { "down" } else { "tab" })
+    expect focus_is_in_sight(tab, height)
+  }
+
+  while not tab.is_focused(css(".choose")) {
+    tab.press("shift+tab")
+    expect focus_is_in_sight(tab, height)
+  }
+}
