@@ -67,4 +67,7 @@ h1 {
 /* The guide stays in reach, unless the screen is too short to spare the room. */
 @media (max-width: 760px) and (min-height: 600px) {
   .guidance { position: sticky; bottom: 0; z-index: 1 }
+
+  /* Whatever takes the focus scrolls clear of the guide, even when that has its longest hint. */
+  .desk > :not(.guidance) :global(*) { scroll-margin-bottom: 14rem }
 }
