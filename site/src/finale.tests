@@ -40,6 +40,17 @@ test "she runs through her signals and ends with tea, unless the player picks on
   expect shown_scene(tab) == "^^vv"
 }
 
+test "picking the signal that she's showing keeps it there" {
+  tab = open_tab("/")
+  fill_in(tab, first_answer)
+  tab.reload()
+  wait(2s)
+  expect shown_scene(tab) == "v^vv"
+  tab.click(role(:tab, "Out of milk"))
+  wait(10s)
+  expect shown_scene(tab) == "v^vv"
+}
+
 fn row_of(raised: Windows, width: Size) -> Text {
   List.filled_by(width, window => if windows.has(raised, window) { "^" } else { "v" }).join("")
 }
