@@ -51,6 +51,28 @@ test "picking the signal that she's showing keeps it there" {
   expect shown_scene(tab) == "v^vv"
 }
 
+test "whichever signal is picked stays, however far she has got" {
+  set_time_limit(120s)
+  tab = open_tab("/")
+  fill_in(tab, first_answer)
+  for signals_shown in 0..Message.all.size {
+    for index, message in Message.all {
+      tab.reload()
+      wait(1s + 1.8s * signals_shown)
+      tab.click(role(:tab, message.words))
+      wait(4s)
+      expect shown_scene(tab) == first_answer[index]
+    }
+
+    // The Tab key lands on the one that's showing.
+    tab.reload()
+    wait(1s + 1.8s * signals_shown)
+    tab.focus(css("[aria-selected=true]"))
+    wait(4s)
+    expect tab.is_focused(css("[aria-selected=true]"))
+  }
+}
+
 fn row_of(raised: Windows, width: Size) -> Text {
   List.filled_by(width, window => if windows.has(raised, window) { "^" } else { "v" }).join("")
 }
