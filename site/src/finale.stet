@@ -14,8 +14,13 @@ table reply(message: Message) -> Str {
 }
 
 pub view Finale(play: session) {
+  // Picking the signal that's showing changes nothing but the focus.
+  var has_had_focus = false
+
   // She runs through her signals once, and stops if the player picks one.
   task run_through_signals {
+    run while not @has_had_focus
+
     for message in [Message.well, Message.shopping, Message.cat, Message.doctor, Message.tea] {
       play.show(message)
       await sleep(1.8s)
@@ -23,7 +28,7 @@ pub view Finale(play: session) {
     }
   }
 
-  <Outlook play={play} caption={reply(play.shown)}>
+  <Outlook play={play} caption={reply(play.shown)} on.focusin={@has_had_focus = true}>
     view heading() { <h2>"You can read {play.street.resident}'s blinds!"</h2> }
     <Scene board={play.game.board} message={play.shown} seen={play.game.board.house()} shadows={[]}>
       <Resident/>
