@@ -18,7 +18,12 @@ pub fn Game.is_given(self, blind: Blind) -> Bool { @puzzle.givens.mark(blind) !=
 
 pub fn Game.is_untouched(self) -> Bool { @board == @puzzle.givens }
 
-pub fn Game.start_over(edit self) { @board = @puzzle.givens }
+pub fn Game.start_over(edit self) {
+  claim @puzzle == old @puzzle
+  claim every blind: Blind { @is_given(blind) or @board.mark(blind) == :unknown }
+
+  @board = @puzzle.givens
+}
 
 pub fn Game.mark(edit self, blind: Blind, mark: Mark) {
   claim @puzzle == old @puzzle

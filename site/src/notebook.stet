@@ -46,6 +46,7 @@ pub fn Notebook.record(edit self, address: Address, game: Game) {
   claim @entry(address).hints == (old self).entry(address).hints
   claim @entry(address).was_solved == ((old self).entry(address).was_solved or game.is_solved())
   claim every other: Address { other == address or @entry(other) == (old self).entry(other) }
+  claim @latest == address
 
   @latest = address
   edit entry = @entries.get_or_insert(key_of(address), Entry {})

@@ -82,6 +82,14 @@ test "a hint is counted once however far it's followed, and the count outlasts s
   expect guide_text(tab).starts_with("You've worked out the whole code, with 2 hints.")
 }
 
+test "a hint that points out a wrong blind is counted too" {
+  tab = open_tab("/")
+  fill_in(tab, ["....", "....", "^..."])
+  for label in ["Hint", "Which blind?", "Clear it"] { tab.click(label) }
+  fill_in(tab, first_answer)
+  expect guide_text(tab).starts_with("You've worked out the whole code, with 1 hint.")
+}
+
 test "a hint clears away a peek and a picked remark, and lights up a wrong blind" {
   tab = open_tab("/")
   fill_in(tab, ["....", "....", "^..."])
