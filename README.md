@@ -18,6 +18,15 @@ Press `?` for the rules and the keys.
 
 It's written in Stet, whose pages are experimental. It has only been tried in Chromium.
 
+## Questions for the owner
+
+- **Should the page say that the neighbors leave things out?** They say only what the solver needs, so silence means nothing. In 92 of the puzzles, someone sees two messages alike and doesn't say so. One sentence in the help would warn a player who reasons from that.
+- **Should the last minute of play outlast a browser's crash?** It can be lost now. Stet's `:unsent` storage keeps it, but everyone's saved tables would have to be moved there, and an older build wouldn't see later work.
+- **Should Start over ask first?** It can be undone, but only until you reload, open another puzzle or change this one in another tab. After that the table is gone.
+- **Should a hint look at three or more messages at once?** It compares two, which keeps its reason short. Following the hints through every puzzle takes 2,000 of them, and for 121, fewer neighbors would force some blind by a longer argument. Those include 117 of the 397 that name two or more.
+- **Should the same hint count twice?** It does if you put it away, or reload, and ask again.
+- **Does it need a look for forced colors, or keys for other alphabets?** With forced colors, a remark or a hint dims the other rows but lights up no blinds. On a Cyrillic keyboard the letter keys do nothing, so it takes Tab, the arrows and Enter.
+
 ## The rules that it keeps
 
 These are proved:
@@ -26,7 +35,7 @@ These are proved:
 - Each neighbor sees some of the windows and not all, and speaks at most once of any two messages.
 - A remark counts the windows in its speaker's view, and nothing at any other window can make it true or false. Every remark is true of the answer.
 - A puzzle has exactly one answer.
-- The given blinds never change, and a full table wins exactly when it keeps the rules.
+- The given blinds never change, and starting over clears all the others. A full table wins exactly when it keeps the rules.
 - A remark is judged kept exactly when it would be true however the table was finished, and broken exactly when it would be false. A full table leaves none open.
 - Two messages count as looking alike exactly when they're filled in, and the same, at each window in view.
 - There's a hint until the puzzle is solved, whatever you've filled in and in whatever order. If you have a blind wrong, it points to a wrong one. Otherwise it gives an empty blind as the answer has it.
@@ -43,8 +52,8 @@ These are only tested:
 - The rest of a hint's words: that they name nobody else, give the right name for each neighbor, and state the overlap, the ways and the conclusion truly. They're compared with a plain model all the way through every puzzle, from three starting tables each.
 - A hint that's showing is about the table as it stands. That's a `tested claim`, which the tests check after each event.
 - All that the page draws and the guide says. The plan, the cards and every peek are read back on all four streets. A peek shows each window in view as your table has it, and no other.
-- Saving to the browser and reading what's already there, undo, links and the keys.
-- Two tabs on one puzzle, including one that has missed the other's saves. It catches up at its next change to the table, or its next hint.
+- Saving to the browser and reading what's already there, undo, links and the keys. A shortcut that's held down acts once, apart from undo and redo, and the focus never hides behind the guide.
+- Two tabs on one puzzle, including one that has missed the other's saves. It catches up by its next change to the table, or its next hint, at the latest.
 
 ## The code
 
