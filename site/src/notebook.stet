@@ -126,3 +126,34 @@ pub proof fn resumes_as_recorded(entry: Entry, game: Game) {
     entry.resume(game.puzzle).board.mark(blind) == game.board.mark(blind)
   }
 }
+
+// These two let a claim speak of one step after another.
+fn Notebook.after_hint(self, address: Address) -> Notebook {
+  var book = copy self
+  book.count_hint(address)
+  book
+}
+
+fn Notebook.after_recording(self, address: Address, game: Game) -> Notebook {
+  var book = copy self
+  book.record(address, game)
+  book
+}
+
+// Asking again about a table costs nothing, even if it has been recorded again meanwhile.
+pub proof fn asking_again_is_free(book: Notebook, address: Address, game: Game) {
+  require book.entry(address).holds(game)
+  spec asked = book.after_hint(address)
+  claim asked.after_hint(address).entry(address).hints == asked.entry(address).hints
+  claim asked.after_recording(address, game).after_hint(address).entry(address).hints
+    == asked.entry(address).hints
+}
+
+// The first hint after a change costs one, whichever table is recorded next, even the earlier one.
+pub proof fn asking_after_a_change_counts(book: Notebook, address: Address, game: Game, next: Game) {
+  require not book.entry(address).holds(game)
+  spec changed = book.after_recording(address, game)
+  claim changed.after_hint(address).entry(address).hints == book.entry(address).hints + 1
+  claim changed.after_recording(address, next).after_hint(address).entry(address).hints
+    == book.entry(address).hints + 1
+}
