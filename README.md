@@ -7,7 +7,7 @@ There are a hundred puzzles, on four streets whose houses have four to seven win
 - **Press a window** in the table to raise its blind, lower it or clear it. Those with flowers are given.
 - **Press a remark** to light up the blinds that it counts, and to see who else speaks of the same two messages.
 - **Peek** from a doorstep, by its card or by its house on the plan. You see your own table from there, and never the answer.
-- **Hint** says whom to ask, then which blind they force, then why. If you have a blind wrong, it points to that first. The count of hints stays with a puzzle even if you start over.
+- **Hint** says whom to ask, then which blind they force, then why. If you have a blind wrong, it points to that first. A hint counts once for as long as the table doesn't change, however often and in whichever tab you ask for it. After any change the next one counts, even if Undo or Start over has brought an earlier table back. The count stays with a puzzle even if you start over.
 
 Press `?` for the rules and the keys.
 
@@ -24,7 +24,6 @@ It's written in Stet, whose pages are experimental. It has only been tried in Ch
 - **Should the last minute of play outlast a browser's crash?** It can be lost now. Stet's `:unsent` storage keeps it, but everyone's saved tables would have to be moved there, and an older build wouldn't see later work.
 - **Should Start over ask first?** It can be undone, but only until you reload, open another puzzle or change this one in another tab. After that the table is gone.
 - **Should a hint look at three or more messages at once?** It compares two, which keeps its reason short. Following the hints through every puzzle takes 2,000 of them, and for 121, fewer neighbors would force some blind by a longer argument. Those include 117 of the 397 that name two or more.
-- **Should the same hint count twice?** It does if you put it away, or reload, and ask again.
 - **Does it need a look for forced colors, or keys for other alphabets?** With forced colors, a remark or a hint dims the other rows but lights up no blinds. On a Cyrillic keyboard the letter keys do nothing, so it takes Tab, the arrows and Enter.
 
 ## The rules that it keeps
@@ -42,6 +41,7 @@ These are proved:
 - The remarks that a hint quotes are enough to force its blind, and those of fewer neighbors would force no blind at all. "Force" means by comparing two messages, as a person would. Someone who juggles three or more at once may sometimes manage with fewer neighbors.
 - At each of its three stages, a hint's words include the name of everyone whom it quotes. The overlap that's worked out for it is the windows that two or more of them see. The ways that are worked out for its reason are just those that the two messages could differ in, each once.
 - A table that's recorded in the notebook resumes with every blind as it was. Recording it changes no other puzzle's entry, and keeps the count of hints and that it was once solved.
+- In the notebook, asking again about an unchanged table never raises the count of hints, and the first hint after a change raises it by one, up to about four billion. Counting a hint never lowers a count, and changes no other puzzle's entry. That the page tells the notebook of each hint and each change is only tested.
 
 The generator isn't proved. For the first four rules, each puzzle is checked as it's made, and the proof is that no other kind passes the check. The proofs also stop at the values and the words. None says what's drawn, what the browser stores, or that a call ends.
 
@@ -54,6 +54,7 @@ These are only tested:
 - All that the page draws and the guide says. The plan, the cards and every peek are read back on all four streets. A peek shows each window in view as your table has it, and no other.
 - Saving to the browser and reading what's already there, undo, links and the keys. A shortcut that's held down acts once, apart from undo and redo, and the focus never hides behind the guide.
 - Two tabs on one puzzle, including one that has missed the other's saves. It catches up by its next change to the table, or its next hint, at the latest.
+- The count of hints on the page, against a plain model, with two tabs on two puzzles. In a save from before hints were counted this way, the next hint counts.
 
 ## The code
 

@@ -1,7 +1,7 @@
 // A hint counts once for as long as its puzzle's table doesn't change.
 import json
 import random
-import test_tabs { BrowserTab, css, open_tab, wait }
+import test_tabs { BrowserTab, css, open_blank_tab, open_tab, wait }
 import ./address { Address }
 import ./notebook { Notebook }
 import ./pages { blind, fill_in, first_answer, guide_text, remark, shown_table }
@@ -32,6 +32,91 @@ test "a hint that's asked for again after Escape, a reload or another puzzle cou
   open_puzzle(tab, 2)
   open_puzzle(tab, 1)
   tab.click("Hint")
+  expect finish(tab) == "with 1 hint"
+}
+
+test "a hint counts again after a change, even if the table has been brought back" {
+  tab = open_tab("/")
+  tab.click("Hint")
+  tab.click(blind(:tea, 'A'))
+  tab.click(each("Undo", "Start over"))
+  tab.click("Hint")
+  expect finish(tab) == "with 2 hints"
+}
+
+test "a given blind, a picked remark, a peek and a second tab don't make a hint count again" {
+  tab = open_tab("/")
+  tab.click("Hint")
+  tab.click("Put the hint away")
+  tab.click(blind(:well, 'A'))
+  tab.press_in(blind(:well, 'B'), "backspace")
+  tab.click(remark(1, 1))
+  tab.click("Peek from Dr. Rao's doorstep")
+  tab.click("Hint")
+  other = open_tab("/?street=blossom&code=1")
+  other.click("Hint")
+  expect finish(each(tab, other)) == "with 1 hint"
+}
+
+test "a hint about a wrong blind counts once, and clearing the blind is a change" {
+  tab = open_tab("/")
+  tab.click(blind(:shopping, 'A'))
+  tab.click("Hint")
+  tab.press("escape")
+  for label in ["Hint", "Which blind?", "Clear it", "Hint"] { tab.click(label) }
+  expect guide_text(tab).starts_with("Ask Mr. Okafor")
+  expect finish(tab) == "with 2 hints"
+}
+
+test "a save from before `is_hinted` keeps its table and its count, and its next hint counts" {
+  (saved, expected) = each((2, "with 3 hints"), (65535, "with 65,536 hints"))
+  entry = `{"rows":["^...","^v..","..v.","..v.","^v.^"],"hints":COUNT,"was_solved":false}`
+  book = `{"entries":{"blossom-1":ENTRY},"latest":{"street":"blossom","number":1}}`
+  tab = open_blank_tab()
+  tab.store(:local, "window-blinds", book.replace("ENTRY", entry.replace("COUNT", "{saved}")))
+  tab.visit("/")
+  expect shown_table(tab)[1] == "^v.."
+  tab.click("Hint")
+  tab.press("escape")
+  tab.click("Hint")
+  expect finish(tab) == expected
+}
+
+// The tab is frozen while the player does these steps in another, and so it doesn't hear of them.
+fn miss_steps(tab: BrowserTab, steps: [Text]) {
+  other = open_blank_tab(browser: "other")
+  other.store(:local, "window-blinds", tab.stored(:local, "window-blinds"))
+  other.visit("/")
+  for step in steps { other.click(step) }
+  tab.store(:local, "window-blinds", other.stored(:local, "window-blinds"), is_heard: false)
+}
+
+test "a tab that missed a change and its undoing gives a new hint, which counts" {
+  tab = open_tab("/")
+  tab.click("Hint")
+  miss_steps(tab, [blind(:tea, 'A'), "Undo"])
+  tab.press("h")
+  expect guide_text(tab).starts_with("Ask Mr. Okafor")
+  expect finish(tab) == "with 2 hints"
+}
+
+test "starting over isn't a change if another tab has already done it" {
+  tab = open_tab("/")
+  tab.click(blind(:tea, 'A'))
+  miss_steps(tab, ["Start over", "Hint"])
+  tab.click("Start over")
+  tab.click("Hint")
+  expect finish(tab) == "with 1 hint"
+}
+
+test "when nothing can be saved, a hint can still be followed to its end, and counts once" {
+  tab = open_tab("/")
+  tab.set_storage_full(true)
+  for label in ["Hint", "Put the hint away", "Hint", "Which blind?", "Why?", "Raise it"] {
+    tab.click(label)
+    wait(1s)
+  }
+
   expect finish(tab) == "with 1 hint"
 }
 

@@ -8,8 +8,14 @@ import ./puzzle { Puzzle }
 import ./streets { Street }
 
 // Only the player's marks are saved, since the puzzle can be made again from its address. A row has
-// a character for each window. `was_solved` stays true if the player starts over.
-pub data Entry is Json { rows: List<Text> = [], hints: u16 = 0, was_solved: Bool = false }
+// a character for each window. `was_solved` stays true if the player starts over. `is_hinted` says
+// that a hint has been counted since the table last changed.
+pub data Entry is Json {
+  rows: List<Text> = [],
+  hints: u32 = 0,
+  was_solved: Bool = false,
+  is_hinted: Bool = false,
+}
 
 pub type Progress = new | begun | solved
 
@@ -45,11 +51,16 @@ pub fn Notebook.record(edit self, address: Address, game: Game) {
   claim @entry(address).holds(game)
   claim @entry(address).hints == (old self).entry(address).hints
   claim @entry(address).was_solved == ((old self).entry(address).was_solved or game.is_solved())
+  claim @entry(address).is_hinted
+    == ((old self).entry(address).is_hinted and (old self).entry(address).holds(game))
   claim every other: Address { other == address or @entry(other) == (old self).entry(other) }
   claim @latest == address
 
   @latest = address
   edit entry = @entries.get_or_insert(key_of(address), Entry {})
+  is_changed = game.board.blinds()
+    .any(blind => not game.is_given(blind) and entry.mark(blind) != game.board.mark(blind))
+  if is_changed { entry.is_hinted = false }
   entry.rows = if game.is_untouched() {
     []
   } else {
@@ -59,16 +70,17 @@ pub fn Notebook.record(edit self, address: Address, game: Game) {
   if game.is_solved() { entry.was_solved = true }
 }
 
+// A hint counts once for as long as the table doesn't change.
 pub fn Notebook.count_hint(edit self, address: Address) {
-  claim @entry(address) == Entry {
-    ..(old self).entry(address),
-    hints: (old self).entry(address).hints.saturating_add(1),
-  }
-
+  spec before = (old self).entry(address)
+  spec hints = if before.is_hinted { before.hints } else { before.hints.saturating_add(1) }
+  claim @entry(address) == Entry { ..before, hints, is_hinted: true }
+  claim @entry(address).hints >= before.hints
   claim every other: Address { other == address or @entry(other) == (old self).entry(other) }
 
   edit entry = @entries.get_or_insert(key_of(address), Entry {})
-  entry.hints = entry.hints.saturating_add(1)
+  if not entry.is_hinted { entry.hints = entry.hints.saturating_add(1) }
+  entry.is_hinted = true
 }
 
 fn row_text(game: Game, message: Message) -> Text {
@@ -143,6 +155,7 @@ fn Notebook.after_recording(self, address: Address, game: Game) -> Notebook {
 // Asking again about a table costs nothing, even if it has been recorded again meanwhile.
 pub proof fn asking_again_is_free(book: Notebook, address: Address, game: Game) {
   require book.entry(address).holds(game)
+
   spec asked = book.after_hint(address)
   claim asked.after_hint(address).entry(address).hints == asked.entry(address).hints
   claim asked.after_recording(address, game).after_hint(address).entry(address).hints
@@ -150,8 +163,15 @@ pub proof fn asking_again_is_free(book: Notebook, address: Address, game: Game) 
 }
 
 // The first hint after a change costs one, whichever table is recorded next, even the earlier one.
-pub proof fn asking_after_a_change_counts(book: Notebook, address: Address, game: Game, next: Game) {
+pub proof fn asking_after_a_change_counts(
+  book: Notebook,
+  address: Address,
+  game: Game,
+  next: Game,
+) {
   require not book.entry(address).holds(game)
+  require book.entry(address).hints < u32.max_value()
+
   spec changed = book.after_recording(address, game)
   claim changed.after_hint(address).entry(address).hints == book.entry(address).hints + 1
   claim changed.after_recording(address, next).after_hint(address).entry(address).hints

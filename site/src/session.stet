@@ -68,6 +68,10 @@ pub helper session(address: Address) {
   // tab that was frozen hasn't heard of them, so whatever changes the table does this first.
   fn catch_up() {
     saves.read_again()
+
+    // The table may have changed and changed back, and then the next hint is a new one.
+    if not @entry.is_hinted { drop_hint() }
+
     saved = @entry.resume(@game.puzzle)
     if saved == @game { return }
     @game = saved
