@@ -11,10 +11,13 @@ There are a hundred puzzles, on four streets whose houses have four to seven win
 
 Press `?` for the rules and the keys.
 
-    stet run --watch    # serves it at http://127.0.0.1:8080
-    stet test           # runs the tests, a few of which need Chromium
-    stet prove          # proves the claims
-    stet release        # writes the site to site/dist
+With the browser's forced colors, the blinds that are counted and the remarks that are picked or quoted are filled with its highlight color. The blind that a hint points to has a double frame, and the neighbors whom it names have an outline. A broken remark, or a row that's the same as another, has a dashed frame.
+
+    stet run --watch       # serves it at http://127.0.0.1:8080
+    stet test              # runs the tests, a few of which need Chromium
+    stet test --scripts    # also checks the look with forced colors
+    stet prove             # proves the claims
+    stet release           # writes the site to site/dist
 
 It's written in Stet, whose pages are experimental. It has only been tried in Chromium.
 
@@ -24,7 +27,7 @@ It's written in Stet, whose pages are experimental. It has only been tried in Ch
 - **Should the last minute of play outlast a browser's crash?** It can be lost now. Stet's `:unsent` storage keeps it, but everyone's saved tables would have to be moved there, and an older build wouldn't see later work.
 - **Should Start over ask first?** It can be undone, but only until you reload, open another puzzle or change this one in another tab. After that the table is gone.
 - **Should a hint look at three or more messages at once?** It compares two, which keeps its reason short. Following the hints through every puzzle takes 2,000 of them, and for 121, fewer neighbors would force some blind by a longer argument. Those include 117 of the 397 that name two or more.
-- **Does it need a look for forced colors, or keys for other alphabets?** With forced colors, a remark or a hint dims the other rows but lights up no blinds. On a Cyrillic keyboard the letter keys do nothing, so it takes Tab, the arrows and Enter.
+- **Does it need keys for other alphabets?** On a Cyrillic keyboard the letter keys do nothing, so it takes Tab, the arrows and Enter.
 
 ## The rules that it keeps
 
@@ -52,6 +55,7 @@ These are only tested:
 - The rest of a hint's words: that they name nobody else, give the right name for each neighbor, and state the overlap, the ways and the conclusion truly. They're compared with a plain model all the way through every puzzle, from three starting tables each.
 - A hint that's showing is about the table as it stands. That's a `tested claim`, which the tests check after each event.
 - All that the page draws and the guide says. The plan, the cards and every peek are read back on all four streets. A peek shows each window in view as your table has it, and no other.
+- With forced colors, that each mark and the focus show, and that the controls' words can be read. test/forced_colors.mjs reads the pixels of the built page, in Chromium's own light and dark palettes. It drives Chromium itself, since Stet's tabs can't force colors.
 - Saving to the browser and reading what's already there, undo, links and the keys. A shortcut that's held down acts once, apart from undo and redo, and the focus never hides behind the guide.
 - Two tabs on one puzzle, including one that has missed the other's saves. It catches up by its next change to the table, or its next hint, at the latest.
 - The count of hints on the page, against a plain model, with two tabs on two puzzles. In a save from before hints were counted this way, the next hint counts.

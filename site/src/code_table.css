@@ -162,3 +162,32 @@ tfoot th {
   .tally { font-size: 0; padding-inline: 5px }
   .tally::after { content: attr(data-count); font-size: 0.75rem; vertical-align: top }
 }
+
+/* Forced colors take away tints and shadows. These marks differ in shape, so they can be combined. */
+@media (forced-colors: active) {
+  .counted { background: Highlight }
+  :is(.counted, .target) svg { scale: 0.75 }
+  .blind { position: relative }
+
+  .target .blind::after {
+    content: "";
+    position: absolute;
+    inset: -1px;
+    border: 6px double CanvasText;
+  }
+
+  .target.counted .blind::after { border-color: HighlightText }
+
+  .twin { outline: 3px dashed CanvasText; outline-offset: -3px }
+  .twin th { text-decoration: underline wavy }
+
+  /* The ring is outside the marks, and has two tones so that it shows next to any blind. */
+  .blind:focus-visible {
+    forced-color-adjust: none;
+    z-index: 1;
+    border-color: Canvas;
+    outline: 3px solid CanvasText;
+    outline-offset: 0;
+    box-shadow: 0 0 0 6px Canvas;
+  }
+}

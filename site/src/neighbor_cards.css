@@ -113,3 +113,29 @@ li { margin: 0 }
   .neighbor { scroll-snap-align: center }
   .remark { padding-block: 4px }
 }
+
+/* Forced colors take away tints and shadows. The extra room is for the outlines. */
+@media (forced-colors: active) {
+  .cards { padding: 4px }
+  ul { gap: 6px }
+  .asked { outline: 4px solid Highlight }
+  .remark:focus-visible { outline: 3px solid CanvasText; outline-offset: 1px }
+
+  /* The look lets a pressed button keep its own colors, so both of them have to be set here. */
+  .remark.lit, .peek[aria-pressed="true"] {
+    forced-color-adjust: none;
+    background: Highlight;
+    box-shadow: none;
+    color: HighlightText;
+  }
+
+  .remark.lit .verdict { color: inherit }
+
+  .is-broken::after {
+    content: "";
+    position: absolute;
+    inset: -1px;
+    border: 3px dashed;
+    border-radius: inherit;
+  }
+}

@@ -72,3 +72,13 @@ header :global(h2) {
   header :global(button) { padding-inline: 4px }
   .caption { font-size: 0.88rem }
 }
+
+/* The focus has to show against the picture, and against the tab that's selected. */
+@media (forced-colors: active) {
+  .panel { padding: 4px }
+
+  .messages :global([aria-selected="true"]:focus-visible) {
+    outline: 3px solid HighlightText;
+    outline-offset: -6px;
+  }
+}

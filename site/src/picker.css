@@ -57,3 +57,8 @@ h3 {
 .codes .is-begun { background: linear-gradient(var(--cloth) 72%, var(--lamplight) 0); line-height: 24px }
 .codes .is-solved { background: linear-gradient(var(--cloth) 12%, var(--lamplight) 0); color: #3a2a1c }
 .codes [aria-current] { box-shadow: 0 0 0 3px #e0561f }
+
+/* These are little pictures of blinds, which forced colors would wipe out. */
+@media (forced-colors: active) {
+  .codes :is(.is-begun, .is-solved) { forced-color-adjust: none; outline-color: CanvasText }
+}

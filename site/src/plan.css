@@ -46,3 +46,8 @@ text {
   font-size: 17px;
   font-weight: 700;
 }
+
+/* The plan keeps its own pale colors, so the focus has to be dark in either scheme. */
+@media (forced-colors: active) {
+  .cottage:focus-visible { outline: 3px solid #2b2620 }
+}
