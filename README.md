@@ -1,6 +1,6 @@
 # A Code of Window Blinds
 
-A logic puzzle in HTML and SVG. An old woman signals five messages by raising different blinds. Trees hide some of her windows from each neighbor, and the neighbors remark on which messages look the same to them, and which differ by one or two blinds. From that and a few known blinds, you fill in her whole code.
+A logic puzzle in HTML and SVG. An old woman signals five messages by raising different blinds. Trees hide some of her windows from each neighbor, and the neighbors remark on which messages look the same to them, and which differ by one or two blinds. From that and a few known blinds, you fill in her whole code. The neighbors don't mention everything, so silence tells you nothing, and the page says so.
 
 There are a hundred puzzles, on four streets whose houses have four to seven windows. Each has a link of its own, and your tables are kept in the browser.
 
@@ -23,7 +23,6 @@ It's written in Stet, whose pages are experimental. It has only been tried in Ch
 
 ## Questions for the owner
 
-- **Should the page say that the neighbors leave things out?** They say only what the solver needs, so silence means nothing. In 92 of the puzzles, someone sees two messages alike and doesn't say so. One sentence in the help would warn a player who reasons from that.
 - **Should the last minute of play outlast a browser's crash?** It can be lost now. Stet's `:unsent` storage keeps it, but everyone's saved tables would have to be moved there, and an older build wouldn't see later work.
 - **Should Start over ask first?** It can be undone, but only until you reload, open another puzzle or change this one in another tab. After that the table is gone.
 - **Should a hint look at three or more messages at once?** It compares two, which keeps its reason short. Following the hints through every puzzle takes 2,000 of them, and for 121, fewer neighbors would force some blind by a longer argument. Those include 117 of the 397 that name two or more.

@@ -8,9 +8,12 @@ import ./streets { Street }
 import ./windows
 import ./wording
 
+// The help says this too.
+pub const about_silence = "The neighbors don't mention everything, so silence tells you nothing."
+
 pub fn progress(game: Game, street: Street) -> Text {
   if game.is_untouched() {
-    return "{street.resident} signals five messages with her blinds, no two alike. The ones with flowers are known. Press the others to raise or lower them, until every remark is true of the windows that its speaker sees."
+    return "{street.resident} signals five messages with her blinds, no two alike. The ones with flowers are known. Press the others to raise or lower them, until every remark is true of the windows that its speaker sees. {about_silence}"
   }
 
   left = game.board.blinds().count(blind => game.board.mark(blind) == :unknown)

@@ -1,4 +1,4 @@
-import test_tabs { BrowserTab, css, open_tab, wait }
+import test_tabs { BoundingBox, BrowserTab, css, open_tab, wait }
 import ./pages { blind, fill_in, first_answer, first_givens, guide_text, remark, shown_table }
 
 with test_tabs
@@ -132,4 +132,31 @@ test "wherever the keys take the focus, it's on the screen and clear of the guid
     tab.press("shift+tab")
     expect focus_is_in_sight(tab, height)
   }
+}
+
+test "on a phone, the opening words and their button are whole, and hide no blind with the focus" {
+  set_time_limit(120s)
+  (width, height) = each((390, 664), (320, 600))
+  tab = open_tab(each("/", "/?street=juniper&code=1"))
+  tab.resize(width, height)
+  guide = tab.bounding_box(css(".guide"))
+  expect is_inside(guide, BoundingBox { x: 0.0, y: 0.0, width: F64(width), height: F64(height) })
+  for part in [css(".guide p"), css(".hint")] {
+    expect is_inside(tab.bounding_box(part), guide) and not tab.overflows_horizontally(part)
+  }
+
+  tab.focus(blind(:well, 'B'))
+  for key in ["right", "down", "down", "down", "down", "end", "up", "up", "up", "up"] {
+    expect focus_is_in_sight(tab, height)
+    tab.press(key)
+  }
+
+  expect focus_is_in_sight(tab, height) and guide_text(tab).ends_with("tells you nothing.")
+}
+
+fn is_inside(inner: BoundingBox, outer: BoundingBox) -> Bool {
+  outer.x <= inner.x
+    and inner.x + inner.width <= outer.x + outer.width
+    and outer.y <= inner.y
+    and inner.y + inner.height <= outer.y + outer.height
 }

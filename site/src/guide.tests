@@ -153,3 +153,11 @@ test "a hint can find that a window differs, and lower its blind" {
   tab.click("Lower it")
   expect shown_table(tab)[1] == "^v.v"
 }
+
+test "the opening words and the help both say that silence means nothing" {
+  warning = "The neighbors don't mention everything, so silence tells you nothing."
+  tab = open_tab(each("/", "/?street=juniper&code=1"))
+  expect guide_text(tab).ends_with("the windows that its speaker sees. {warning}")
+  tab.click("How to play")
+  expect tab.has_text(css(".help p"), "only the windows that its speaker sees. {warning} Press")
+}

@@ -3,6 +3,7 @@ import widgets/shortcuts
 import ./blind_art { WindowArt }
 import ./board { Mark }
 import ./commands { commands }
+import ./commentary
 import ./wide_dialog { WideDialog }
 
 pub view Help(on.close) {
@@ -23,7 +24,8 @@ pub view Help(on.close) {
         <p>
           "Trees hide some windows from each neighbor, and "
           <b>"a remark counts only the windows that its speaker sees."</b>
-          " Press a remark to light up those blinds. Peek from a doorstep to see how your table looks from there."
+          " {commentary.about_silence}"
+          " Press a remark to light up the blinds that it counts. Peek from a doorstep to see how your table looks from there."
         </p>
         <h3>"When you're stuck"</h3>
         <p>
