@@ -1,6 +1,6 @@
 # A Code of Window Blinds
 
-A logic puzzle in HTML and SVG. An old woman signals five messages by raising different blinds. Trees hide some of her windows from each neighbor, and the neighbors remark on which messages look the same to them, and which differ by one or two blinds. From that and a few known blinds, you fill in her whole code. The neighbors don't mention everything, so silence tells you nothing, and the page says so.
+A logic puzzle in HTML and SVG. An old woman signals five messages by raising different blinds. Trees hide some of her windows from each neighbor, and the neighbors remark on which messages look the same to them, and which differ by one or two blinds. From that and a few known blinds, you fill in her whole code. The neighbors don't mention everything, so silence tells you nothing.
 
 There are a hundred puzzles, on four streets whose houses have four to seven windows. Each has a link of its own, and your tables are kept in the browser.
 
@@ -21,12 +21,12 @@ With the browser's forced colors, the blinds that are counted and the remarks th
 
 It's written in Stet, whose pages are experimental. It has only been tried in Chromium.
 
-## Questions for the owner
+## Limits
 
-- **Should the last minute of play outlast a browser's crash?** It can be lost now. Stet's `:unsent` storage keeps it, but everyone's saved tables would have to be moved there, and an older build wouldn't see later work.
-- **Should Start over ask first?** It can be undone, but only until you reload, open another puzzle or change this one in another tab. After that the table is gone.
-- **Should a hint look at three or more messages at once?** It compares two, which keeps its reason short. Following the hints through every puzzle takes 2,000 of them, and for 121, fewer neighbors would force some blind by a longer argument. Those include 117 of the 397 that name two or more.
-- **Does it need keys for other alphabets?** On a Cyrillic keyboard the letter keys do nothing, so it takes Tab, the arrows and Enter.
+- **A browser's crash may lose the last minute of play.** Saves are in its local storage, which it writes to disk a little later.
+- **Start over doesn't ask.** Undo takes it back, until you reload, open another puzzle or change this one in another tab.
+- **A hint compares two messages at a time,** so that its reason stays short. A longer argument about three or more can sometimes force a blind with fewer neighbors.
+- **The letter keys are for Latin layouts.** On the others, use Tab, the arrows and Enter.
 
 ## The rules that it keeps
 
@@ -61,7 +61,7 @@ These are only tested:
 
 ## The code
 
-It's all in site/src, where each view's styles and tests are beside it.
+It's all in site/src, where each view's styles and tests are beside it. Only the script for forced colors is in test/.
 
 | Part | Files |
 |-|-|
