@@ -5,9 +5,10 @@ A logic puzzle in HTML and SVG. An old woman signals five messages by raising di
 There are a hundred puzzles, on four streets whose houses have four to seven windows. Each has a link of its own, and your tables are kept in the browser.
 
 - **Press a window** in the table to raise its blind, lower it or clear it. Those with flowers are given.
-- **Press a remark** to light up the blinds that it counts, and to see who else speaks of the same two messages.
+- **Press a remark** to light up the blinds that it counts, and to compare its two messages.
+- **Compare** any two messages, and **note** where they match or differ, as below.
 - **Peek** from a doorstep, by its card or by its house on the plan. You see your own table from there, and never the answer.
-- **Hint** says whom to ask, then which blind they force, then why. If you have a blind wrong, it points to that first. A hint counts once for as long as the table doesn't change, however often and in whichever tab you ask for it. After any change the next one counts, even if Undo or Start over has brought an earlier table back. The count stays with a puzzle even if you start over.
+- **Hint** says whom to ask, then which blind they force, then why. If you have a blind wrong, it points to that first. A hint counts once for as long as the blinds don't change, however often and in whichever tab you ask for it. After any change to a blind the next one counts, even if Undo or Start over has brought an earlier table back. The count stays with a puzzle even if you start over.
 
 Press `?` for the rules and the keys.
 
@@ -20,6 +21,20 @@ With the browser's forced colors, the blinds that are counted and the remarks th
     stet release           # writes the site to site/dist
 
 It's written in Stet, whose pages are experimental. It has only been tried in Chromium.
+
+## Comparing, and notes
+
+The ten pairs of messages are under the table. Each shows how many remarks speak of it, a pencil if it has notes, and a warning if any of them clash. Press one to open it. A remark opens its pair too, and so do a hint's "Which blind?" and "Why?", unless the hint is about a wrong blind.
+
+The table then picks out the pair's two rows. Under them are a place for a note at each window, and each remark about the pair beside its speaker's view. A phone scrolls to show all that at once. The pair stays open until you open another, or close it by its cross, its own button or Escape. A picked remark goes with it. Escape puts away a peek first, then the pair, and then a hint.
+
+- **A place** goes round blank, "match" and "differ", and a right click goes the other way. The arrows move, M and D make a note, and Backspace clears one. Any place can take a note. A note never sets a blind by itself, and stays when blinds change. The page never writes one.
+- **Notes and filled blinds at one window combine,** through chains of any length. A blank place that they settle shows the result, in outline where a note is solid. Nothing is worked out from remarks, or from the rule that no two messages are alike.
+- **A window clashes** when no way of filling its empty blinds keeps all its notes. They're all marked, and count for nothing until that's mended. The guide says so ahead of other trouble, though a hint that's showing keeps its place.
+- **Fill in from notes** sets every empty blind that the notes and filled blinds force, across all pairs, as one step. It isn't a hint, and it can win the puzzle.
+- **A remark's tick or cross heeds the notes,** and so does the guide's count for a picked remark. Peeks, the warning about two same rows, hints and winning go by the blinds alone.
+- **Changing only notes** neither puts a hint away nor makes the next one count. Each change is a step for Undo and Redo, in order with the blinds, and Start over clears the notes too.
+- **Notes are saved** with their puzzle, and other tabs take them up. A puzzle with only notes is begun. Once it's solved, its notes can't change, and no clash is shown.
 
 ## Limits
 
