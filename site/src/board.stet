@@ -77,7 +77,8 @@ pub fn Board.fits(self, code: Code) -> Bool {
   Message.all.all(message => @row_fits(message, code.raised(message)))
 }
 
-spec fn Board.allows(self, blind: Blind, is_raised: Bool) -> Bool {
+// A window that the house doesn't have has no blind to raise.
+pub fn Board.allows(self, blind: Blind, is_raised: Bool) -> Bool {
   if blind.window >= @width { return not is_raised }
   @mark(blind) == :unknown or @mark(blind) == mark_for(is_raised)
 }

@@ -31,6 +31,13 @@ pub fn Pair.other(self, message: Message) -> Message {
   if message == @first { @second } else { @first }
 }
 
+// Returns the pair's position in `pairs`.
+pub fn Pair.index(self) -> Int {
+  claim pairs.get(result) == self
+
+  [0, 4, 7, 9][Int(@first)] + Int(@second) - Int(@first) - 1
+}
+
 // One cell of the table of messages against windows.
 pub data Blind { message: Message, window: Window }
 

@@ -1,6 +1,7 @@
 // Short ways for tests to write codes, boards and remarks.
 import ./board { Board }
 import ./code { Blind, Code, Message, Pair }
+import ./notes { Notes, Place }
 import ./remarks { Count, Remark, Speaker }
 import ./windows { Windows }
 
@@ -41,3 +42,16 @@ pub const small_remarks: List<Remark> = [
   says(1, "BC", :well, :cat, 2),
   says(1, "BC", :cat, :doctor, 0),
 ]
+
+// Each row has a character for each window: = is match, x is differ, and a dot is blank.
+pub fn notes_of(rows: [(Message, Message, Str)]) -> Notes {
+  var made = Notes()
+  for (first, second, row) in rows {
+    for window, byte in row.bytes {
+      if byte == '.' { continue }
+      made.set(Place { pair: Pair { first, second }, window }, notes.note_for(byte == 'x'))
+    }
+  }
+
+  made
+}

@@ -1,0 +1,97 @@
+// What follows from the notes and the filled blinds. It's told of no remarks and no answer, so it
+// can give nothing away.
+import ./board { Board, Mark }
+import ./code { Blind, Code, Message, Pair }
+import ./notes { Note, Notes, Place }
+import ./windows { Window, Windows }
+
+// Whether no way of filling a window's empty blinds keeps all its notes.
+pub spec fn clash_at(window: Window, board: Board, notes: Notes) -> Bool {
+  every code: Code { not (board.fits(code) and notes.hold_at(window, code)) }
+}
+
+// Whether a code finishes the table in keeping with the notes, apart from those that clash.
+pub spec fn finishes(code: Code, board: Board, notes: Notes) -> Bool {
+  board.fits(code) and every window: Window {
+    clash_at(window, board, notes) or notes.hold_at(window, code)
+  }
+}
+
+// A way to set the five blinds at one window, with a bit for each message. There are so few that
+// they can all be tried, which follows a chain of notes however long it is.
+type Column = Int where 0 <= it < 32
+
+fn raises(column: Column, message: Message) -> Bool { ((column >> Int(message)) & 1) == 1 }
+
+fn splits(column: Column, pair: Pair) -> Bool {
+  raises(column, pair.first) != raises(column, pair.second)
+}
+
+fn fits_blinds(column: Column, window: Window, board: Board) -> Bool {
+  Message.all.all(message => board.allows(Blind { message, window }, raises(column, message)))
+}
+
+fn keeps_notes(column: Column, window: Window, noted: Notes) -> Bool {
+  code.pairs.all(
+    pair => noted.at(Place { pair, window }) != notes.note_for(not splits(column, pair))
+  )
+}
+
+const all_columns: List<Column> = List.filled_by(32, column => column)
+
+// `columns` has the ways that are left for each window.
+pub type Workings {
+  pub readonly board: Board,
+  pub readonly notes: Notes,
+  pub readonly clashes: Windows,
+  columns: List<List<Column>>,
+}
+  claim every window: Window {
+    windows.has(@clashes, window) == clash_at(window, @board, @notes)
+  }
+
+pub fn Workings.new(board: Board, notes: Notes) -> Workings {
+  claim result.board == board and result.notes == notes
+
+  var clashes: Windows = 0, columns = List<List<Column>>()
+  for window in 0..windows.max_windows {
+    fitting = all_columns.filter(column => fits_blinds(column, window, board))
+    keeping = fitting.filter(column => keeps_notes(column, window, notes))
+    if keeping.is_empty() { clashes |= windows.only(window) }
+    columns.push(if keeping.is_empty() { fitting } else { keeping })
+  }
+
+  Workings { board, notes, clashes, columns }
+}
+
+pub spec fn Workings.admits(self, code: Code) -> Bool { finishes(code, @board, @notes) }
+
+// Says whether two messages have to match at a window, or have to differ. It's blank if neither.
+pub fn Workings.settled(self, place: Place) -> Note {
+  claim (result == :matching) == every code: Code {
+    if @admits(code) { place.truth_in(code) == :matching }
+  }
+
+  claim (result == :differing) == every code: Code {
+    if @admits(code) { place.truth_in(code) == :differing }
+  }
+
+  left = @columns[place.window]
+  if left.all(column => splits(column, place.pair)) { return :differing }
+  if left.any(column => splits(column, place.pair)) { :blank } else { :matching }
+}
+
+// Says how a blind has to be. It's unknown if it could still be either way.
+pub fn Workings.forced(self, blind: Blind) -> Mark {
+  claim (result == :raised) == every code: Code {
+    if @admits(code) { code.is_raised(blind) }
+  }
+
+  claim (result == :lowered) == every code: Code {
+    if @admits(code) { not code.is_raised(blind) }
+  }
+
+  left = @columns[blind.window]
+  if left.all(column => raises(column, blind.message)) { return :raised }
+  if left.any(column => raises(column, blind.message)) { :unknown } else { :lowered }
+}
