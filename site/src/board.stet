@@ -1,6 +1,5 @@
 // A table of messages against windows that's only partly filled in.
 import ./code { Blind, Code, Message, Pair }
-import ./remarks { Count, Remark }
 import ./windows { Window, Windows }
 
 pub type Mark = unknown | raised | lowered
@@ -155,11 +154,6 @@ pub fn Board.compared(self, pair: Pair) -> Windows {
   @known_in(pair.first) & @known_in(pair.second)
 }
 
-// Returns the windows of a view that aren't yet filled in for both messages.
-pub fn Board.left_to_compare(self, pair: Pair, view: Windows) -> Windows {
-  view & @house() & ~@compared(pair)
-}
-
 // Returns the windows at which the two messages are already known to differ.
 pub fn Board.differences(self, pair: Pair) -> Windows {
   @raised.differences(pair) & @compared(pair)
@@ -220,75 +214,6 @@ pub proof fn can_be_finished(board: Board, pair: Pair, differences: Windows, fre
   require (differences & board.compared(pair)) == board.differences(pair)
   claim board.fits(board.finished(pair, differences, free))
   claim board.finished(pair, differences, free).differences(pair) == differences
-}
-
-pub type Verdict = open | kept | broken
-
-// Says how a remark stands. It's open for just as long as a blind that it counts could still change
-// that.
-pub fn Board.judge(self, remark: Remark) -> Verdict {
-  claim (result == :kept) == every code: Code {
-    if @fits(code) { remark.is_true_of(code) }
-  }
-
-  claim (result == :broken) == every code: Code {
-    if @fits(code) { not remark.is_true_of(code) }
-  }
-
-  // Nobody who has filled in the whole table is left without a tick or a cross.
-  claim if @is_full() { result != :open }
-
-  found = windows.count(@differences(remark.pair) & remark.view)
-  left = windows.count(@left_to_compare(remark.pair, remark.view))
-  prove every code: Code {
-    if @fits(code) {
-      found <= windows.count(code.differences(remark.pair) & remark.view) <= found + left
-    }
-  } by {
-    count_is_bounded(self, code, remark)
-  }
-
-  proof count_can_be(self, remark, 0)
-  if left > 0 {
-    proof count_can_be(self, remark, 1)
-  }
-
-  if left > 1 {
-    proof count_can_be(self, remark, 2)
-  }
-
-  if found > remark.count or found + left < remark.count { return :broken }
-  if left == 0 { :kept } else { :open }
-}
-
-proof fn count_is_bounded(board: Board, code: Code, remark: Remark) {
-  spec found = windows.count(board.differences(remark.pair) & remark.view)
-  spec left = windows.count(board.left_to_compare(remark.pair, remark.view))
-  claim if board.fits(code) {
-    found <= windows.count(code.differences(remark.pair) & remark.view) <= found + left
-  }
-
-  if board.fits(code) { shows_true_differences(board, code, remark.pair) }
-}
-
-// The windows that are left to compare can supply any number of differences that there's room for.
-proof fn count_can_be(board: Board, remark: Remark, more: Count) {
-  spec found = windows.count(board.differences(remark.pair) & remark.view)
-  spec open = board.left_to_compare(remark.pair, remark.view)
-
-  require more <= windows.count(open)
-
-  claim any code: Code {
-    board.fits(code) and windows.count(code.differences(remark.pair) & remark.view) == found + more
-  }
-
-  spec added = windows.leftmost(open, more)
-  spec differences = board.differences(remark.pair) | added
-  windows.counts_add_up(board.differences(remark.pair), added, remark.view)
-  can_be_finished(board, remark.pair, differences, 0)
-  spec code = board.finished(remark.pair, differences, 0)
-  prove board.fits(code)
-    and windows.count(code.differences(remark.pair) & remark.view) == found + more
 }
 
 // Returns the pairs of messages that are filled in, and are the same, at every window of a view.

@@ -4,7 +4,8 @@ import ./board { Mark }
 import ./code { Message, Pair }
 import ./notes { Note }
 
-// A link joins two of the five messages. A filled blind is a link to a sixth, that's always lowered.
+// A link joins two of the five messages. A filled blind is a link to a sixth, that's always
+// lowered.
 data Link { one: Int, other: Int, differs: Bool }
 
 const lowered = 5
@@ -15,13 +16,20 @@ pub type Chains { links: List<Link>, pub readonly is_clashing: Bool }
 pub fn Chains.new(marks: [Mark], noted: [Note]) -> Chains {
   var blinds = List<Link>()
   for one, mark in marks {
-    if mark != :unknown { blinds.push(Link { one, other: lowered, differs: mark == :raised }) }
+    if mark != :unknown {
+      blinds.push(Link { one, other: lowered, differs: mark == :raised })
+    }
   }
 
   var links = copy blinds
   for index, pair in code.pairs {
     if noted[index] == :blank { continue }
-    link = Link { one: Int(pair.first), other: Int(pair.second), differs: noted[index] == :differing }
+    link = Link {
+      one: Int(pair.first),
+      other: Int(pair.second),
+      differs: noted[index] == :differing,
+    }
+
     if follow(links, link.one, link.other) == not link.differs {
       return Chains { links: blinds, is_clashing: true }
     }

@@ -1,12 +1,12 @@
 // What the guide says when there's no hint. It only uses what the player can see for themselves, so
 // it gives nothing away.
 import ./address { Address }
-import ./board { Board }
 import ./game { Game }
 import ./remarks { Remark }
 import ./streets { Street }
 import ./windows
 import ./wording
+import ./workings { Workings }
 
 // The help says this too.
 pub const about_silence = "The neighbors don't mention everything, so silence tells you nothing."
@@ -21,19 +21,24 @@ pub fn progress(game: Game, street: Street) -> Text {
 }
 
 pub fn trouble(game: Game) -> Text? {
+  worked = game.workings()
+  if worked.clashes != 0 {
+    return "Your notes clash at {wording.letters(worked.clashes)}."
+  }
+
   if game.board.twins().first() is some(pair) {
     return "“{pair.first.words}” and “{pair.second.words}” have the same blinds, and no two messages may."
   }
 
-  broken = game.puzzle.remarks.count(remark => game.board.judge(remark) == :broken)
+  broken = game.puzzle.remarks.count(remark => worked.judge(remark) == :broken)
   if broken == 0 { return none }
   "Your table disagrees with {broken.with_noun("remark", "remarks")}."
 }
 
-// Sets what a neighbor counts beside what the table has.
-pub fn standing(remark: Remark, board: Board, street: Street) -> Text {
-  found = board.differences(remark.pair) & remark.view
-  open = board.left_to_compare(remark.pair, remark.view)
+// Sets what a neighbor counts beside what the table and the notes have.
+pub fn standing(remark: Remark, worked: Workings, street: Street) -> Text {
+  found = worked.windows_where(remark.pair, :differing) & remark.view
+  open = worked.windows_where(remark.pair, :blank) & remark.view
   shown = if found == 0 { "none" } else { "{windows.count(found)}, at {wording.letters(found)}" }
   rest = if open == 0 { "" } else { ", with {wording.letters(open)} still to compare" }
   "{wording.sighting(remark, street)} Your table has {shown}{rest}."

@@ -1,12 +1,14 @@
-import ./code { Blind }
+import ./code { Blind, Message, Pair }
 import ./generator
+import ./notes { Notes, Place }
 import ./samples { board_of, says }
+import ./board
 
 test "a picked remark is set beside every difference in view, and every window left to compare" {
-  board = board_of(["^^^^^^^", "v^vv.v.", ".......", ".......", "......."])
-  expect standing(says(4, "ABFG", :well, :tea, 2), board, :juniper)
+  worked = Workings(board_of(["^^^^^^^", "v^vv.v.", ".......", ".......", "......."]), Notes())
+  expect standing(says(4, "ABFG", :well, :tea, 2), worked, :juniper)
     == "Ms. Rossi sees two differences in A, B, F and G. Your table has 2, at A and F, with G still to compare."
-  expect standing(says(1, "CDE", :well, :cat, 0), board, :juniper)
+  expect standing(says(1, "CDE", :well, :cat, 0), worked, :juniper)
     == "Miss Vane sees no difference in C, D and E. Your table has none, with C, D and E still to compare."
 }
 
@@ -43,4 +45,15 @@ test "the guide counts each remark that one wrong blind breaks, whoever made it"
   }
 
   expect counts.has(1) and counts.has(3)
+}
+
+test "a clash comes ahead of two same rows and of broken remarks" {
+  var game = Game(generator.generate(address.first))
+  for blind in game.board.blinds() { game.mark(blind, :lowered) }
+  expect trouble(game)?.contains("have the same blinds") == true
+  for window in [3, 1, 2] {
+    game.note(Place { pair: Pair { first: :tea, second: :cat }, window }, :differing)
+  }
+
+  expect trouble(game) == "Your notes clash at B, C and D."
 }

@@ -1,38 +1,54 @@
-// A puzzle, together with the table that the player is filling in.
+// A puzzle, together with the table that the player is filling in, and their notes.
 import ./board { Board, Mark }
 import ./code { Blind, Code }
 import ./hints { Lead }
+import ./notes { Note, Notes, Place }
 import ./puzzle { Puzzle }
 import ./solver
+import ./workings { Workings }
 
-pub type Game { pub readonly puzzle: Puzzle, pub readonly board: Board }
+pub type Game { pub readonly puzzle: Puzzle, pub readonly board: Board, pub readonly notes: Notes }
   // The blinds that were known at the start never change.
   claim @board.width == @puzzle.givens.width
   claim every blind: Blind {
     @puzzle.givens.mark(blind) == :unknown or @board.mark(blind) == @puzzle.givens.mark(blind)
   }
 
-pub fn Game.new(puzzle: Puzzle) -> Game { Game { puzzle, board: puzzle.givens } }
+pub fn Game.new(puzzle: Puzzle) -> Game { Game { puzzle, board: puzzle.givens, notes: Notes() } }
+
+pub fn Game.workings(self) -> Workings { Workings(@board, @notes) }
 
 pub fn Game.is_given(self, blind: Blind) -> Bool { @puzzle.givens.mark(blind) != :unknown }
 
-pub fn Game.is_untouched(self) -> Bool { @board == @puzzle.givens }
+pub fn Game.is_untouched(self) -> Bool { @board == @puzzle.givens and @notes.is_empty() }
 
 pub fn Game.start_over(edit self) {
   claim @puzzle == old @puzzle
   claim every blind: Blind { @is_given(blind) or @board.mark(blind) == :unknown }
+  claim every place: Place { @notes.at(place) == :blank }
 
   @board = @puzzle.givens
+  @notes = Notes()
 }
 
 pub fn Game.mark(edit self, blind: Blind, mark: Mark) {
-  claim @puzzle == old @puzzle
+  claim @puzzle == old @puzzle and @notes == old @notes
   claim if blind.window < @board.width and not @is_given(blind) { @board.mark(blind) == mark }
   claim every other: Blind {
     other == blind or @board.mark(other) == (old @board).mark(other)
   }
 
   if not @is_given(blind) { @board.set(blind, mark) }
+}
+
+pub fn Game.note(edit self, place: Place, note: Note) {
+  spec is_taken = place.window < (old @board).width and not (old self).is_solved()
+  claim @puzzle == old @puzzle and @board == old @board
+  claim every other: Place {
+    @notes.at(other) == if other == place and is_taken { note } else { (old @notes).at(other) }
+  }
+
+  if place.window < @board.width and not @is_solved() { @notes.set(place, note) }
 }
 
 pub fn Game.is_solved(self) -> Bool {

@@ -30,3 +30,20 @@ test "whatever the player has marked, the hints lead to the answer" (moves: List
 
   expect game.is_solved()
 }
+
+test "a note changes no blind, and can't be made or cleared once the puzzle is solved" {
+  var game = small_game()
+  place = Place { pair: code.pairs[0], window: 0 }
+  game.note(place, :differing)
+  expect game.board == small_givens and not game.is_untouched()
+
+  for blind in game.board.blinds() {
+    game.mark(blind, board.mark_for(small_answer.is_raised(blind)))
+  }
+
+  game.note(place, each(Note.blank, Note.matching))
+  expect game.is_solved() and game.notes.at(place) == :differing
+
+  game.start_over()
+  expect game == small_game()
+}

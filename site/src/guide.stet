@@ -22,10 +22,10 @@ pub view Guide(play: session, next: Address?) {
       } else if @trouble is some(trouble) {
         <span class="danger">{trouble}</span>
         if play.chosen is some(remark) {
-          " {commentary.standing(remark, play.game.board, play.street)}"
+          " {commentary.standing(remark, play.worked, play.street)}"
         }
       } else if play.chosen is some(remark) {
-        {commentary.standing(remark, play.game.board, play.street)}
+        {commentary.standing(remark, play.worked, play.street)}
       } else {
         {commentary.progress(play.game, play.street)}
       }

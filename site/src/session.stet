@@ -33,6 +33,7 @@ pub helper session(address: Address) {
   pub live neighbors = address.street.neighbors()
   pub live entry = saves.book.entry(address)
   pub live is_solved = @game.is_solved()
+  pub live worked = @game.workings()
 
   pub live in_view: Windows = match @peeker {
     some(speaker) => @game.puzzle.views[speaker]

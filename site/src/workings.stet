@@ -3,6 +3,7 @@
 import ./board { Board, Mark }
 import ./code { Blind, Code, Message, Pair }
 import ./notes { Note, Notes, Place }
+import ./remarks { Remark }
 import ./windows { Window, Windows }
 
 // Whether no way of filling a window's empty blinds keeps all its notes.
@@ -94,4 +95,47 @@ pub fn Workings.forced(self, blind: Blind) -> Mark {
   left = @columns[blind.window]
   if left.all(column => raises(column, blind.message)) { return :raised }
   if left.any(column => raises(column, blind.message)) { :unknown } else { :lowered }
+}
+
+// Returns the windows at which a pair is settled in this way, or isn't settled if it's blank.
+pub fn Workings.windows_where(self, pair: Pair, outcome: Note) -> Windows {
+  claim every window: Window {
+    windows.has(result, window) == (@settled(Place { pair, window }) == outcome)
+  }
+
+  var found: Windows = 0
+  for window in 0..windows.max_windows {
+    if @settled(Place { pair, window }) == outcome { found |= windows.only(window) }
+  }
+
+  found
+}
+
+pub type Verdict = open | kept | broken
+
+// Says how a remark stands. It's open for just as long as a blind that it counts could still change
+// that.
+pub fn Workings.judge(self, remark: Remark) -> Verdict {
+  claim (result == :kept) == every code: Code {
+    if @admits(code) { remark.is_true_of(code) }
+  }
+
+  claim (result == :broken) == every code: Code {
+    if @admits(code) { not remark.is_true_of(code) }
+  }
+
+  // Nobody who has filled in the whole table is left without a tick or a cross.
+  claim if @board.is_full() { result != :open }
+
+  found = windows.count(@windows_where(remark.pair, :differing) & remark.view)
+  left = windows.count(@windows_where(remark.pair, :blank) & remark.view)
+  if found > remark.count or found + left < remark.count { return :broken }
+  if left == 0 { :kept } else { :open }
+}
+
+// So with no notes, a remark is judged by every way to finish the table.
+pub proof fn no_notes_rule_nothing_out(worked: Workings, code: Code) {
+  require worked.notes.is_empty()
+  claim worked.admits(code) == worked.board.fits(code)
+  claim worked.clashes == 0
 }

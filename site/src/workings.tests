@@ -1,6 +1,6 @@
 import random { Rng }
 import ./chains { Chains }
-import ./samples { board_of, notes_of }
+import ./samples { board_of, notes_of, says }
 
 fn place(first: Message, second: Message, window: Window) -> Place {
   Place { pair: Pair { first, second }, window }
@@ -35,6 +35,40 @@ test "where notes clash, even one that has no part in it counts for nothing, but
   expect worked.forced(Blind { message: :doctor, window: 0 }) == :unknown
   expect worked.forced(Blind { message: :doctor, window: 1 }) == :raised
   expect worked.settled(place(:well, :tea, 0)) == :differing
+}
+
+test "a remark is broken as soon as there are too many differences, or too few are left" {
+  worked = Workings(board_of(["^^.v", "v^.^", "....", "....", "...."]), Notes())
+  expect worked.judge(says(0, "AB", :well, :tea, 1)) == :kept
+  expect worked.judge(says(0, "ABC", :well, :tea, 1)) == :open
+  expect worked.judge(says(0, "ABC", :well, :tea, 2)) == :open
+  expect worked.judge(says(0, "ACD", :well, :tea, 1)) == :broken
+  expect worked.judge(says(0, "BC", :well, :tea, 2)) == :broken
+  expect worked.judge(says(0, "AB", :well, :cat, 0)) == :open
+}
+
+test "a remark is judged once the windows that it counts are filled in, on the widest house too" {
+  worked = Workings(board_of(["^^vv^v^v", "^vvv^^^^", "^^vv^v^.", "........", "........"]), Notes())
+  expect worked.judge(says(0, "AEFG", :well, :tea, 1)) == :kept
+  expect worked.judge(says(0, "BEH", :well, :tea, 1)) == :broken
+  expect worked.judge(says(0, "EFG", :well, :shopping, 0)) == :kept
+  expect worked.judge(says(0, "EFH", :well, :shopping, 0)) == :open
+}
+
+test "a window that the house doesn't have can't keep a remark open" {
+  worked = Workings(board_of(["^v", "v^", "^^", "vv", "^v"]), Notes())
+  expect worked.judge(says(0, "BC", :well, :tea, 1)) == :kept
+  expect worked.judge(says(0, "BC", :well, :tea, 2)) == :broken
+}
+
+test "a remark is judged by the notes too, apart from those that clash" {
+  empty = board_of(["....", "....", "....", "....", "...."])
+  worked =
+    Workings(empty, notes_of([(:well, :tea, "x=x."), (:well, :cat, "..x."), (:tea, :cat, "==x.")]))
+  expect worked.judge(says(0, "AB", :well, :cat, 1)) == :kept
+  expect worked.judge(says(0, "AD", :well, :tea, 0)) == :broken
+  expect worked.judge(says(0, "BD", :well, :tea, 2)) == :broken
+  expect worked.judge(says(0, "BC", :well, :tea, 0)) == :open
 }
 
 // Some tables and notes are sparse and some are full, so that chains and clashes are both common.
