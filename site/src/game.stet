@@ -14,7 +14,9 @@ pub type Game { pub readonly puzzle: Puzzle, pub readonly board: Board, pub read
     @puzzle.givens.mark(blind) == :unknown or @board.mark(blind) == @puzzle.givens.mark(blind)
   }
 
-pub fn Game.new(puzzle: Puzzle) -> Game { Game { puzzle, board: puzzle.givens, notes: Notes() } }
+pub fn Game.new(puzzle: Puzzle, notes: Notes = Notes()) -> Game {
+  Game { puzzle, board: puzzle.givens, notes }
+}
 
 pub fn Game.workings(self) -> Workings { Workings(@board, @notes) }
 

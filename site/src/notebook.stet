@@ -1,26 +1,29 @@
 // What's kept between visits.
 import json { Json }
 import ./address { Address }
-import ./board { Mark }
-import ./code { Blind, Message }
+import ./board { Mark, Width }
+import ./code { Blind, Message, Pair }
 import ./game { Game }
+import ./notes { Note, Notes, Place }
 import ./puzzle { Puzzle }
 import ./streets { Street }
 
-// Only the player's marks are saved, since the puzzle can be made again from its address. A row has
-// a character for each window. `was_solved` stays true if the player starts over. `is_hinted` says
-// that a hint has been counted since the table last changed.
+// Only the player's marks are saved, since the puzzle can be made again from its address. `rows`
+// has a row for each message, and `notes` one for each pair, with a character for each window.
+// `was_solved` stays true if the player starts over. `is_hinted` says that a hint has been counted
+// since a blind last changed.
 pub data Entry is Json {
   rows: List<Text> = [],
   hints: u32 = 0,
   was_solved: Bool = false,
   is_hinted: Bool = false,
+  notes: List<Text> = [],
 }
 
 pub type Progress = new | begun | solved
 
 pub fn Entry.progress(self) -> Progress {
-  if @was_solved { :solved } else if @rows.is_empty() { :new } else { :begun }
+  if @was_solved { :solved } else if @rows.is_empty() and @notes.is_empty() { :new } else { :begun }
 }
 
 // `latest` is the puzzle that was last worked on.
@@ -30,6 +33,12 @@ table symbol(mark: Mark) -> u8 {
   :raised  => '^'
   :lowered => 'v'
   :unknown => '.'
+}
+
+table note_symbol(note: Note) -> u8 {
+  :matching  => '='
+  :differing => 'x'
+  :blank     => '.'
 }
 
 fn key_of(address: Address) -> Text { "{address.street.name}-{address.number}" }
@@ -48,7 +57,7 @@ pub fn Notebook.solved_on(self, street: Street) -> Int {
 }
 
 pub fn Notebook.record(edit self, address: Address, game: Game) {
-  claim @entry(address).holds(game)
+  claim @entry(address).holds(game) and @entry(address).holds_notes(game)
   claim @entry(address).hints == (old self).entry(address).hints
   claim @entry(address).was_solved == ((old self).entry(address).was_solved or game.is_solved())
   claim @entry(address).is_hinted
@@ -61,16 +70,22 @@ pub fn Notebook.record(edit self, address: Address, game: Game) {
   is_changed = game.board.blinds()
     .any(blind => not game.is_given(blind) and entry.mark(blind) != game.board.mark(blind))
   if is_changed { entry.is_hinted = false }
-  entry.rows = if game.is_untouched() {
+  entry.rows = if game.board == game.puzzle.givens {
     []
   } else {
     Message.all.map(message => row_text(game, message))
   }
 
+  entry.notes = if game.notes.is_empty() {
+    []
+  } else {
+    code.pairs.map(pair => notes_text(game, pair))
+  }
+
   if game.is_solved() { entry.was_solved = true }
 }
 
-// A hint counts once for as long as the table doesn't change.
+// A hint counts once for as long as the blinds don't change.
 pub fn Notebook.count_hint(edit self, address: Address) {
   spec before = (old self).entry(address)
   spec hints = if before.is_hinted { before.hints } else { before.hints.saturating_add(1) }
@@ -97,11 +112,46 @@ fn row_text(game: Game, message: Message) -> Text {
   text
 }
 
+fn notes_text(game: Game, pair: Pair) -> Text {
+  claim result.size == game.board.width
+  claim every window in 0..game.board.width {
+    result[window] == note_symbol(game.notes.at(Place { pair, window }))
+  }
+
+  var text = ""
+  for window in 0..game.board.width {
+    text.push(note_symbol(game.notes.at(Place { pair, window })))
+  }
+
+  text
+}
+
 // Whatever in the entry makes no sense is left unknown.
 fn Entry.mark(self, blind: Blind) -> Mark {
   row = @rows.get(Int(blind.message)) else return :unknown
   saved = row.bytes.get(blind.window) else return :unknown
   Mark.all.first_where(mark => symbol(mark) == saved) else :unknown
+}
+
+fn Entry.note(self, place: Place) -> Note {
+  row = @notes.get(place.pair.index()) else return :blank
+  saved = row.bytes.get(place.window) else return :blank
+  Note.all.first_where(note => note_symbol(note) == saved) else :blank
+}
+
+fn Entry.read_notes(self, width: Width) -> Notes {
+  claim every place: Place {
+    result.at(place) == if place.window < width { @note(place) } else { :blank }
+  }
+
+  var found = Notes()
+  for pair in code.pairs {
+    for window in 0..width {
+      found.set(Place { pair, window }, @note(Place { pair, window }))
+    }
+  }
+
+  found
 }
 
 // Whether the entry has each blind that the player can change, as it is in the game.
@@ -113,14 +163,20 @@ spec fn Entry.holds(self, game: Game) -> Bool {
   }
 }
 
+spec fn Entry.holds_notes(self, game: Game) -> Bool {
+  every place: Place {
+    place.window >= game.board.width or @note(place) == game.notes.at(place)
+  }
+}
+
 // The givens are never overwritten.
 pub fn Entry.resume(self, puzzle: Puzzle) -> Game {
-  claim result.puzzle == puzzle and @holds(result)
+  claim result.puzzle == puzzle and @holds(result) and @holds_notes(result)
 
-  var game = Game(puzzle)
+  var game = Game(puzzle, notes: @read_notes(puzzle.givens.width))
   blinds = game.board.blinds()
   for index, blind in blinds {
-    invariant game.puzzle == puzzle
+    invariant game.puzzle == puzzle and @holds_notes(game)
     invariant every done in blinds[..index] {
       game.is_given(done) or game.board.mark(done) == @mark(done)
     }
@@ -139,6 +195,15 @@ pub proof fn resumes_as_recorded(entry: Entry, game: Game) {
   }
 }
 
+// It has every note as it was too, even if the puzzle is solved.
+pub proof fn notes_resume_as_recorded(entry: Entry, game: Game) {
+  require entry.holds_notes(game)
+  claim every place: Place {
+    place.window >= game.board.width
+      or entry.resume(game.puzzle).notes.at(place) == game.notes.at(place)
+  }
+}
+
 // These two let a claim speak of one step after another.
 fn Notebook.after_hint(self, address: Address) -> Notebook {
   var book = copy self
@@ -152,7 +217,8 @@ fn Notebook.after_recording(self, address: Address, game: Game) -> Notebook {
   book
 }
 
-// Asking again about a table costs nothing, even if it has been recorded again meanwhile.
+// Asking again about a table costs nothing, even if it has been recorded again meanwhile, with any
+// notes at all.
 pub proof fn asking_again_is_free(book: Notebook, address: Address, game: Game) {
   require book.entry(address).holds(game)
 

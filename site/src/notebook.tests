@@ -3,8 +3,9 @@ import ./generator
 const place = Address { street: :linden, number: 2 }
 const sample = generator.generate(place)
 
-test "a table reads back as it was saved" (moves: List<(Blind, Mark)>) {
+test "a table reads back as it was saved" (moves: List<(Blind, Mark)>, noted: List<(Place, Note)>) {
   var game = Game(sample), book = Notebook {}
+  for (where_noted, note) in noted { game.note(where_noted, note) }
   for (blind, mark) in moves { game.mark(blind, mark) }
   book.record(place, game)
   expect json.decode<Notebook>(json.encode(book)).entry(place).resume(sample) == game
@@ -15,4 +16,32 @@ test "an entry that was written by hand can't change a given blind" (rows: List<
   game = Entry { rows: ["^^^^^^^^^^", "vvvvvvvvv"] + rows }.resume(sample)
   expect game.board.blinds()
     .all(blind => not game.is_given(blind) or game.board.mark(blind) == sample.givens.mark(blind))
+}
+
+const last_place = Place { pair: Pair { first: :cat, second: :doctor }, window: 4 }
+
+test "a puzzle with only a note is begun, and is new again once that's cleared" {
+  var game = Game(sample), book = Notebook {}
+  game.note(last_place, :differing)
+  book.record(place, game)
+  expect book.entry(place).progress() == :begun
+  expect book.entry(place).notes == List.filled(9, Text(".....")) + ["....x"]
+  game.note(last_place, :blank)
+  book.record(place, game)
+  expect book.entry(place) == Entry {}
+}
+
+test "a solved puzzle keeps its notes" {
+  var game = Game(sample), book = Notebook {}
+  game.note(last_place, :matching)
+  for blind in game.board.blinds() {
+    game.mark(blind, board.mark_for(sample.answer.is_raised(blind)))
+  }
+
+  book.record(place, game)
+  expect game.is_solved() and book.entry(place).resume(sample) == game
+}
+
+test "saved notes that make no sense, or are for windows that the house lacks, are left blank" {
+  expect Entry { notes: ["?é^v=x=x=", ""] }.resume(sample).is_untouched()
 }
