@@ -96,6 +96,17 @@ tbody tr > * { transition: opacity 0.2s, background-color 0.2s }
 tbody .aside > * { opacity: 0.45 }
 tbody .aside > :is(:hover, :focus-within) { opacity: 1 }
 
+/* The open pair's rows are lit, and have a bar that outlasts forced colors. */
+.compared { background: light-dark(#fbf0da, #4a4456) }
+.compared th { position: relative }
+
+.compared th::before {
+  content: "";
+  position: absolute;
+  inset: 3px auto 3px 0;
+  border-left: 4px solid var(--primary-text);
+}
+
 .counted {
   background: light-dark(#fffdf5, #625a73);
   box-shadow: inset 0 2px #d99a1c, inset 0 -2px #d99a1c;
@@ -117,7 +128,6 @@ tbody .twin { background: var(--destructive-soft) }
 .twin th { color: var(--destructive) }
 
 tfoot { border-top: 5px solid light-dark(#b59b7b, #57506a) }
-tfoot tr:first-child > * { padding-top: 5px }
 tfoot .aside { opacity: 0.3 }
 
 tfoot th {
@@ -130,8 +140,18 @@ tfoot th {
 
 .verb { font-weight: 400 }
 
-.tally {
+.said {
   float: right;
+  display: flex;
+  flex-direction: row-reverse;
+  align-items: center;
+  gap: 2px;
+}
+
+.said.is-kept { color: var(--success) }
+.said.is-broken { color: var(--destructive) }
+
+.tally {
   padding-inline: 0.45em;
   border-radius: 4px;
   background: var(--paint);
@@ -156,11 +176,12 @@ tfoot th {
   th:first-child { width: 6.2rem; padding-inline: 0.4rem 2px }
   tbody th { font-size: 0.84rem; line-height: 1.1 }
   tbody th :global(.message-name) { display: flex; align-items: center; white-space: normal }
-  tfoot th { font-size: 0.72rem }
+  .compared th::before { border-left-width: 3px }
 
-  /* There's only room for the number. */
-  .tally { font-size: 0; padding-inline: 5px }
-  .tally::after { content: attr(data-count); font-size: 0.75rem; vertical-align: top }
+  /* A remark goes under its speaker's name. The room is kept for it, so that the page holds still. */
+  tfoot th { height: 27px; font-size: 0.72rem; line-height: 12px }
+  .said { float: none; flex-direction: row }
+  .tally { line-height: 13px }
 }
 
 /* Forced colors take away tints and shadows. These marks differ in shape, so they can be combined. */

@@ -3,7 +3,8 @@ import extra/data_table/cells { Cell }
 import ./blind_art { WindowArt }
 import ./board { Mark }
 import ./code { Blind, Message }
-import ./labels { MessageName }
+import ./labels { MessageName, VerdictMark }
+import ./note_row { NoteRow }
 import ./remarks { Speaker }
 import ./session { session }
 import ./windows
@@ -59,6 +60,7 @@ pub view CodeTable(play: session) {
         for message in Message.all {
           <tr
             class.aside={play.lit.pair?.has(message) == false}
+            class.compared={play.open_pair?.has(message) == true}
             class.twin={@twins.any(pair => pair.has(message))}
           >
             <th scope="row"><MessageName message={message}/></th>
@@ -75,6 +77,7 @@ pub view CodeTable(play: session) {
         }
       </tbody>
       <tfoot>
+        <NoteRow play={play}/>
         for speaker in 0..play.neighbors.size { <ViewRow play={play} speaker={speaker}/> }
       </tfoot>
     </table>
@@ -112,15 +115,19 @@ view BlindCell(play: session, blind: Blind, is_tab_stop: Bool, on.enter) {
 // compared.
 view ViewRow(play: session, speaker: Speaker) {
   live said = play.game.puzzle.remarks.first_where(
-    remark => remark.speaker == speaker and remark.pair == play.lit.pair
+    remark => remark.speaker == speaker and remark.pair == play.lined_up
   )
 
-  <tr class="neighbor-{speaker}" class.aside={play.lit.pair is not none and @said is none}>
+  <tr class="neighbor-{speaker}" class.aside={play.lined_up is not none and @said is none}>
     <th scope="row">
       {play.neighbors[speaker].name}
-      if play.lit.pair is none { <span class="verb" aria-hidden="true">" sees"</span> }
+      if play.lined_up is none { <span class="verb" aria-hidden="true">" sees"</span> }
       if @said is some(remark) {
-        <b class="tally" data-count={remark.count}>{wording.tally(remark.count)}</b>
+        verdict = play.worked.judge(remark)
+        <span class="said is-{verdict.name}">
+          <b class="tally">{wording.tally(remark.count)}</b>
+          <VerdictMark verdict={verdict}/>
+        </span>
       }
     </th>
     for window in 0..play.game.board.width {

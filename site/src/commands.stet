@@ -9,7 +9,7 @@ pub fn Action.repeats(self) -> Bool { self is :undo | :redo }
 pub const commands: List<Command<Action>> = [
   Command { id: :hint, label: "Ask for a hint, or for more of it", keys: "h" },
   Command { id: :peek, label: "Peek from the next doorstep", keys: "p" },
-  Command { id: :dismiss, label: "Put away a peek, a remark or a hint", keys: "escape" },
+  Command { id: :dismiss, label: "Put away a peek, an open pair or a hint", keys: "escape" },
   Command { id: :undo, label: "Undo", keys: "mod+z" },
   Command { id: :redo, label: "Redo", keys: "mod+shift+z" },
   Command { id: :choose, label: "Choose a code", keys: "c" },

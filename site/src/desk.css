@@ -3,6 +3,7 @@
   grid-template:
     "header header"
     "picture table"
+    "comparing comparing"
     "guidance guidance"
     "talk talk"
     / minmax(0, 1fr) minmax(0, 1fr);
@@ -48,12 +49,13 @@ h1 {
 }
 
 .table { grid-area: table }
+.comparing { grid-area: comparing }
 .guidance { grid-area: guidance }
 .talk { grid-area: talk }
 
 @media (max-width: 760px) {
   .desk {
-    grid-template: "header" "picture" "table" "talk" "guidance" / minmax(0, 1fr);
+    grid-template: "header" "picture" "table" "comparing" "talk" "guidance" / minmax(0, 1fr);
     padding: 8px 8px 0;
   }
 

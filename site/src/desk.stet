@@ -10,6 +10,7 @@ import ./finale { Finale }
 import ./guide { Guide }
 import ./help { Help }
 import ./neighbor_cards { NeighborCards }
+import ./pair_list { PairList }
 import ./picker { Picker }
 import ./plan { StreetPlan }
 import ./session { session }
@@ -42,6 +43,7 @@ pub view Desk(address: Address) {
     <Toolbar play={@play} title={address.title()} on.run={run(value)}/>
     <Picture play={@play}/>
     <section class="table" aria-label="Your table"><CodeTable play={@play}/></section>
+    <div class="comparing"><PairList play={@play}/></div>
     <div class="guidance"><Guide play={@play} next={address.next()}/></div>
     <div class="talk"><NeighborCards play={@play}/></div>
     match @dialog {

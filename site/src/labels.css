@@ -11,3 +11,8 @@
   margin-inline-end: 0.25em;
   vertical-align: -0.15em;
 }
+
+.pair-icons {
+  display: inline-flex;
+  gap: 2px;
+}

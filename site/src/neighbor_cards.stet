@@ -1,6 +1,6 @@
 // A card for each neighbor, with what they see and what they say.
 import icons { Icon }
-import ./labels { MessageName }
+import ./labels { MessageName, VerdictMark }
 import ./portrait { Portrait }
 import ./remarks { Remark, Speaker }
 import ./session { session }
@@ -47,7 +47,7 @@ view RemarkButton(play: session, remark: Remark) {
   <button
     class="plain remark is-{@verdict.name}"
     class.lit={play.lit.remarks.has(remark)}
-    class.related={play.lit.pair == remark.pair}
+    class.related={play.lined_up == remark.pair}
     aria-pressed={play.chosen == remark}
     on.click={play.choose(remark)}
   >
@@ -58,12 +58,6 @@ view RemarkButton(play: session, remark: Remark) {
       " "
       <em>"{wording.likeness(remark.count)}."</em>
     </span>
-    <span class="verdict">
-      match @verdict {
-        :open => {}
-        :kept => <Icon name={icons.check}/><span class="sr-only">"Your table agrees."</span>
-        :broken => <Icon name={icons.x}/><span class="sr-only">"Your table disagrees."</span>
-      }
-    </span>
+    <span class="verdict"><VerdictMark verdict={@verdict}/></span>
   </button>
 }

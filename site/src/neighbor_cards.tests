@@ -79,7 +79,9 @@ test "picking a remark lights the blinds that it counts, and shows who else spea
   expect tab.texts(css("tfoot .neighbor-1 .tally")) == ["2 differ"]
   expect tab.texts(css(".tally")) == ["2 differ", "1 differs"]
   tab.click(remark(2, 2))
-  expect cells_with(tab, "counted").is_empty() and tab.count(css(".tally")) == 0
+  expect cells_with(tab, "counted").is_empty() and tab.count(css(".aside .blind")) == 0
+  tab.click("Close this pair")
+  expect tab.count(css(".tally")) == 0
   tab.click(remark(1, 1))
   expect tab.texts(css(".tally")) == ["same"]
 }

@@ -94,3 +94,10 @@ pub fn spelled_out(view: Str) -> Text {
 pub fn middle_of(letter: u8, street: Street) -> Int {
   320 + (Int(letter) - 'A') * 60 - (street.width - 1) * 30
 }
+
+pub fn pair_button(first: Message, second: Message) -> Text {
+  css("#pair-{first.name}-{second.name}")
+}
+
+// Returns the names on the two rows that are being compared.
+pub fn compared_rows(tab: BrowserTab) -> List<Text> { tab.texts(css(".compared th")) }

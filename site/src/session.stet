@@ -3,7 +3,7 @@ import extra/undo
 import ./address { Address }
 import ./advice { Depth }
 import ./board { Mark }
-import ./code { Blind, Message }
+import ./code { Blind, Message, Pair }
 import ./game { Game, Hint }
 import ./generator
 import ./remarks { Remark, Speaker }
@@ -22,6 +22,10 @@ pub helper session(address: Address) {
 
   // The remark that the player has picked, to see what it counts.
   pub var chosen: Remark? = none
+
+  // The two messages that the player is comparing.
+  pub var open_pair: Pair? = none
+  tested claim if @chosen is some(remark) { @open_pair == remark.pair }
 
   // The neighbor whose doorstep the player is on, and the message that's shown from there.
   pub var peeker: Speaker? = none
@@ -42,9 +46,14 @@ pub helper session(address: Address) {
 
   pub live lit: Spotlight = match (@chosen, @hint) {
     (some(remark), _) => spotlight.on_remark(remark)
-    (_, some(hint)) if @peeker is none => spotlight.on_hint(hint, @depth, @game.puzzle.remarks)
+    (_, some(hint)) if @peeker is none =>
+      spotlight.on_hint(hint, @depth, @game.puzzle.remarks).beside(@open_pair)
     else => Spotlight {}
   }
+
+  // The pair whose remarks are lined up under the table. A hint keeps its own there once it's
+  // closed.
+  pub live lined_up: Pair? = if @open_pair is none { @lit.pair } else { @open_pair }
 
   // The neighbors whom the hint names.
   pub live asked: List<Speaker> = match @hint {
@@ -123,11 +132,16 @@ pub helper session(address: Address) {
         @hint = @game.hint()
         saves.count_hint(address)
       }
-      (_, :who) => @depth = :which
+      (_, :who) => go_deeper(:which)
       (some(:mistake(blind)), _) => mark(blind, :unknown)
-      (_, :which) => @depth = :why
+      (_, :which) => go_deeper(:why)
       (some(:lead(lead)), :why) => mark(lead.step.blind, board.mark_for(lead.step.is_raised))
     }
+  }
+
+  fn go_deeper(depth: Depth) {
+    @depth = depth
+    if @hint is some(:lead(lead)) { compare(lead.step.pair) }
   }
 
   pub fn drop_hint() {
@@ -135,7 +149,18 @@ pub helper session(address: Address) {
     @depth = :who
   }
 
+  pub fn compare(pair: Pair) {
+    @open_pair = pair
+    if @chosen?.pair != pair { @chosen = none }
+  }
+
+  pub fn stop_comparing() {
+    @open_pair = none
+    @chosen = none
+  }
+
   pub fn choose(remark: Remark) {
+    compare(remark.pair)
     @chosen = if @chosen == remark { none } else { remark }
     if @peeker is not none { @peeker = remark.speaker }
     if not remark.pair.has(@shown) { @shown = remark.pair.first }
@@ -162,8 +187,8 @@ pub helper session(address: Address) {
   pub fn dismiss() {
     if @peeker is not none {
       @peeker = none
-    } else if @chosen is not none {
-      @chosen = none
+    } else if @open_pair is not none {
+      stop_comparing()
     } else {
       drop_hint()
     }

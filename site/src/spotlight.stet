@@ -23,6 +23,11 @@ pub fn on_hint(hint: Hint, depth: Depth, all: [Remark]) -> Spotlight {
   }
 }
 
+// While another pair is open, its rows mustn't be dimmed, so a hint only points to its blind.
+pub fn Spotlight.beside(self, open_pair: Pair?) -> Spotlight {
+  if open_pair is none or open_pair == @pair { self } else { Spotlight { target: @target } }
+}
+
 // Whether one of the remarks counts this blind.
 pub fn Spotlight.counts(self, blind: Blind) -> Bool {
   @remarks.any(remark => remark.pair.has(blind.message) and windows.has(remark.view, blind.window))

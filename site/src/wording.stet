@@ -1,4 +1,5 @@
 // Puts windows and remarks into words.
+import ./code { Pair }
 import ./remarks { Count, Remark }
 import ./streets { Street }
 import ./windows { Windows }
@@ -12,6 +13,8 @@ pub fn series(words: [Text]) -> Text {
 }
 
 pub fn letters(set: Windows) -> Text { series(windows.list(set).map(windows.letter)) }
+
+pub fn both(pair: Pair) -> Text { "{pair.first.words} and {pair.second.words}" }
 
 pub fn speaker_name(remark: Remark, street: Street) -> Text {
   street.neighbors()[remark.speaker].name

@@ -1,0 +1,67 @@
+.pairs {
+  display: grid;
+  grid-template: "title list" / auto minmax(0, 1fr);
+  align-items: center;
+  gap: 4px 12px;
+}
+
+h2 {
+  grid-area: title;
+  margin: 0;
+  font: italic 1.05rem/1.1 var(--font-heading);
+  letter-spacing: 0;
+}
+
+ul {
+  grid-area: list;
+  display: grid;
+  grid-template-columns: repeat(10, minmax(0, 1fr));
+  gap: 4px;
+  margin: 0;
+  padding: 0;
+  list-style: none;
+}
+
+li { margin: 0 }
+
+.pair {
+  display: grid;
+  justify-items: center;
+  gap: 1px;
+  width: 100%;
+  padding: 4px 0 2px;
+  border: 1px solid var(--rule);
+  border-radius: 8px;
+  background: var(--sheet);
+  cursor: pointer;
+  touch-action: manipulation;
+}
+
+.pair:hover { border-color: var(--pencil) }
+
+.pair[aria-pressed="true"] {
+  border-color: var(--primary);
+  background: var(--primary);
+  color: var(--primary-foreground);
+}
+
+.icons {
+  display: flex;
+  align-items: center;
+  gap: 4px;
+  font-size: 1rem;
+}
+
+.count {
+  font-size: 0.7rem;
+  line-height: 1.2;
+  white-space: nowrap;
+}
+
+@media (max-width: 1000px) {
+  .pairs { grid-template: "title" "list" / minmax(0, 1fr) }
+}
+
+@media (max-width: 760px) {
+  ul { grid-template-columns: repeat(5, minmax(0, 1fr)) }
+}
