@@ -24,6 +24,19 @@ th > div {
   font: italic 1.05rem/1.15 var(--font-heading);
 }
 
+.place {
+  display: block;
+  width: 100%;
+  padding: 4px 2px;
+  border-radius: 6px;
+  outline-offset: -2px;
+  cursor: pointer;
+  touch-action: manipulation;
+  user-select: none;
+}
+
+.place[aria-disabled="true"] { opacity: 1; cursor: default }
+
 .invitation {
   color: var(--muted-foreground);
   font: italic 0.95rem/1.2 var(--font-heading);

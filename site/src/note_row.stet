@@ -1,11 +1,47 @@
-// The row under the table, for the pair that's open.
+// The row under the table, with a place for a note on the open pair at each window.
 import icons { Icon }
+import extra/data_table/cells { Cell }
 import ./labels { PairIcons }
+import ./note_art { NoteArt, Standing }
+import ./notes { Note, Place }
 import ./session { session }
+import ./windows
 import ./wording
 
+// A click goes round the notes one way, and a right click the other.
+table after(note: Note) -> Note {
+  :blank     => :matching
+  :matching  => :differing
+  :differing => :blank
+}
+
+table note_for_key(key: Str) -> Note? {
+  "m" or "M"              => :matching
+  "d" or "D"              => :differing
+  "Backspace" or "Delete" => :blank
+  else                    => none
+}
+
+fn id_of(window: windows.Window) -> HtmlName { "place-{window}" }
+
 pub view NoteRow(play: session) {
+  // The Tab key stops at only this window's place, and the arrow keys move among the rest.
+  var cursor: windows.Window = 0
   live width = play.game.board.width
+
+  fn press(key: KeyEvent, place: Place) {
+    if key.ctrl or key.meta or key.alt { return }
+    if note_for_key(key.key) is some(note) {
+      play.note(place, note)
+    } else {
+      move = cells.move_for(key.key, false, false) else return
+      there =
+        Cell { line: 0, column: place.window }.after(move, Cell { line: 0, column: @width - 1 }, 1)
+      Window.focus(id_of(there.column))
+    }
+
+    key.prevent_default()
+  }
 
   // The row is always there, so that the page holds still and the focus has somewhere to go.
   <tr id="notes" class="notes" tabindex="-1">
@@ -20,11 +56,43 @@ pub view NoteRow(play: session) {
           </button>
         </div>
       </th>
-      <td colspan={@width}></td>
+      for window in 0..@width {
+        place = Place { pair, window }
+        <td>
+          <PlaceButton
+            play={play}
+            place={place}
+            tabindex={if window == @cursor { 0 } else { -1 }}
+            on.focus={@cursor = window}
+            on.keydown={press(event, place)}
+          />
+        </td>
+      }
     } else {
       <td class="invitation" colspan={@width + 1}>
         "Press a pair or a remark, to note where two messages match or differ."
       </td>
     }
   </tr>
+}
+
+view PlaceButton(play: session, place: Place, ...button) {
+  live note = play.game.notes.at(place)
+  live shown = if @note == :blank { play.worked.settled(place) } else { @note }
+  live standing: Standing = match @note {
+    :blank => if @shown == :blank { :empty } else { :worked_out }
+    else => if windows.has(play.clashes, place.window) { :clashing } else { :noted }
+  }
+
+  <button
+    id={id_of(place.window)}
+    class="plain place"
+    aria-disabled={play.is_solved}
+    aria-label="{wording.both(place.pair)}, window {windows.letter(place.window)}: {@shown.word}{@standing.words}"
+    on.click={play.note(place, after(@note))}
+    on.contextmenu.prevent={play.note(place, after(after(@note)))}
+    ...
+  >
+    <NoteArt note={@shown} standing={@standing}/>
+  </button>
 }

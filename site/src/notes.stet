@@ -1,6 +1,6 @@
 // What the player has noted about where two messages match or differ.
 import ./code { Code, Pair }
-import ./windows { Window }
+import ./windows { Window, Windows }
 
 pub table Note | word: Str {
   blank        | "blank"
@@ -39,6 +39,20 @@ pub fn Notes.set(edit self, place: Place, note: Note) {
 }
 
 pub fn Notes.is_empty(self) -> Bool { self == Notes() }
+
+// Returns the windows at which a pair has a note.
+pub fn Notes.windows_of(self, pair: Pair) -> Windows {
+  claim every window: Window {
+    windows.has(result, window) == (@at(Place { pair, window }) != :blank)
+  }
+
+  var found: Windows = 0
+  for window in 0..windows.max_windows {
+    if @at(Place { pair, window }) != :blank { found |= windows.only(window) }
+  }
+
+  found
+}
 
 // Whether each note at this window is true of the code.
 pub spec fn Notes.hold_at(self, window: Window, code: Code) -> Bool {

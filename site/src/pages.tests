@@ -101,3 +101,38 @@ pub fn pair_button(first: Message, second: Message) -> Text {
 
 // Returns the names on the two rows that are being compared.
 pub fn compared_rows(tab: BrowserTab) -> List<Text> { tab.texts(css(".compared th")) }
+
+pub fn place(letter: Char) -> Text { css("#place-{Int(letter) - 'A'}") }
+
+pub fn open_pair(tab: BrowserTab, first: Message, second: Message) {
+  button = pair_button(first, second)
+  if tab.attribute(button, "aria-pressed") != "true" { tab.click(button) }
+}
+
+// Opens a pair, and goes along a row by the keys: = is match, x is differ, - clears and a dot
+// skips.
+pub fn note(tab: BrowserTab, first: Message, second: Message, row: Str) {
+  open_pair(tab, first, second)
+  for window, sign in row.bytes {
+    key = match sign {
+      '=' => "m"
+      'x' => "d"
+      '-' => "backspace"
+      else => continue
+    }
+
+    tab.press_in(place(Char(u8('A' + window))), key)
+  }
+}
+
+// Reads the open pair's places from their drawings. A result that's worked out is in parentheses,
+// a note that clashes begins with !, and a blank is empty.
+pub fn shown_places(tab: BrowserTab) -> List<Text> {
+  var found = List<Text>()
+  for window, words in tab.texts(css(".place .note")) {
+    is_worked_out = tab.count(css("#place-{window} .is-worked_out")) == 1
+    found.push(if is_worked_out { "({words})" } else { words.replace(" ", "") })
+  }
+
+  found
+}

@@ -45,6 +45,16 @@ li { margin: 0 }
   color: var(--primary-foreground);
 }
 
+.pair.clashing {
+  border-color: var(--destructive);
+  background: var(--destructive-soft);
+  color: var(--destructive);
+}
+
+.pair.clashing[aria-pressed="true"] { background: var(--destructive); color: var(--sheet) }
+
+.flag { width: 0.85em; height: 0.85em }
+
 .icons {
   display: flex;
   align-items: center;

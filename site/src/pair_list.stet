@@ -1,4 +1,5 @@
 // The ten pairs of messages, any of which can be opened.
+import icons { Icon }
 import ./code { Pair }
 import ./labels { PairIcons }
 import ./session { session }
@@ -17,16 +18,31 @@ view PairButton(play: session, pair: Pair) {
   live is_open = play.open_pair == pair
   live said =
     play.game.puzzle.remarks.count(remark => remark.pair == pair).with_noun("remark", "remarks")
+  live noted = play.game.notes.windows_of(pair)
+  live is_clashing = (@noted & play.clashes) != 0
+  live state = if @is_clashing {
+    ", has notes that clash"
+  } else if @noted != 0 {
+    ", has notes"
+  } else {
+    ""
+  }
 
   <button
     id="pair-{pair.first.name}-{pair.second.name}"
     class="plain pair"
-    aria-label="{wording.both(pair)}: {@said}"
+    class.clashing={@is_clashing}
+    aria-label="{wording.both(pair)}: {@said}{@state}"
     aria-pressed={@is_open}
     data-tip={wording.both(pair)}
     on.click={if @is_open { play.stop_comparing() } else { play.compare(pair) }}
   >
-    <span class="icons"><PairIcons pair={pair}/></span>
+    <span class="icons">
+      <PairIcons pair={pair}/>
+      if @noted != 0 {
+        <Icon class="flag" name={if @is_clashing { icons.triangle_alert } else { icons.pencil }}/>
+      }
+    </span>
     <span class="count">{@said}</span>
   </button>
 }

@@ -2,10 +2,11 @@
 import extra/undo
 import ./address { Address }
 import ./advice { Depth }
-import ./board { Mark }
+import ./board { Board, Mark }
 import ./code { Blind, Message, Pair }
 import ./game { Game, Hint }
 import ./generator
+import ./notes { Note, Place }
 import ./remarks { Remark, Speaker }
 import ./saves
 import ./spotlight { Spotlight }
@@ -15,7 +16,7 @@ pub helper session(address: Address) {
   pub var game = saves.book.entry(address).resume(generator.generate(address))
   pub var history = undo.History<Game>.new()
 
-  // A hint is about the table as it was when it was asked for, so any change puts it away.
+  // A hint is about the blinds as they were when it was asked for, so changing one puts it away.
   pub var hint: Hint? = none
   pub var depth = Depth.who
   tested claim if @hint is not none { @hint == @game.hint() }
@@ -38,6 +39,9 @@ pub helper session(address: Address) {
   pub live entry = saves.book.entry(address)
   pub live is_solved = @game.is_solved()
   pub live worked = @game.workings()
+
+  // A solved puzzle's notes can't be mended, so nothing is said against them.
+  pub live clashes: Windows = if @is_solved { 0 } else { @worked.clashes }
 
   pub live in_view: Windows = match @peeker {
     some(speaker) => @game.puzzle.views[speaker]
@@ -84,37 +88,49 @@ pub helper session(address: Address) {
 
     saved = @entry.resume(@game.puzzle)
     if saved == @game { return }
+    if saved.board != @game.board { drop_hint() }
     @game = saved
     @history.clear()
-    drop_hint()
   }
 
   pub fn mark(blind: Blind, mark: Mark) {
     catch_up()
     @shown = blind.message
     if @is_solved or @game.is_given(blind) or @game.board.mark(blind) == mark { return }
-    @history.change(edit @game, game => game.mark(blind, mark))
-    after_change()
+    take_step(game => game.mark(blind, mark))
+  }
+
+  pub fn note(place: Place, note: Note) {
+    catch_up()
+    if @is_solved or @game.notes.at(place) == note { return }
+    take_step(game => game.note(place, note))
   }
 
   pub fn start_over() {
     catch_up()
-    @history.change(edit @game, game => game.start_over())
-    after_change()
+    take_step(game => game.start_over())
+  }
+
+  fn take_step(change: fn(edit Game)) {
+    before = @game.board
+    @history.change(edit @game, change)
+    after_change(before)
   }
 
   pub fn step_back() {
     catch_up()
-    if @history.undo(edit @game) { after_change() }
+    before = @game.board
+    if @history.undo(edit @game) { after_change(before) }
   }
 
   pub fn step_forward() {
     catch_up()
-    if @history.redo(edit @game) { after_change() }
+    before = @game.board
+    if @history.redo(edit @game) { after_change(before) }
   }
 
-  fn after_change() {
-    drop_hint()
+  fn after_change(before: Board) {
+    if @game.board != before { drop_hint() }
     saves.record(address, @game)
     if @is_solved {
       clear_the_view()
