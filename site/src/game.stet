@@ -5,6 +5,7 @@ import ./hints { Lead }
 import ./notes { Note, Notes, Place }
 import ./puzzle { Puzzle }
 import ./solver
+import ./windows { Window }
 import ./workings { Workings }
 
 pub type Game { pub readonly puzzle: Puzzle, pub readonly board: Board, pub readonly notes: Notes }
@@ -51,6 +52,29 @@ pub fn Game.note(edit self, place: Place, note: Note) {
   }
 
   if place.window < @board.width and not @is_solved() { @notes.set(place, note) }
+}
+
+pub fn Game.fill_in(edit self) {
+  spec before = (old self).workings()
+  claim @puzzle == old @puzzle and @notes == old @notes
+
+  // Just the empty blinds change, and those only if they're forced.
+  claim every blind: Blind {
+    if blind.window < @board.width and before.board.mark(blind) == :unknown {
+      @board.mark(blind) == before.forced(blind)
+    } else {
+      @board.mark(blind) == before.board.mark(blind)
+    }
+  }
+
+  // Right notes and right blinds never give a wrong blind.
+  claim if (every blind: Blind { not (old self).is_wrong(blind) })
+      and (every window: Window { @notes.hold_at(window, @puzzle.answer) }) {
+    every blind: Blind { not @is_wrong(blind) }
+  }
+
+  worked = @workings()
+  for blind in worked.to_fill() { @board.set(blind, worked.forced(blind)) }
 }
 
 pub fn Game.is_solved(self) -> Bool {

@@ -4,17 +4,9 @@ import random
 import test_tabs { BrowserTab, css, open_blank_tab, open_tab, wait }
 import ./address { Address }
 import ./notebook { Notebook }
-import ./pages { blind, fill_in, first_answer, guide_text, remark, shown_table }
+import ./pages { blind, finish, guide_text, remark, shown_table }
 
 with test_tabs
-
-// Fills in the first puzzle's answer, and returns what the guide then says of the hints.
-fn finish(tab: BrowserTab) -> Text {
-  fill_in(tab, first_answer)
-  words = guide_text(tab)
-  rest = words.strip_prefix("You've worked out the whole code, ") else panic("it's solved")
-  rest.cut('.').0
-}
 
 fn open_puzzle(tab: BrowserTab, number: Int) {
   tab.press("c")

@@ -125,6 +125,16 @@ pub fn note(tab: BrowserTab, first: Message, second: Message, row: Str) {
   }
 }
 
+pub const fill = "Fill in from notes"
+
+// Fills in the first puzzle's answer, and returns what the guide then says of the hints.
+pub fn finish(tab: BrowserTab) -> Text {
+  fill_in(tab, first_answer)
+  words = guide_text(tab)
+  rest = words.strip_prefix("You've worked out the whole code, ") else panic("it's solved")
+  rest.cut('.').0
+}
+
 // Reads the open pair's places from their drawings. A result that's worked out is in parentheses,
 // a note that clashes begins with !, and a blank is empty.
 pub fn shown_places(tab: BrowserTab) -> List<Text> {

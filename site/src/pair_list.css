@@ -1,6 +1,6 @@
 .pairs {
   display: grid;
-  grid-template: "title list" / auto minmax(0, 1fr);
+  grid-template: "title list fill" / auto minmax(0, 1fr) auto;
   align-items: center;
   gap: 4px 12px;
 }
@@ -10,6 +10,11 @@ h2 {
   margin: 0;
   font: italic 1.05rem/1.1 var(--font-heading);
   letter-spacing: 0;
+}
+
+.fill {
+  grid-area: fill;
+  background: var(--sheet);
 }
 
 ul {
@@ -69,7 +74,7 @@ li { margin: 0 }
 }
 
 @media (max-width: 1000px) {
-  .pairs { grid-template: "title" "list" / minmax(0, 1fr) }
+  .pairs { grid-template: "title fill" "list list" / minmax(0, 1fr) auto }
 }
 
 @media (max-width: 760px) {

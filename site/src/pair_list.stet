@@ -1,4 +1,4 @@
-// The ten pairs of messages, any of which can be opened.
+// The ten pairs of messages, any of which can be opened, and the button that uses all their notes.
 import icons { Icon }
 import ./code { Pair }
 import ./labels { PairIcons }
@@ -8,6 +8,10 @@ import ./wording
 pub view PairList(play: session) {
   <section class="pairs" aria-labelledby="pairs-title">
     <h2 id="pairs-title">"Compare two messages"</h2>
+    // A button that was really disabled would lose the focus as soon as it was pressed.
+    <button class="fill" aria-disabled={not play.can_fill_in} on.click={play.fill_in()}>
+      <Icon name={icons.blinds}/>"Fill in from notes"
+    </button>
     <ul>
       for index, pair in code.pairs key index { <li><PairButton play={play} pair={pair}/></li> }
     </ul>

@@ -39,6 +39,7 @@ pub helper session(address: Address) {
   pub live entry = saves.book.entry(address)
   pub live is_solved = @game.is_solved()
   pub live worked = @game.workings()
+  pub live can_fill_in = not @worked.to_fill().is_empty()
 
   // A solved puzzle's notes can't be mended, so nothing is said against them.
   pub live clashes: Windows = if @is_solved { 0 } else { @worked.clashes }
@@ -104,6 +105,11 @@ pub helper session(address: Address) {
     catch_up()
     if @is_solved or @game.notes.at(place) == note { return }
     take_step(game => game.note(place, note))
+  }
+
+  pub fn fill_in() {
+    catch_up()
+    if @can_fill_in { take_step(game => game.fill_in()) }
   }
 
   pub fn start_over() {

@@ -97,6 +97,18 @@ pub fn Workings.forced(self, blind: Blind) -> Mark {
   if left.any(column => raises(column, blind.message)) { :unknown } else { :lowered }
 }
 
+// Lists the empty blinds that are forced.
+pub fn Workings.to_fill(self) -> List<Blind> {
+  claim every blind: Blind {
+    result.has(blind)
+      == (blind.window < @board.width
+        and @board.mark(blind) == :unknown
+        and @forced(blind) != :unknown)
+  }
+
+  @board.blinds().filter(blind => @board.mark(blind) == :unknown and @forced(blind) != :unknown)
+}
+
 // Returns the windows at which a pair is settled in this way, or isn't settled if it's blank.
 pub fn Workings.windows_where(self, pair: Pair, outcome: Note) -> Windows {
   claim every window: Window {
