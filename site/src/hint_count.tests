@@ -4,15 +4,9 @@ import random
 import test_tabs { BrowserTab, css, open_blank_tab, open_tab, wait }
 import ./address { Address }
 import ./notebook { Notebook }
-import ./pages { blind, finish, guide_text, remark, shown_table }
+import ./pages { blind, finish, guide_text, miss_steps, open_puzzle, remark, shown_table }
 
 with test_tabs
-
-fn open_puzzle(tab: BrowserTab, number: Int) {
-  tab.press("c")
-  tab.click(css(".street:first-child .codes a:nth-child({number})"))
-  expect tab.address() == "/?street=blossom&code={number}"
-}
 
 test "a hint that's asked for again after Escape, a reload or another puzzle counts once" {
   tab = open_tab("/")
@@ -72,15 +66,6 @@ test "a save from before `is_hinted` keeps its table and its count, and its next
   tab.press("escape")
   tab.click("Hint")
   expect finish(tab) == expected
-}
-
-// The tab is frozen while the player does these steps in another, and so it doesn't hear of them.
-fn miss_steps(tab: BrowserTab, steps: [Text]) {
-  other = open_blank_tab(browser: "other")
-  other.store(:local, "window-blinds", tab.stored(:local, "window-blinds"))
-  other.visit("/")
-  for step in steps { other.click(step) }
-  tab.store(:local, "window-blinds", other.stored(:local, "window-blinds"), is_heard: false)
 }
 
 test "a tab that missed a change and its undoing gives a new hint, which counts" {

@@ -1,5 +1,5 @@
 // Helpers for the tests that open the page.
-import test_tabs { BrowserTab, css }
+import test_tabs { BrowserTab, css, open_blank_tab }
 import ./code { Message }
 import ./streets { Street }
 
@@ -145,4 +145,19 @@ pub fn shown_places(tab: BrowserTab) -> List<Text> {
   }
 
   found
+}
+
+pub fn open_puzzle(tab: BrowserTab, number: Int) {
+  tab.press("c")
+  tab.click(css(".street:first-child .codes a:nth-child({number})"))
+  expect tab.address() == "/?street=blossom&code={number}"
+}
+
+// The tab is frozen while the player does these steps in another, and so it doesn't hear of them.
+pub fn miss_steps(tab: BrowserTab, steps: [Text]) {
+  other = open_blank_tab(browser: "other")
+  other.store(:local, "window-blinds", tab.stored(:local, "window-blinds"))
+  other.visit("/")
+  for step in steps { other.click(step) }
+  tab.store(:local, "window-blinds", other.stored(:local, "window-blinds"), is_heard: false)
 }
