@@ -49,7 +49,7 @@ pub view CodeTable(play: session) {
 
   <div class="house">
     <div class="roof"></div>
-    <table aria-label="Your table of messages against windows">
+    <table id="blinds" aria-label="Your table of messages against windows">
       <thead>
         <tr>
           <th scope="col">"Window"</th>

@@ -1,5 +1,8 @@
-import test_tabs { BoundingBox, BrowserTab, css, open_tab, wait }
-import ./pages { blind, fill_in, first_answer, first_givens, guide_text, remark, shown_table }
+import test_tabs { BoundingBox, BrowserTab, css, open_blank_tab, open_tab, wait }
+import ./pages {
+  blind, compared_rows, fill, fill_in, first_answer, first_givens, guide_text, pair_button, place,
+  remark, shown_places, shown_table,
+}
 
 with test_tabs
 
@@ -49,7 +52,7 @@ test "a shortcut that's held acts once, but undo and redo go on" {
   expect held.screen() == pressed.screen()
 }
 
-test "Escape puts away the peek, then the remark, and then the hint" {
+test "Escape puts away the peek, then the remark with its pair, and then the hint" {
   tab = open_tab("/")
   tab.press("h")
   tab.click(remark(1, 1))
@@ -59,6 +62,7 @@ test "Escape puts away the peek, then the remark, and then the hint" {
   expect tab.count(css(".plan")) == 1 and tab.count(css(".remark.lit")) == 1
   tab.press("escape")
   expect tab.count(css(".remark.lit")) == 0 and tab.is_visible("Which blind?")
+  expect compared_rows(tab).is_empty()
   tab.press("escape")
   expect tab.is_visible("Hint")
 }
@@ -159,4 +163,99 @@ fn is_inside(inner: BoundingBox, outer: BoundingBox) -> Bool {
     and inner.x + inner.width <= outer.x + outer.width
     and outer.y <= inner.y
     and inner.y + inner.height <= outer.y + outer.height
+}
+
+// The parts are the two rows, the places, and the remarks with their views.
+fn expect_pair_in_sight(tab: BrowserTab, width: Int, remarks: Int) {
+  room = BoundingBox {
+    x: 0.0,
+    y: 0.0,
+    width: F64(width),
+    height: tab.bounding_box(css(".guide")).y,
+  }
+
+  parts = tab.bounding_boxes(css(".compared, .place, tfoot tr:has(.tally)"))
+  expect parts.size == 2 + 7 + remarks and parts.all(part => is_inside(part, room))
+  expect not tab.overflows_horizontally(css("html"))
+    and not tab.overflows_horizontally(css(".house"))
+}
+
+test "on a phone, all of an open pair is seen at once, lined up by window" {
+  set_time_limit(120s)
+  tab = open_blank_tab()
+  tab.add_touch_screen()
+  tab.visit("/?street=juniper&code=2")
+  tab.resize(390, 664)
+  expect tab.name_of(pair_button(:well, :cat)).ends_with("5 remarks")
+  opener = each(pair_button(:well, :cat), remark(1, 2))
+  tab.focus(opener)
+  tab.tap(opener)
+  wait(1s)
+  expect_pair_in_sight(tab, 390, 5)
+  expect focus_is_in_sight(tab, 664)
+  expect tab.texts(css(".tally")) == ["1 differs", "1 differs", "2 differ", "2 differ", "2 differ"]
+
+  for window in 0..7 {
+    boxes = tab.bounding_boxes(css(":is(.compared, tfoot tr) > :nth-child({window + 2})"))
+    expect boxes.size == 8 and boxes.all(box => box.x == boxes[0].x and box.width >= 32.0)
+  }
+
+  tab.tap(place('D'))
+  expect shown_places(tab)[3] == "match"
+  expect_pair_in_sight(tab, 390, 5)
+}
+
+test "on a phone, a hint brings its pair into sight, even with the guide at its tallest" {
+  set_time_limit(120s)
+  tab = open_tab("/?street=juniper&code=13")
+  tab.resize(390, 664)
+  for _ in 0..13 { tab.press("h") }
+  tab.focus(remark(1, 1))
+  for _ in 0..2 {
+    tab.press("h")
+    wait(1s)
+    expect_pair_in_sight(tab, 390, tab.count(css(".remark.related")))
+    expect focus_is_in_sight(tab, 664)
+  }
+
+  expect guide_text(tab).size > 280
+}
+
+fn press_until(tab: BrowserTab, key: Str, target: Str) {
+  while not tab.is_focused(target) {
+    tab.press(key)
+    expect focus_is_in_sight(tab, 664)
+  }
+}
+
+test "on a phone, the keys alone open a pair, make a note, fill in from it and close it" {
+  set_time_limit(120s)
+  tab = open_tab("/?street=juniper&code=2")
+  tab.resize(390, 664)
+  press_until(tab, "tab", pair_button(:well, :cat))
+  for _ in 0..2 { tab.press("enter") }
+  expect_pair_in_sight(tab, 390, 5)
+  expect tab.count(css(".flag")) == 0
+
+  press_until(tab, "tab", place('A'))
+  for key in ["right", "d", "tab", "enter"] { tab.press(key) }
+  expect shown_table(tab)[0] == ".^..vv." and tab.is_focused(fill) and tab.is_disabled(fill)
+
+  press_until(tab, "shift+tab", "Close this pair")
+  tab.press(each("enter", "escape"))
+  expect compared_rows(tab).is_empty() and tab.is_focused(css("#notes"))
+}
+
+test "in a wide window, pressing a remark moves neither the page nor the focus" {
+  tab = open_tab("/?street=juniper&code=2")
+  tab.resize(each(900, 1280), 650)
+
+  // The opening words are longer than a remark's, and the guide would shrink.
+  tab.click(blind(:well, 'A'))
+  tab.focus(remark(1, 2))
+  before = tab.bounding_box(remark(1, 2))
+  tab.press("enter")
+  wait(1s)
+  expect compared_rows(tab).size == 2 and tab.is_focused(remark(1, 2))
+  expect tab.bounding_box(remark(1, 2)) == before
 }

@@ -37,7 +37,7 @@ pub view Guide(play: session, next: Address?) {
         </button>
       }
       if not play.is_solved {
-        <button class="primary hint" on.click={play.ask()}>
+        <button id="hint" class="primary hint" on.click={play.ask()}>
           <Icon name={icons.lightbulb}/>{next_request(play)}
         </button>
       } else if next is some(address) {

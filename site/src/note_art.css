@@ -1,4 +1,5 @@
 .note {
+  container-type: inline-size;
   display: grid;
   place-content: center;
   justify-items: center;
@@ -18,6 +19,8 @@
   align-items: center;
   font-size: 1rem;
 }
+
+.word { font-size: min(1em, 30cqi) }
 
 .is-worked_out { font-style: italic; font-weight: 400 }
 

@@ -17,7 +17,7 @@ pub view NoteArt(note: Note, standing: Standing) {
         <Icon name={if note == :matching { icons.equal } else { icons.equal_not }}/>
         if standing == :clashing { <b>"!"</b> }
       </span>
-      {note.word}
+      <span class="word">{note.word}</span>
     }
   </span>
 }

@@ -1,7 +1,7 @@
 .notes { outline-offset: -2px }
 
 th, td {
-  height: 48px;
+  height: 49px;
   padding: 0;
   border: 0;
   background: none;
@@ -37,6 +37,8 @@ th > div {
 
 .place[aria-disabled="true"] { opacity: 1; cursor: default }
 
+.close { background: var(--sheet) }
+
 .invitation {
   color: var(--muted-foreground);
   font: italic 0.95rem/1.2 var(--font-heading);
@@ -47,4 +49,5 @@ th > div {
 @media (max-width: 520px), (761px <= width <= 1000px) {
   th > div { padding-inline: 0.4rem 2px }
   .title { font-size: 0.9rem }
+  .place { padding-inline: 1px }
 }

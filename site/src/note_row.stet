@@ -51,7 +51,7 @@ pub view NoteRow(play: session) {
           <span class="title">
             "Notes"<span class="sr-only">" on {wording.both(pair)}"</span><PairIcons pair={pair}/>
           </span>
-          <button class="ghost icon" aria-label="Close this pair" on.click={play.stop_comparing()}>
+          <button class="icon close" aria-label="Close this pair" on.click={play.stop_comparing()}>
             <Icon name={icons.x}/>
           </button>
         </div>

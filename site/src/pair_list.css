@@ -79,4 +79,5 @@ li { margin: 0 }
 
 @media (max-width: 760px) {
   ul { grid-template-columns: repeat(5, minmax(0, 1fr)) }
+  .icons { gap: 2px; font-size: 0.9rem }
 }

@@ -1,5 +1,5 @@
-import test_tabs { css, open_tab }
-import ./pages { blind, cells_with, compared_rows, fill_in, pair_button, remark }
+import test_tabs { css, open_tab, role, wait }
+import ./pages { blind, cells_with, compared_rows, fill, fill_in, pair_button, remark }
 
 with test_tabs
 
@@ -81,4 +81,19 @@ test "a hint about a wrong blind has no pair to open" {
   tab.click("Hint")
   tab.click("Which blind?")
   expect compared_rows(tab).is_empty() and cells_with(tab, "target") == ["shopping A"]
+}
+
+// A tip that's showing takes Escape for itself, so it has to go when its pair opens.
+test "a pair's tip names its messages, and one Escape closes the pair that it opened" {
+  tab = open_tab("/")
+  (button, is_by_keys) = (pair_button(:well, :tea), each(true, false))
+  if is_by_keys { tab.press_in(fill, "tab") } else { tab.hover(button) }
+  wait(1s)
+  expect tab.texts(role(:tooltip)) == ["All is well and Come for tea"]
+
+  if is_by_keys { tab.press("enter") } else { tab.click(button) }
+  wait(1s)
+  expect compared_rows(tab).size == 2
+  tab.press("escape")
+  expect compared_rows(tab).is_empty()
 }

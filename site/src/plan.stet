@@ -7,7 +7,7 @@ import ./tree_art { Crown }
 import ./windows { Windows }
 import ./wording
 
-const lane = "M73 -40V150A247 175 0 0 0 567 150V-40"
+const lane = "M73 -400V150A247 175 0 0 0 567 150V-400"
 
 // These are only for decoration, and stand well clear of every line of sight.
 const shrubs = [
@@ -23,7 +23,7 @@ const shrubs = [
 
 pub view StreetPlan(play: session) {
   <svg class="plan" viewBox="0 0 640 432" role="group" aria-label="A plan of {play.street.title}">
-    <rect class="gardens" x="-200" y="-200" width="1040" height="832"/>
+    <rect class="gardens" x="-200" y="-400" width="1040" height="1232"/>
     <path class="green" d={lane}/>
     <path class="curb" d={lane}/>
     <path class="lane" d={lane}/>

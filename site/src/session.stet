@@ -12,6 +12,10 @@ import ./saves
 import ./spotlight { Spotlight }
 import ./windows { Windows }
 
+// These are desk.css's. On a phone the table may be off the screen when a pair is opened.
+const on_a_phone = "(max-width: 760px)"
+const with_guide_in_reach = "(max-width: 760px) and (min-height: 600px)"
+
 pub helper session(address: Address) {
   pub var game = saves.book.entry(address).resume(generator.generate(address))
   pub var history = undo.History<Game>.new()
@@ -163,7 +167,13 @@ pub helper session(address: Address) {
 
   fn go_deeper(depth: Depth) {
     @depth = depth
-    if @hint is some(:lead(lead)) { compare(lead.step.pair) }
+    some(:lead(lead)) = @hint else return
+    open(lead.step.pair)
+    if Window.matches_media(with_guide_in_reach) {
+      // Anywhere but in the table or the guide, the focus could be scrolled out of sight.
+      if Window.find("#blinds :focus", "id").is_empty() { Window.focus("hint") }
+      Window.scroll_to("blinds")
+    }
   }
 
   pub fn drop_hint() {
@@ -171,7 +181,14 @@ pub helper session(address: Address) {
     @depth = :who
   }
 
+  // The focus goes to the row and not to a place, so that a key that's still down makes no note.
   pub fn compare(pair: Pair) {
+    open(pair)
+    Window.focus("notes")
+    if Window.matches_media(on_a_phone) { Window.scroll_to("blinds") }
+  }
+
+  fn open(pair: Pair) {
     @open_pair = pair
     if @chosen?.pair != pair { @chosen = none }
   }
@@ -182,7 +199,7 @@ pub helper session(address: Address) {
   }
 
   pub fn choose(remark: Remark) {
-    compare(remark.pair)
+    if Window.matches_media(on_a_phone) { compare(remark.pair) } else { open(remark.pair) }
     @chosen = if @chosen == remark { none } else { remark }
     if @peeker is not none { @peeker = remark.speaker }
     if not remark.pair.has(@shown) { @shown = remark.pair.first }
