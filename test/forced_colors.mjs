@@ -46,7 +46,36 @@ async function checkFirstHint(tab, where) {
   expect(marked === "well A, well B, tea A, tea B", `${where}: the first hint marks [${marked}]`);
 }
 
-// Each scene is a list of steps: a key, a blind and its key, or something to click.
+// This gives well and tea a "match" at A and a "differ" at C, and a "match" that clashes at D. At B,
+// "match" is worked out.
+const notes = [
+  "well-1 l", "well-3 r", "tea-3 l", "#pair-well-tea", "place-0 m", "place-2 d", "place-3 m",
+];
+
+// Any two kinds of place clearly differ in their pixels.
+async function checkPlaces(tab, where) {
+  await play(tab, notes);
+  await tab.run(() => document.activeElement.blur());
+  const looks = {};
+  for (const [window, name] of ["match", "worked out", "differ", "clashing"].entries()) {
+    const [box] = await tab.boxes(`#place-${window} .note`);
+    const around = { x: Math.round(box.x) - 2, y: box.y - 2, width: Math.round(box.width) + 4, height: box.height + 4 };
+    looks[name] = { picture: await pictureOf(tab, around), box };
+  }
+
+  for (const [one, first] of Object.entries(looks)) {
+    for (const [other, second] of Object.entries(looks)) {
+      if (one >= other) continue;
+      const changed = first.picture.filter((shade, at) => contrast(shade, second.picture[at]) >= 3);
+
+      // These two are told apart by their signs and words, which have less ink than a frame.
+      const isApart = one === "differ" && other === "match" ? changed.length >= 30 : isClear(changed.length, first.box);
+      expect(isApart, `${where}: ${one} and ${other} differ in ${changed.length} pixels`);
+    }
+  }
+}
+
+// Each scene is a list of steps: a key, a blind or a place and its key, or something to click.
 const twins = ["well-1 l", "well-2 r", "well-3 r", "doctor-2 r"];
 const scenes = {
   "a hint": ["h", "h"],
@@ -56,6 +85,8 @@ const scenes = {
   "twin rows": twins,
   "twin rows under a remark": [...twins, ".remark"],
   "a peek": ["p"],
+  "notes": notes,
+  "notes on a pair that's closed": [...notes, "#pair-cat-doctor", "place-1 d", "#pair-tea-cat"],
   "puzzles that are solved and begun": [
     ...Array(13 * 4).fill("h"), ".guide a", "well-0 r", "c", ".codes a:nth-child(3)", "c",
   ],
@@ -63,11 +94,12 @@ const scenes = {
 
 async function play(tab, steps) {
   for (const step of steps) {
-    if (step.startsWith(".")) {
+    if (/^[.#]/.test(step)) {
       await tab.click(step);
     } else {
-      const [key, blind] = step.split(" ").reverse();
-      if (blind) await tab.run(id => document.getElementById(id).focus(), `blind-${blind}`);
+      const [key, cell] = step.split(" ").reverse();
+      const id = cell?.startsWith("place") ? cell : `blind-${cell}`;
+      if (cell) await tab.run(id => document.getElementById(id).focus(), id);
       await tab.press(key);
     }
   }
@@ -83,11 +115,12 @@ async function* eachKind(tab, selector, done) {
       if (!it) return null;
       it.setAttribute("data-probe", "");
       it.closest(".neighbor")?.scrollIntoView({ block: "nearest", inline: "center" });
-      const names = [it.closest("tr, article"), it.parentElement, it].filter(Boolean)
+      const names = [it.closest("tr, article"), it.parentElement, it, it.querySelector(".note")].filter(Boolean)
         .map(part => [part.localName, ...[...part.classList].sort()].join("."))
         .map(name => name.replace(/\.neighbor-\d/, ""));
       const isOn = it.matches("[aria-pressed=true], [aria-selected=true], [aria-current]");
-      return [...new Set(names)].join(" ") + (isOn ? " (on)" : "");
+      const isOff = it.matches(".fill[aria-disabled=true]");
+      return [...new Set(names)].join(" ") + (isOn ? " (on)" : isOff ? " (off)" : "");
     }, selector, index);
 
     if (kind === null) return;
@@ -136,10 +169,10 @@ function boxesOfWords() {
 
 const marks = [
   "td.counted", "td.target", "tr.twin", ".remark.lit", ".remark.is-broken", ".neighbor.asked",
-  "a.is-begun", "a.is-solved",
+  "a.is-begun", "a.is-solved", "tr.compared", ".pair.clashing",
 ];
-const controls = "button:enabled, a, [tabindex='0']";
-const worded = "button:enabled:not(.blind), a, .twin:not(.aside) th";
+const controls = "button:enabled, a, [tabindex='0'], #notes";
+const worded = "button:enabled:not(.blind), a, .twin:not(.aside) th, .compared th";
 
 // Whatever else is true of an element, each of its marks shows, and so do its words and its focus.
 async function checkScene(tab, where, done) {
@@ -177,9 +210,13 @@ async function checkScheme(open, scheme) {
   }
 
   for (const width of [1280, 360]) {
+    const noted = await open("/", { scheme, forcedColors: true, width, height: 1500 });
+    await checkPlaces(noted, `${scheme}, ${width} wide`);
+    await noted.close();
+
     const done = new Set();
     for (const [name, steps] of Object.entries(scenes)) {
-      const tab = await open("/", { scheme, forcedColors: true, width, height: 1300 });
+      const tab = await open("/", { scheme, forcedColors: true, width, height: 1500 });
       await play(tab, steps);
       await checkScene(tab, `${scheme}, ${width} wide, ${name}`, done);
       await tab.close();

@@ -96,16 +96,8 @@ tbody tr > * { transition: opacity 0.2s, background-color 0.2s }
 tbody .aside > * { opacity: 0.45 }
 tbody .aside > :is(:hover, :focus-within) { opacity: 1 }
 
-/* The open pair's rows are lit, and have a bar that outlasts forced colors. */
 .compared { background: light-dark(#fbf0da, #4a4456) }
-.compared th { position: relative }
-
-.compared th::before {
-  content: "";
-  position: absolute;
-  inset: 3px auto 3px 0;
-  border-left: 4px solid var(--primary-text);
-}
+.compared th { box-shadow: inset 3px 0 var(--primary-text) }
 
 .counted {
   background: light-dark(#fffdf5, #625a73);
@@ -176,7 +168,6 @@ tfoot th {
   th:first-child { width: 6.2rem; padding-inline: 0.4rem 2px }
   tbody th { font-size: 0.84rem; line-height: 1.1 }
   tbody th :global(.message-name) { display: flex; align-items: center; white-space: normal }
-  .compared th::before { border-left-width: 3px }
 
   /* A remark goes under its speaker's name. The room is kept for it, so that the page holds still. */
   tfoot th { height: 27px; font-size: 0.72rem; line-height: 12px }
@@ -198,6 +189,14 @@ tfoot th {
   }
 
   .target.counted .blind::after { border-color: HighlightText }
+
+  /* The fill stops short of the row's edges, where a twin has its frame. */
+  .compared th {
+    forced-color-adjust: none;
+    background: linear-gradient(Highlight 0 0) center / 100% calc(100% - 12px) no-repeat;
+    box-shadow: none;
+    color: HighlightText;
+  }
 
   .twin { outline: 3px dashed CanvasText; outline-offset: -3px }
   .twin th { text-decoration: underline wavy }

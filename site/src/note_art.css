@@ -35,3 +35,15 @@
   background: var(--destructive);
   color: var(--sheet);
 }
+
+/* A note is solid, and one that clashes has a dashed frame, as other trouble does. */
+@media (forced-colors: active) {
+  .is-noted {
+    forced-color-adjust: none;
+    border-color: CanvasText;
+    background: CanvasText;
+    color: Canvas;
+  }
+
+  .is-clashing { border-color: Canvas; outline: 3px dashed CanvasText; outline-offset: -1px }
+}

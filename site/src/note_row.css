@@ -51,3 +51,8 @@ th > div {
   .title { font-size: 0.9rem }
   .place { padding-inline: 1px }
 }
+
+@media (forced-colors: active) {
+  .place { padding-inline: 3px; border: 0 }
+  :is(.notes, .place):focus-visible { outline: 3px solid CanvasText; outline-offset: 0 }
+}

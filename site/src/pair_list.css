@@ -81,3 +81,27 @@ li { margin: 0 }
   ul { grid-template-columns: repeat(5, minmax(0, 1fr)) }
   .icons { gap: 2px; font-size: 0.9rem }
 }
+
+/* The look lets a pressed button keep its own colors, so both of them have to be set here. */
+@media (forced-colors: active) {
+  ul { gap: 6px }
+  .pair { position: relative }
+  .pair:focus-visible { outline: 3px solid CanvasText; outline-offset: 1px }
+
+  .pair[aria-pressed="true"], .pair.clashing[aria-pressed="true"] {
+    forced-color-adjust: none;
+    border-color: Highlight;
+    background: Highlight;
+    color: HighlightText;
+  }
+
+  .clashing::after {
+    content: "";
+    position: absolute;
+    inset: -1px;
+    border: 3px dashed;
+    border-radius: inherit;
+  }
+
+  .fill[aria-disabled="true"] { border-color: GrayText; color: GrayText; opacity: 1 }
+}
