@@ -40,6 +40,8 @@ h3 {
   font-size: 0.85rem;
 }
 
+.legend li:has(:global(.note)) { min-width: 52px }
+
 .legend svg {
   width: 44px;
   overflow: visible;

@@ -91,3 +91,13 @@ test "notes that make two messages the same bring no warning, and nothing is wor
   note(tab, :well, :tea, "...=")
   expect tab.count(css(".twin")) == 0 and guide_text(tab).starts_with("13 blinds to go.")
 }
+
+test "the help explains the notes, their four looks and their keys" {
+  tab = open_tab("/")
+  tab.click("How to play")
+  expect tab.texts(css(".help .note")).map(words => words.replace(" ", ""))
+    == ["match", "differ", "differ", "!match"]
+  for words in ["A note sets no blind until", "count for nothing", "M is match, D is differ"] {
+    expect tab.has_text(css(".help"), words)
+  }
+}
