@@ -74,7 +74,16 @@ pub fn Game.fill_in(edit self) {
   }
 
   worked = @workings()
-  for blind in worked.to_fill() { @board.set(blind, worked.forced(blind)) }
+  blinds = worked.to_fill()
+  for index, blind in blinds {
+    invariant @board.width == worked.board.width
+    invariant every other: Blind {
+      @board.mark(other)
+        == if blinds[..index].has(other) { worked.forced(other) } else { worked.board.mark(other) }
+    }
+
+    @board.set(blind, worked.forced(blind))
+  }
 }
 
 pub fn Game.is_solved(self) -> Bool {

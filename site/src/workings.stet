@@ -1,9 +1,13 @@
 // What follows from the notes and the filled blinds. It's told of no remarks and no answer, so it
 // can give nothing away.
-import ./board { Board, Mark }
-import ./code { Blind, Code, Message, Pair }
+import ./board { Board, Mark, can_be_finished }
+import ./code { Blind, Code, Pair }
+import ./column {
+  Column, column_of, columns_decide, fits_blinds, fitting_columns, keeps_notes, raises, splits,
+  with_column,
+}
 import ./notes { Note, Notes, Place }
-import ./remarks { Remark }
+import ./remarks { Count, Remark }
 import ./windows { Window, Windows }
 
 // Whether no way of filling a window's empty blinds keeps all its notes.
@@ -18,27 +22,44 @@ pub spec fn finishes(code: Code, board: Board, notes: Notes) -> Bool {
   }
 }
 
-// A way to set the five blinds at one window, with a bit for each message. There are so few that
-// they can all be tried, which follows a chain of notes however long it is.
-type Column = Int where 0 <= it < 32
-
-fn raises(column: Column, message: Message) -> Bool { ((column >> Int(message)) & 1) == 1 }
-
-fn splits(column: Column, pair: Pair) -> Bool {
-  raises(column, pair.first) != raises(column, pair.second)
+spec fn is_left(column: Column, window: Window, board: Board, notes: Notes) -> Bool {
+  fits_blinds(column, window, board)
+    and (clash_at(window, board, notes) or keeps_notes(column, window, notes))
 }
 
-fn fits_blinds(column: Column, window: Window, board: Board) -> Bool {
-  Message.all.all(message => board.allows(Blind { message, window }, raises(column, message)))
-}
+proof fn clash_shows_in_columns(window: Window, board: Board, notes: Notes) {
+  claim any column: Column { fits_blinds(column, window, board) }
+  claim clash_at(window, board, notes) == every column: Column {
+    not (fits_blinds(column, window, board) and keeps_notes(column, window, notes))
+  }
 
-fn keeps_notes(column: Column, window: Window, noted: Notes) -> Bool {
-  code.pairs.all(
-    pair => noted.at(Place { pair, window }) != notes.note_for(not splits(column, pair))
-  )
-}
+  spec pair = Pair { first: :well, second: :tea }
+  spec start = board.finished(pair, board.differences(pair), 0)
+  can_be_finished(board, pair, board.differences(pair), 0)
+  columns_decide(start, board, notes)
+  prove fits_blinds(column_of(start, window), window, board)
+  prove every column: Column {
+    if fits_blinds(column, window, board) and keeps_notes(column, window, notes) {
+      not clash_at(window, board, notes)
+    }
+  } by {
+    spec code = with_column(start, window, column)
+    columns_decide(code, board, notes)
+    prove board.fits(code) and notes.hold_at(window, code)
+  }
 
-const all_columns: List<Column> = List.filled_by(32, column => column)
+  prove every code: Code {
+    if board.fits(code) and notes.hold_at(window, code) {
+      any column: Column {
+        fits_blinds(column, window, board) and keeps_notes(column, window, notes)
+      }
+    }
+  } by {
+    columns_decide(code, board, notes)
+    prove fits_blinds(column_of(code, window), window, board)
+      and keeps_notes(column_of(code, window), window, notes)
+  }
+}
 
 // `columns` has the ways that are left for each window.
 pub type Workings {
@@ -50,22 +71,106 @@ pub type Workings {
   claim every window: Window {
     windows.has(@clashes, window) == clash_at(window, @board, @notes)
   }
+  claim @columns.size == windows.max_windows
+  claim every window: Window { lists_what_is_left(@columns[window], window, @board, @notes) }
+
+spec fn lists_what_is_left(left: [Column], window: Window, board: Board, notes: Notes) -> Bool {
+  not left.is_empty()
+    and every column: Column { left.has(column) == is_left(column, window, board, notes) }
+}
 
 pub fn Workings.new(board: Board, notes: Notes) -> Workings {
   claim result.board == board and result.notes == notes
 
   var clashes: Windows = 0, columns = List<List<Column>>()
   for window in 0..windows.max_windows {
-    fitting = all_columns.filter(column => fits_blinds(column, window, board))
-    keeping = fitting.filter(column => keeps_notes(column, window, notes))
-    if keeping.is_empty() { clashes |= windows.only(window) }
-    columns.push(if keeping.is_empty() { fitting } else { keeping })
+    invariant columns.size == window
+    invariant every done: Window {
+      windows.has(clashes, done) == (done < window and clash_at(done, board, notes))
+    }
+
+    invariant every done in 0..window { lists_what_is_left(columns[done], done, board, notes) }
+
+    (left, is_clashing) = columns_left(window, board, notes)
+    if is_clashing { clashes |= windows.only(window) }
+    columns.push(left)
   }
 
   Workings { board, notes, clashes, columns }
 }
 
+// Also says whether the window's notes clash.
+fn columns_left(window: Window, board: Board, notes: Notes) -> (List<Column>, Bool) {
+  claim result.1 == clash_at(window, board, notes)
+  claim lists_what_is_left(result.0, window, board, notes)
+
+  proof clash_shows_in_columns(window, board, notes)
+  fitting = fitting_columns(window, board)
+  keeping = fitting.filter(column => keeps_notes(column, window, notes))
+  if keeping.is_empty() { (fitting, true) } else { (keeping, false) }
+}
+
 pub spec fn Workings.admits(self, code: Code) -> Bool { finishes(code, @board, @notes) }
+
+proof fn admits_by_columns(worked: Workings, code: Code) {
+  claim worked.admits(code)
+    == every window: Window { worked.columns[window].has(column_of(code, window)) }
+
+  columns_decide(code, worked.board, worked.notes)
+}
+
+// Returns a column that's left, and that has a pair differ or not as asked if any does.
+spec fn Workings.pick(self, window: Window, pair: Pair, differs: Bool) -> Column {
+  claim @columns[window].has(result)
+  claim if @columns[window].any(column => splits(column, pair) == differs) {
+    splits(result, pair) == differs
+  }
+
+  @columns[window].first_where(column => splits(column, pair) == differs) else @columns[window][0]
+}
+
+// Picks the columns of this many windows, so that a pair differs as nearly as it can at just these.
+spec fn Workings.finished(self, pair: Pair, differences: Windows, how_many: Int) -> Code {
+  require 0 <= how_many <= windows.max_windows
+  claim every window: Window {
+    window >= how_many
+      or column_of(result, window) == @pick(window, pair, windows.has(differences, window))
+  }
+
+  if how_many == 0 { return Code { rows: [0; 5] } }
+  last = how_many - 1
+  with_column(
+    @finished(pair, differences, last),
+    last,
+    @pick(last, pair, windows.has(differences, last)),
+  )
+}
+
+// The columns that are left at a window are just those of the ways to finish the table.
+proof fn columns_are_exact(worked: Workings, window: Window) {
+  claim every code: Code {
+    if worked.admits(code) { worked.columns[window].has(column_of(code, window)) }
+  }
+
+  claim every column in worked.columns[window] {
+    any code: Code { worked.admits(code) and column_of(code, window) == column }
+  }
+
+  prove every code: Code {
+    if worked.admits(code) { worked.columns[window].has(column_of(code, window)) }
+  } by {
+    admits_by_columns(worked, code)
+  }
+
+  spec start = worked.finished(Pair { first: :well, second: :tea }, 0, windows.max_windows)
+  prove every column in worked.columns[window] {
+    any code: Code { worked.admits(code) and column_of(code, window) == column }
+  } by {
+    spec code = with_column(start, window, column)
+    admits_by_columns(worked, code)
+    prove worked.admits(code) and column_of(code, window) == column
+  }
+}
 
 // Says whether two messages have to match at a window, or have to differ. It's blank if neither.
 pub fn Workings.settled(self, place: Place) -> Note {
@@ -77,6 +182,7 @@ pub fn Workings.settled(self, place: Place) -> Note {
     if @admits(code) { place.truth_in(code) == :differing }
   }
 
+  proof columns_are_exact(self, place.window)
   left = @columns[place.window]
   if left.all(column => splits(column, place.pair)) { return :differing }
   if left.any(column => splits(column, place.pair)) { :blank } else { :matching }
@@ -92,6 +198,7 @@ pub fn Workings.forced(self, blind: Blind) -> Mark {
     if @admits(code) { not code.is_raised(blind) }
   }
 
+  proof columns_are_exact(self, blind.window)
   left = @columns[blind.window]
   if left.all(column => raises(column, blind.message)) { return :raised }
   if left.any(column => raises(column, blind.message)) { :unknown } else { :lowered }
@@ -141,8 +248,89 @@ pub fn Workings.judge(self, remark: Remark) -> Verdict {
 
   found = windows.count(@windows_where(remark.pair, :differing) & remark.view)
   left = windows.count(@windows_where(remark.pair, :blank) & remark.view)
+  prove every code: Code {
+    if @admits(code) {
+      found <= windows.count(code.differences(remark.pair) & remark.view) <= found + left
+    }
+  } by {
+    count_is_bounded(self, code, remark)
+  }
+
+  if @board.is_full() {
+    proof full_board_leaves_nothing_open(self, remark.pair)
+  }
+
+  proof count_can_be(self, remark, 0)
+  if left > 0 {
+    proof count_can_be(self, remark, 1)
+  }
+
+  if left > 1 {
+    proof count_can_be(self, remark, 2)
+  }
+
   if found > remark.count or found + left < remark.count { return :broken }
   if left == 0 { :kept } else { :open }
+}
+
+proof fn full_board_leaves_nothing_open(worked: Workings, pair: Pair) {
+  require worked.board.is_full()
+  claim worked.windows_where(pair, :blank) == 0
+
+  spec only = worked.finished(pair, 0, windows.max_windows)
+  admits_by_columns(worked, only)
+  prove every code: Code {
+    if worked.admits(code) { code == only }
+  } by {
+    if worked.admits(code) { board.full_board_fits_once(worked.board, code, only) }
+  }
+
+  windows.is_within_by_window(worked.windows_where(pair, :blank), 0)
+}
+
+proof fn count_is_bounded(worked: Workings, code: Code, remark: Remark) {
+  spec found = windows.count(worked.windows_where(remark.pair, :differing) & remark.view)
+  spec left = windows.count(worked.windows_where(remark.pair, :blank) & remark.view)
+  claim if worked.admits(code) {
+    found <= windows.count(code.differences(remark.pair) & remark.view) <= found + left
+  }
+
+  if worked.admits(code) {
+    spec differing = worked.windows_where(remark.pair, :differing)
+    spec open = worked.windows_where(remark.pair, :blank)
+    windows.is_within_by_window(differing, code.differences(remark.pair))
+    windows.is_within_by_window(code.differences(remark.pair), differing | open)
+  }
+}
+
+// The windows that are left to compare can supply any number of differences that there's room for.
+proof fn count_can_be(worked: Workings, remark: Remark, more: Count) {
+  spec differing = worked.windows_where(remark.pair, :differing)
+  spec found = windows.count(differing & remark.view)
+  spec open = worked.windows_where(remark.pair, :blank) & remark.view
+
+  require more <= windows.count(open)
+
+  claim any code: Code {
+    worked.admits(code)
+      and windows.count(code.differences(remark.pair) & remark.view) == found + more
+  }
+
+  spec added = windows.leftmost(open, more)
+  windows.counts_add_up(differing, added, remark.view)
+  spec code = worked.finished(remark.pair, differing | added, windows.max_windows)
+  admits_by_columns(worked, code)
+  prove every window: Window {
+    windows.has(code.differences(remark.pair), window) == windows.has(differing | added, window)
+  } by {
+    columns_are_exact(worked, window)
+  }
+
+  windows.is_within_by_window(code.differences(remark.pair), differing | added)
+  windows.is_within_by_window(differing | added, code.differences(remark.pair))
+  prove code.differences(remark.pair) == (differing | added)
+  prove worked.admits(code)
+    and windows.count(code.differences(remark.pair) & remark.view) == found + more
 }
 
 // So with no notes, a remark is judged by every way to finish the table.
@@ -150,4 +338,10 @@ pub proof fn no_notes_rule_nothing_out(worked: Workings, code: Code) {
   require worked.notes.is_empty()
   claim worked.admits(code) == worked.board.fits(code)
   claim worked.clashes == 0
+
+  prove every window: Window { not clash_at(window, worked.board, worked.notes) } by {
+    clash_shows_in_columns(window, worked.board, worked.notes)
+  }
+
+  windows.is_within_by_window(worked.clashes, 0)
 }

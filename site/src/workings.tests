@@ -1,5 +1,6 @@
 import random { Rng }
 import ./chains { Chains }
+import ./code { Message }
 import ./samples { board_of, notes_of, says }
 
 fn place(first: Message, second: Message, window: Window) -> Place {
