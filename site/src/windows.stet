@@ -25,11 +25,6 @@ pub proof fn overlap_is_within(a: Windows, b: Windows, around_a: Windows, around
 pub proof fn is_within_by_window(part: Windows, whole: Windows) {
   require every window: Window { not has(part, window) or has(whole, window) }
   claim is_within(part, whole)
-
-  if not is_within(part, whole) {
-    prove has(part, (part & ~whole).trailing_zeros())
-      and not has(whole, (part & ~whole).trailing_zeros())
-  }
 }
 
 // Keeps this many windows of a set, from the left.

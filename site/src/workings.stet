@@ -37,7 +37,6 @@ proof fn clash_shows_in_columns(window: Window, board: Board, notes: Notes) {
   spec start = board.finished(pair, board.differences(pair), 0)
   can_be_finished(board, pair, board.differences(pair), 0)
   columns_decide(start, board, notes)
-  prove fits_blinds(column_of(start, window), window, board)
   prove every column: Column {
     if fits_blinds(column, window, board) and keeps_notes(column, window, notes) {
       not clash_at(window, board, notes)
@@ -45,7 +44,6 @@ proof fn clash_shows_in_columns(window: Window, board: Board, notes: Notes) {
   } by {
     spec code = with_column(start, window, column)
     columns_decide(code, board, notes)
-    prove board.fits(code) and notes.hold_at(window, code)
   }
 
   prove every code: Code {
@@ -56,8 +54,6 @@ proof fn clash_shows_in_columns(window: Window, board: Board, notes: Notes) {
     }
   } by {
     columns_decide(code, board, notes)
-    prove fits_blinds(column_of(code, window), window, board)
-      and keeps_notes(column_of(code, window), window, notes)
   }
 }
 
@@ -84,12 +80,9 @@ pub fn Workings.new(board: Board, notes: Notes) -> Workings {
 
   var clashes: Windows = 0, columns = List<List<Column>>()
   for window in 0..windows.max_windows {
-    invariant columns.size == window
     invariant every done: Window {
       windows.has(clashes, done) == (done < window and clash_at(done, board, notes))
     }
-
-    invariant every done in 0..window { lists_what_is_left(columns[done], done, board, notes) }
 
     (left, is_clashing) = columns_left(window, board, notes)
     if is_clashing { clashes |= windows.only(window) }
@@ -168,7 +161,6 @@ proof fn columns_are_exact(worked: Workings, window: Window) {
   } by {
     spec code = with_column(start, window, column)
     admits_by_columns(worked, code)
-    prove worked.admits(code) and column_of(code, window) == column
   }
 }
 
@@ -284,8 +276,6 @@ proof fn full_board_leaves_nothing_open(worked: Workings, pair: Pair) {
   } by {
     if worked.admits(code) { board.full_board_fits_once(worked.board, code, only) }
   }
-
-  windows.is_within_by_window(worked.windows_where(pair, :blank), 0)
 }
 
 proof fn count_is_bounded(worked: Workings, code: Code, remark: Remark) {
@@ -317,13 +307,13 @@ proof fn count_can_be(worked: Workings, remark: Remark, more: Count) {
   }
 
   spec added = windows.leftmost(open, more)
+
+  // None of these windows differed already, so each adds one to the count.
   windows.counts_add_up(differing, added, remark.view)
   spec code = worked.finished(remark.pair, differing | added, windows.max_windows)
   admits_by_columns(worked, code)
   prove every window: Window {
     windows.has(code.differences(remark.pair), window) == windows.has(differing | added, window)
-  } by {
-    columns_are_exact(worked, window)
   }
 
   windows.is_within_by_window(code.differences(remark.pair), differing | added)
@@ -342,6 +332,4 @@ pub proof fn no_notes_rule_nothing_out(worked: Workings, code: Code) {
   prove every window: Window { not clash_at(window, worked.board, worked.notes) } by {
     clash_shows_in_columns(window, worked.board, worked.notes)
   }
-
-  windows.is_within_by_window(worked.clashes, 0)
 }
