@@ -1,5 +1,8 @@
 // "Fill in from notes", on the first puzzle.
 import test_tabs { css, open_tab }
+import ./address { Address }
+import ./generator
+import ./notes { Place }
 import ./pages {
   cells_with, compared_rows, fill, fill_in, finish, first_answer, first_givens, guide_text, note,
   open_pair, pair_button, place, remark, shown_places, shown_table,
@@ -102,4 +105,23 @@ test "pressing it while it's off is no step, and leaves a hint showing" {
   tab.click("Hint")
   tab.press_in(fill, "enter")
   expect tab.is_disabled("Undo") and tab.is_visible("Which blind?")
+}
+
+test "on the widest house, all seventy true notes keep every remark, and fill in the answer" {
+  set_time_limit(120s)
+  tab = open_tab("/?street=juniper&code=2")
+  puzzle = generator.generate(Address { street: :juniper, number: 2 })
+  for pair in code.pairs {
+    signs = List.filled_by(
+      7,
+      window => if Place { pair, window }.truth_in(puzzle.answer) == :matching { "=" } else { "x" },
+    )
+    note(tab, pair.first, pair.second, signs.map(sign => Text(sign)).join(""))
+  }
+
+  tab.reload()
+  expect tab.count(css(".flag")) == 10 and guide_text(tab).starts_with("25 blinds to go.")
+  expect tab.count(css(".remark.is-kept")) == puzzle.remarks.size
+  tab.click(fill)
+  expect guide_text(tab).starts_with("You've worked out the whole code, without a hint.")
 }

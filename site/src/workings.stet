@@ -1,5 +1,5 @@
-// What follows from the notes and the filled blinds. It's told of no remarks and no answer, so it
-// can give nothing away.
+// What follows from the notes and the filled blinds. It's never told the answer, so it can give
+// nothing away. It judges remarks, and works nothing out from them.
 import ./board { Board, Mark, can_be_finished }
 import ./code { Blind, Code, Pair }
 import ./column {
