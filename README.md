@@ -12,7 +12,7 @@ There are a hundred puzzles, on four streets whose houses have four to seven win
 
 Press `?` for the rules and the keys.
 
-With the browser's forced colors, the blinds that are counted and the remarks that are picked or quoted are filled with its highlight color. The blind that a hint points to has a double frame, and the neighbors whom it names have an outline. A broken remark, or a row that's the same as another, has a dashed frame.
+With the browser's forced colors, the blinds that are counted and the remarks that are picked or quoted are filled with its highlight color. The blind that a hint points to has a double frame, and the neighbors whom it names have an outline. A broken remark, or a row that's the same as another, has a dashed frame. The open pair's button and the names of its two rows are filled with the highlight color too. A note is solid, a result that's worked out is in outline, and a note or a pair that clashes has a dashed frame and a "!".
 
     stet run --watch       # serves it at http://127.0.0.1:8080
     stet test              # runs the tests, a few of which need Chromium
@@ -26,7 +26,7 @@ It's written in Stet, whose pages are experimental. It has only been tried in Ch
 
 The ten pairs of messages are under the table. Each shows how many remarks speak of it, a pencil if it has notes, and a warning if any of them clash. Press one to open it. A remark opens its pair too, and so do a hint's "Which blind?" and "Why?", unless the hint is about a wrong blind.
 
-The table then picks out the pair's two rows. Under them are a place for a note at each window, and each remark about the pair beside its speaker's view. A phone scrolls to show all that at once. The pair stays open until you open another, or close it by its cross, its own button or Escape. A picked remark goes with it. Escape puts away a peek first, then the pair, and then a hint.
+The table then picks out the pair's two rows. Under them are a place for a note at each window, and each remark about the pair beside its speaker's view. A phone that's held upright scrolls to show all that at once. The pair stays open until you open another, or close it by its cross, its own button or Escape. A picked remark goes with it. Escape puts away a peek first, then the pair, and then a hint.
 
 - **A place** goes round blank, "match" and "differ", and a right click goes the other way. The arrows move, M and D make a note, and Backspace clears one. Any place can take a note. A note never sets a blind by itself, and stays when blinds change. The page never writes one.
 - **Notes and filled blinds at one window combine,** through chains of any length. A blank place that they settle shows the result, in outline where a note is solid. Nothing is worked out from remarks, or from the rule that no two messages are alike.
@@ -41,6 +41,7 @@ The table then picks out the pair's two rows. Under them are a place for a note 
 - **A browser's crash may lose the last minute of play.** Saves are in its local storage, which it writes to disk a little later.
 - **Start over doesn't ask.** Undo takes it back, until you reload, open another puzzle or change this one in another tab.
 - **A hint compares two messages at a time,** so that its reason stays short. A longer argument about three or more can sometimes force a blind with fewer neighbors.
+- **A phone on its side is too short** to show all of an open pair at once.
 - **The letter keys are for Latin layouts.** On the others, use Tab, the arrows and Enter.
 
 ## The rules that it keeps
@@ -51,14 +52,18 @@ These are proved:
 - Each neighbor sees some of the windows and not all, and speaks at most once of any two messages.
 - A remark counts the windows in its speaker's view, and nothing at any other window can make it true or false. Every remark is true of the answer.
 - A puzzle has exactly one answer.
-- The given blinds never change, and starting over clears all the others. A full table wins exactly when it keeps the rules.
-- A remark is judged kept exactly when it would be true however the table was finished, and broken exactly when it would be false. A full table leaves none open.
+- The given blinds never change, and starting over clears all the others, and the notes. A full table wins exactly when it keeps the rules.
+- Making a note changes no blind and no other note, and setting a blind changes no note. A solved puzzle takes no note, and none of its notes can be cleared but by starting over.
+- A window clashes exactly when no way of filling its empty blinds keeps all its notes. Below, a table is finished "in keeping with the notes" if it keeps all but those at such windows. With no notes nothing clashes, and every way to finish the table counts.
+- Two messages are worked out to match at a window exactly when they would, however the table was finished in keeping with the notes. The same goes for differing.
+- Filling in sets exactly the empty blinds that would be the same however the table was finished in keeping with the notes, and changes no other blind and no note. Right notes and right blinds never give a wrong blind.
+- A remark is judged kept exactly when it would be true however the table was finished in keeping with the notes, and broken exactly when it would be false. A full table leaves none open.
 - Two messages count as looking alike exactly when they're filled in, and the same, at each window in view.
 - There's a hint until the puzzle is solved, whatever you've filled in and in whatever order. If you have a blind wrong, it points to a wrong one. Otherwise it gives an empty blind as the answer has it.
 - The remarks that a hint quotes are enough to force its blind, and those of fewer neighbors would force no blind at all. "Force" means by comparing two messages, as a person would. Someone who juggles three or more at once may sometimes manage with fewer neighbors.
 - At each of its three stages, a hint's words include the name of everyone whom it quotes. The overlap that's worked out for it is the windows that two or more of them see. The ways that are worked out for its reason are just those that the two messages could differ in, each once.
-- A table that's recorded in the notebook resumes with every blind as it was. Recording it changes no other puzzle's entry, and keeps the count of hints and that it was once solved.
-- In the notebook, asking again about an unchanged table never raises the count of hints, and the first hint after a change raises it by one, up to about four billion. Counting a hint never lowers a count, and changes no other puzzle's entry. That the page tells the notebook of each hint and each change is only tested.
+- A table that's recorded in the notebook resumes with every blind and every note as it was. Recording it changes no other puzzle's entry, and keeps the count of hints and that it was once solved.
+- In the notebook, asking again about unchanged blinds never raises the count of hints, whatever has become of the notes, and the first hint after a change to a blind raises it by one, up to about four billion. Counting a hint never lowers a count, and changes no other puzzle's entry. That the page tells the notebook of each hint and each change is only tested.
 
 The generator isn't proved. For the first four rules, each puzzle is checked as it's made, and the proof is that no other kind passes the check. The proofs also stop at the values and the words. None says what's drawn, what the browser stores, or that a call ends.
 
@@ -67,9 +72,11 @@ These are only tested:
 - The generator comes up with all hundred puzzles, and they stay the same from one build to the next. The page's JavaScript makes the same ones as native code.
 - Each neighbor's view is what the trees on the plan leave clear. No window is half hidden, or so near a shadow's edge that a browser's rounding could matter.
 - The rest of a hint's words: that they name nobody else, give the right name for each neighbor, and state the overlap, the ways and the conclusion truly. They're compared with a plain model all the way through every puzzle, from three starting tables each.
-- A hint that's showing is about the table as it stands. That's a `tested claim`, which the tests check after each event.
+- A hint that's showing is about the blinds as they stand, and a picked remark is about the open pair. Each is a `tested claim`, which the tests check after each event.
+- That the page shows notes, results and clashes as they were worked out, and no clash once a puzzle is solved. The code that works them out is given only the table and the notes, so it can't give the answer away. It's also compared with a plain model that follows chains.
+- Notes with Undo, hints and two tabs, against a plain model. That an open pair is all in sight at 390 by 664, and can be worked by the keys alone.
 - All that the page draws and the guide says. The plan, the cards and every peek are read back on all four streets. A peek shows each window in view as your table has it, and no other.
-- With forced colors, that each mark and the focus show, and that the controls' words can be read. test/forced_colors.mjs reads the pixels of the built page, in Chromium's own light and dark palettes. It drives Chromium itself, since Stet's tabs can't force colors.
+- With forced colors, that each mark and the focus show, that the kinds of note differ, and that the controls' words can be read. test/forced_colors.mjs reads the pixels of the built page, in Chromium's own light and dark palettes. It drives Chromium itself, since Stet's tabs can't force colors.
 - Saving to the browser and reading what's already there, undo, links and the keys. A shortcut that's held down acts once, apart from undo and redo, and the focus never hides behind the guide.
 - Two tabs on one puzzle, including one that has missed the other's saves. It catches up by its next change to the table, or its next hint, at the latest.
 - The count of hints on the page, against a plain model, with two tabs on two puzzles. In a save from before hints were counted this way, the next hint counts.
@@ -80,12 +87,12 @@ It's all in site/src, where each view's styles and tests are beside it. Only the
 
 | Part | Files |
 |-|-|
-| The rules and their proofs | windows, code, remarks, board, solver, puzzle, hints, game |
+| The rules and their proofs | windows, code, remarks, board, notes, column, workings, solver, puzzle, hints, game |
 | The streets and their puzzles | sight, streets, generator, address |
 | What's said and lit up | wording, advice, commentary, spotlight |
 | The state | session, notebook, saves |
 | The views | app and desk, and those that they import |
 
-Only a player's marks are saved, and a puzzle is made again from its address. So a change to the generator or the streets would spoil saved tables, and two tests in generator.tests are there to catch one.
+Only a player's marks and notes are saved, and a puzzle is made again from its address. So a change to the generator or the streets would spoil saved tables, and two tests in generator.tests are there to catch one.
 
-The page uses Stet's look, icons, dialog, tabs, tooltips, shortcuts and extra/undo. The table takes its arrow keys from extra/data_table/cells, but leaves that package's `Table` and `Grid`. Those are for records to sort, filter and type into, and this is a fixed board of three-way buttons, with the neighbors' views lined up in its footer. It has no toasts either, since a hint has to stay until it's been used.
+The page uses Stet's look, icons, dialog, tabs, tooltips, shortcuts and extra/undo. The table and its notes take their arrow keys from extra/data_table/cells, but leave that package's `Table` and `Grid`. Those are for records to sort, filter and type into, and this is a fixed board of three-way buttons, with the neighbors' views lined up in its footer. The ten pairs are plain buttons and not tabs, since tabs always have one selected, and an open pair isn't a dialog, since the blinds and the hints have to stay in reach. It has no toasts either, since a hint has to stay until it's been used.
