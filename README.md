@@ -8,7 +8,7 @@ There are a hundred puzzles, on four streets whose houses have four to seven win
 - **Press a remark** to light up the blinds that it counts, and to compare its two messages.
 - **Compare** any two messages, and **note** where they match or differ, as below.
 - **Peek** from a doorstep, by its card or by its house on the plan. You see your own table from there, and never the answer.
-- **Hint** says whom to ask, then which blind they force, then why. If you have a blind wrong, it points to that first. A hint counts once for as long as the blinds don't change, however often and in whichever tab you ask for it. After any change to a blind the next one counts, even if Undo or Start over has brought an earlier table back. The count stays with a puzzle even if you start over.
+- **Hint** says whom to ask, then which blind they force, then why. If you have a blind wrong, it points to that first. Otherwise it favors the pair that's open, as below. A hint counts once for as long as the blinds don't change, however often and in whichever tab you ask for it. After any change to a blind the next one counts, even if Undo or Start over has brought an earlier table back. The count stays with a puzzle even if you start over.
 
 Press `?` for the rules and the keys.
 
@@ -33,12 +33,14 @@ The table then picks out the pair's two rows. Under them are a place for a note 
 - **A window clashes** when no way of filling its empty blinds keeps all its notes. They're all marked, and count for nothing until that's mended. The guide says so ahead of other trouble, though a hint that's showing keeps its place.
 - **Fill in from notes** sets every empty blind that the notes and filled blinds force, across all pairs, as one step. It isn't a hint, and it can win the puzzle.
 - **A remark's tick or cross heeds the notes,** and so does the guide's count for a picked remark. Peeks, the warning about two same rows, hints and winning go by the blinds alone.
+- **A hint favors the pair that's open** when you ask for it, however that came to be open, unless you have a blind wrong or another pair needs fewer neighbors. Then, or if the pair forces no blind, it's the hint that you'd get with none open. Opening or closing a pair afterward changes neither the hint nor the count. At its first stage, a hint about one pair begins "Try another pair." for as long as a different one is open.
 - **Changing only notes** neither puts a hint away nor makes the next one count. Each change is a step for Undo and Redo, in order with the blinds, and Start over clears the notes too.
 - **Notes are saved** with their puzzle, and other tabs take them up. A puzzle with only notes is begun. Once it's solved, its notes can't change, and no clash is shown.
 
 ## Limits
 
 - **A browser's crash may lose the last minute of play.** Saves are in its local storage, which it writes to disk a little later.
+- **A tab that's still running a version from before notes drops them when it saves,** for every puzzle. Reload any such tab before you make notes.
 - **Start over doesn't ask.** Undo takes it back, until you reload, open another puzzle or change this one in another tab.
 - **A hint compares two messages at a time,** so that its reason stays short. A longer argument about three or more can sometimes force a blind with fewer neighbors.
 - **A phone on its side is too short** to show all of an open pair at once.
