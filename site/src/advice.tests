@@ -1,4 +1,6 @@
+import codec
 import random
+import sha256
 import ./address { Address }
 import ./board { Mark }
 import ./code { Blind }
@@ -186,4 +188,28 @@ test "a wrong blind is described as the player has it, in whichever row and wind
     expect advise(hint, :which, game, :juniper)
       == "Window {lettered([blind.window])} isn't {word} for “{blind.message.words}”."
   }
+}
+
+// The digest was taken before a hint paid any heed to the open pair.
+test "with no pair open, the hints of every puzzle are the ones that they've always been" {
+  set_time_limit(120s)
+  var rng = random.new(3), said = ""
+  for street in Street.all {
+    for number in 1..=address.codes_per_street {
+      var game = Game(generator.generate(Address { street, number }))
+      for blind in rng.sample(game.board.blinds(), rng.below(6)) {
+        game.mark(blind, board.mark_for(rng.below(2) == 0))
+      }
+
+      while game.hint() is some(hint) {
+        for depth in Depth.all { said.add(advise(hint, depth, game, street)) }
+        match hint {
+          :mistake(blind) => game.mark(blind, :unknown)
+          :lead(lead) => game.mark(lead.step.blind, board.mark_for(lead.step.is_raised))
+        }
+      }
+    }
+  }
+
+  expect codec.hex(sha256.sha256(said))[..16] == "7f2636441ed6ae40"
 }
