@@ -7,6 +7,17 @@ import ./code { Blind }
 import ./generator
 import ./samples { board_of, says }
 
+// Returns each lead that a hint could give, with any pair open or with none.
+fn leads_on_offer(game: Game) -> Set<Lead> {
+  var leads = Set<Lead>()
+  for hint in [game.hint()] + code.pairs.map(pair => game.hint(open_pair: pair)) {
+    some(:lead(lead)) = hint else panic("no blind is wrong")
+    leads.add(lead)
+  }
+
+  leads
+}
+
 // Players who have skipped ahead reach tables that the hints alone never would.
 test "every reason is short enough to read, in every puzzle" {
   set_time_limit(120s)
@@ -19,8 +30,11 @@ test "every reason is short enough to read, in every puzzle" {
     }
 
     while game.hint() is some(:lead(lead)) {
-      reason = advise(:lead(lead), :why, game, street)
-      expect reason.size < 330 and not reason.contains(" ,") and not reason.contains(" .")
+      for offered in leads_on_offer(game) {
+        reason = advise(:lead(offered), :why, game, street)
+        expect reason.size < 330 and not reason.contains(" ,") and not reason.contains(" .")
+      }
+
       game.mark(lead.step.blind, board.mark_for(lead.step.is_raised))
     }
 
@@ -136,12 +150,15 @@ test "every hint of every puzzle names the right neighbors, and gives a true rea
         }
 
         while game.hint() is some(:lead(lead)) {
-          told = model_hint(lead, game, street)
-          expect advise(:lead(lead), :who, game, street) == told.who
-          expect advise(:lead(lead), :which, game, street) == told.which
-          expect advise(:lead(lead), :why, game, street) == told.why
-          sizes.add(lead.size())
-          reasons.push(told.why)
+          for offered in leads_on_offer(game) {
+            told = model_hint(offered, game, street)
+            expect advise(:lead(offered), :who, game, street) == told.who
+            expect advise(:lead(offered), :which, game, street) == told.which
+            expect advise(:lead(offered), :why, game, street) == told.why
+            sizes.add(offered.size())
+            reasons.push(told.why)
+          }
+
           game.mark(lead.step.blind, board.mark_for(lead.step.is_raised))
         }
       }

@@ -1,6 +1,6 @@
 // A puzzle, together with the table that the player is filling in, and their notes.
 import ./board { Board, Mark }
-import ./code { Blind, Code }
+import ./code { Blind, Code, Pair }
 import ./hints { Lead }
 import ./notes { Note, Notes, Place }
 import ./puzzle { Puzzle }
@@ -112,13 +112,13 @@ pub fn Game.is_solved(self) -> Bool {
 // Reasoning from a wrong blind would lead the player further astray, so that's pointed out first.
 pub type Hint = mistake(Blind) | lead(Lead)
 
-pub fn Game.hint(self) -> Hint? {
+pub fn Game.hint(self, open_pair: Pair? = none) -> Hint? {
   claim (result is none) == @is_solved()
   claim if result is some(:mistake(blind)) { @is_wrong(blind) }
   claim if result is some(:lead(lead)) {
     @board.mark(lead.step.blind) == :unknown
       and lead.step.is_raised == @puzzle.answer.is_raised(lead.step.blind)
-      and hints.find_lead(@board, @puzzle.remarks) == lead
+      and (lead.step.pair == open_pair or hints.find_lead(@board, @puzzle.remarks) == lead)
   }
 
   // Nobody is led on from a wrong blind.
@@ -138,7 +138,8 @@ pub fn Game.hint(self) -> Hint? {
     solver.is_dead_end(@board, @puzzle.givens, @puzzle.remarks)
   }
 
-  lead = try hints.find_lead(@board, @puzzle.remarks)
+  usual = try hints.find_lead(@board, @puzzle.remarks)
+  lead = open_pair.map(pair => usual.favoring(pair, @board, @puzzle.remarks)) else usual
   prove solver.is_solution(@puzzle.answer, @board, hints.said_by(lead.group, @puzzle.remarks))
   proof hints.evidence_is_fewest(lead, @board, @puzzle.remarks, @puzzle.answer)
   :lead(lead)

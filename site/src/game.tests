@@ -17,10 +17,22 @@ test "a wrong blind is pointed out before any lead is given" {
   expect game.hint() == :mistake(Blind { message: :doctor, window: 2 })
 }
 
-test "whatever the player has marked, the hints lead to the answer" (moves: List<(Blind, Mark)>) {
+test "whichever pair is open, the hint is about the same wrong blind" {
+  var game = small_game()
+  game.mark(Blind { message: :tea, window: 0 }, :lowered)
+  game.mark(Blind { message: :doctor, window: 2 }, :lowered)
+  for pair in code.pairs {
+    expect game.hint(open_pair: pair) == :mistake(Blind { message: :tea, window: 0 })
+  }
+}
+
+test "whatever the player has marked, the hints lead to the answer" (
+  moves: List<(Blind, Mark)>,
+  open_pair: Pair?,
+) {
   var game = small_game()
   for (blind, mark) in moves { game.mark(blind, mark) }
-  while game.hint() is some(hint) {
+  while game.hint(open_pair: open_pair) is some(hint) {
     expect not game.is_solved()
     match hint {
       :mistake(blind) => game.mark(blind, :unknown)

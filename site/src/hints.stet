@@ -1,6 +1,6 @@
 // Finds the fewest neighbors whose remarks force another blind.
 import ./board { Board }
-import ./code { Code }
+import ./code { Code, Pair }
 import ./remarks { Remark, Speaker }
 import ./solver { Step }
 
@@ -61,6 +61,19 @@ pub fn find_lead(board: Board, all: [Remark]) -> Lead? {
   }
 
   none
+}
+
+// Returns a lead about this pair, if there's one that needs no more neighbors. Otherwise it returns
+// the lead as it is.
+pub fn Lead.favoring(self, pair: Pair, board: Board, all: [Remark]) -> Lead {
+  for group in 0..1 << remarks.max_neighbors {
+    if group.count_ones() != @size() { continue }
+    if solver.compare(board, said_by(group, all), pair) is some(step) {
+      return Lead { group, step }
+    }
+  }
+
+  self
 }
 
 // Lists the leads that someone would get by asking for a hint at every turn.

@@ -1,7 +1,9 @@
 import random
 import ./address { Address }
 import ./code { Blind, Message, Pair }
+import ./game { Game }
 import ./generator
+import ./streets { Street }
 import ./windows
 import ./samples { board_of, says, small_answer, small_givens, small_remarks }
 
@@ -39,6 +41,19 @@ test "one neighbor is preferred to two, even for a later blind" {
   all = overlapping + [says(3, "D", :well, :doctor, 0)]
   lead = find_lead(first_row_known, all) else panic("there's a lead")
   expect lead.evidence(all) == [all[4]] and lead.step.blind.message == :doctor
+}
+
+test "a favored pair takes the lead only if it needs no more neighbors than another" {
+  well_and_tea = Pair { first: :well, second: :tea }
+  tied = overlapping + [says(3, "BCD", :well, :cat, 1)]
+  usual = find_lead(first_row_known, tied) else panic("there's a lead")
+  expect usual.evidence(tied) == [tied[1], tied[4]]
+  favored = usual.favoring(well_and_tea, first_row_known, tied)
+  expect favored.evidence(tied) == [tied[0], tied[3]] and favored.step.pair == well_and_tea
+
+  all = overlapping + [says(3, "D", :well, :doctor, 0)]
+  shorter = find_lead(first_row_known, all) else panic("there's a lead")
+  expect shorter.size() == 1 and shorter.favoring(well_and_tea, first_row_known, all) == shorter
 }
 
 test "nobody is named if two messages only have to be different" {
@@ -112,4 +127,48 @@ test "a lead names just as few neighbors as a search of every group finds" {
   }
 
   expect reached.is_full()
+}
+
+// Returns how few neighbors can settle a blind of this pair, if any can.
+fn fewest_for(board: Board, all: [Remark], pair: Pair) -> Int? {
+  var choices: List<List<Remark>> = [[]]
+  for remark in all.filter(remark => remark.pair == pair) {
+    choices = choices + choices.map(heard => heard + [remark])
+  }
+
+  choices.filter(heard => settles_a_blind(board, heard, pair)).map(heard => heard.size).min()
+}
+
+test "a hint is about the open pair exactly when a search finds that none needs fewer neighbors" {
+  set_time_limit(120s)
+  var rng = random.new(8), swapped = 0, passed_over = 0
+  for street in [Street.blossom, Street.linden, Street.maple] {
+    var game = Game(generator.generate(Address { street, number: each(1, 12) }))
+    while game.hint() is some(:lead(usual)) {
+      all = game.puzzle.remarks
+      needs = code.pairs.map(pair => fewest_for(game.board, all, pair))
+      fewest = needs.filter_map(need => need).min() else panic("some pair settles a blind")
+      var leads = List<Lead>()
+      for index, pair in code.pairs {
+        some(:lead(lead)) = game.hint(open_pair: pair) else panic("no blind is wrong")
+        if needs[index] == fewest {
+          expect lead.step.pair == pair and lead.evidence(all).size == fewest
+          expect settles_a_blind(game.board, lead.evidence(all), pair)
+          if lead != usual { swapped += 1 }
+        } else {
+          expect lead == usual
+          if needs[index] is not none { passed_over += 1 }
+        }
+
+        leads.push(lead)
+      }
+
+      step = leads[rng.below(leads.size)].step
+      game.mark(step.blind, board.mark_for(step.is_raised))
+    }
+
+    expect game.is_solved()
+  }
+
+  expect swapped > 0 and passed_over > 0
 }

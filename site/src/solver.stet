@@ -112,7 +112,7 @@ pub spec fn is_sound(step: Step, board: Board, remarks: [Remark]) -> Bool {
 }
 
 // Returns the leftmost blind that's forced by comparing a pair.
-fn compare(board: Board, remarks: [Remark], pair: Pair) -> Step? {
+pub fn compare(board: Board, remarks: [Remark], pair: Pair) -> Step? {
   claim if result is some(step) { is_sound(step, board, remarks) }
   claim (result is none) == every window: Window { not forces(board, remarks, pair, window) }
 
