@@ -12,7 +12,13 @@ import ./wording { letters, series }
 // A hint first says whom to ask, then which blind they force, and last of all why.
 pub type Depth = who | which | why
 
-pub fn advise(hint: Hint, depth: Depth, game: Game, street: Street) -> Text {
+pub fn advise(
+  hint: Hint,
+  depth: Depth,
+  game: Game,
+  street: Street,
+  open_pair: Pair? = none,
+) -> Text {
   // At each depth, nobody whose remark is needed goes unnamed.
   claim if hint is :lead(lead) {
     every remark in lead.evidence(game.puzzle.remarks) {
@@ -27,6 +33,8 @@ pub fn advise(hint: Hint, depth: Depth, game: Game, street: Street) -> Text {
     :lead(lead) => {
       evidence = lead.evidence(game.puzzle.remarks)
       match depth {
+        :who if open_pair is not none and open_pair != lead.step.pair =>
+          "Try another pair. {whom_to_ask(evidence, street)}"
         :who => whom_to_ask(evidence, street)
         :which => which_blind(lead, evidence, street)
         :why => reason(lead, evidence, game.board, street)

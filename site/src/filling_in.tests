@@ -71,7 +71,8 @@ test "a false note isn't given away, and doesn't stand in the way of winning" {
   note(tab, :well, :shopping, "=...")
   expect tab.count(css(".clashing, .is-clashing, .is-broken, .danger")) == 0
   tab.click("Hint")
-  expect guide_text(tab) == "Ask Mr. Okafor, whose view is enough to force a blind."
+  expect guide_text(tab)
+    == "Try another pair. Ask Mr. Okafor, whose view is enough to force a blind."
 
   tab.click(fill)
   expect shown_table(tab)[2] == "^.v."

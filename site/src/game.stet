@@ -112,6 +112,14 @@ pub fn Game.is_solved(self) -> Bool {
 // Reasoning from a wrong blind would lead the player further astray, so that's pointed out first.
 pub type Hint = mistake(Blind) | lead(Lead)
 
+// A hint about a wrong blind isn't about any pair.
+pub fn Hint.pair(self) -> Pair? {
+  match self {
+    :mistake(_) => none
+    :lead(lead) => lead.step.pair
+  }
+}
+
 pub fn Game.hint(self, open_pair: Pair? = none) -> Hint? {
   claim (result is none) == @is_solved()
   claim if result is some(:mistake(blind)) { @is_wrong(blind) }

@@ -18,7 +18,7 @@ pub view Guide(play: session, next: Address?) {
       if play.is_solved {
         {commentary.congratulations(play.entry.hints, next)}
       } else if play.hint is some(hint) {
-        {advice.advise(hint, play.depth, play.game, play.street)}
+        {advice.advise(hint, play.depth, play.game, play.street, open_pair: play.open_pair)}
       } else if @trouble is some(trouble) {
         <span class="danger">{trouble}</span>
         if play.chosen is some(remark) {

@@ -43,9 +43,10 @@ test "a hint that needs three neighbors names them, lights them up and quotes th
   for _ in 0..4 { tab.click(css(".hint")) }
   expect shown_table(tab) == [".v^^..v", ".......", "^......", ".v^.v^.", "......."]
 
+  // The first hint's pair is still open.
   tab.click("Hint")
   expect guide_text(tab)
-    == "Ask Mr. Lund, Miss Vane and Mrs. Osei. Their views overlap at A, B, C and E, and together they force a blind."
+    == "Try another pair. Ask Mr. Lund, Miss Vane and Mrs. Osei. Their views overlap at A, B, C and E, and together they force a blind."
   expect tab.texts(css(".asked h2")) == ["Mr. Lund", "Miss Vane", "Mrs. Osei"]
   expect [0, 1, 2, 3, 4].map(speaker => tab.count(css(".sight.lit.neighbor-{speaker}")))
     == [1, 1, 1, 0, 0]

@@ -21,9 +21,10 @@ pub helper session(address: Address) {
   pub var history = undo.History<Game>.new()
 
   // A hint is about the blinds as they were when it was asked for, so changing one puts it away.
+  // It's kept whichever pair is opened or closed afterward.
   pub var hint: Hint? = none
   pub var depth = Depth.who
-  tested claim if @hint is not none { @hint == @game.hint() }
+  tested claim if @hint is some(hint) { hint == @game.hint(open_pair: hint.pair()) }
 
   // The remark that the player has picked, to see what it counts.
   pub var chosen: Remark? = none
@@ -155,7 +156,7 @@ pub helper session(address: Address) {
     clear_the_view()
     match (@hint, @depth) {
       (none, _) => {
-        @hint = @game.hint()
+        @hint = @game.hint(open_pair: @open_pair)
         saves.count_hint(address)
       }
       (_, :who) => go_deeper(:which)

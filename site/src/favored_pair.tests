@@ -1,0 +1,138 @@
+// A hint favors the pair that's open when it's asked for.
+import test_tabs { BrowserTab, css, open_tab }
+import ./pages {
+  blind, cells_with, compared_rows, fill_in, finish, guide_text, note, open_pair, pair_button,
+  remark, shown_places, shown_table,
+}
+
+with test_tabs
+
+const ask_okafor = "Ask Mr. Okafor, whose view is enough to force a blind."
+const ask_pym = "Ask Miss Pym, whose view is enough to force a blind."
+
+// Follows a hint from its first stage to its end, and says what it did, as in "Raise it: cat B".
+fn follow(tab: BrowserTab) -> Text {
+  tab.click("Which blind?")
+  tab.click("Why?")
+  (label, target) = (tab.texts(css(".hint"))[0], cells_with(tab, "target").join(", "))
+  tab.click(label)
+  "{label}: {target}"
+}
+
+test "a hint is about the open pair, and the next one moves on when that has no more to give" {
+  tab = open_tab("/")
+  tab.click(each(pair_button(:tea, :doctor), remark(2, 3)))
+  tab.click("Hint")
+  expect guide_text(tab) == ask_pym and tab.texts(css(".asked h2")) == ["Miss Pym"]
+  tab.click("Which blind?")
+  expect cells_with(tab, "target") == ["tea D"]
+  expect compared_rows(tab) == ["Come for tea", "Get a doctor"]
+  tab.click("Why?")
+  tab.click("Lower it")
+  expect shown_table(tab) == ["^...", ".v.v", "..v.", "..v.", "^v.^"]
+
+  tab.click("Hint")
+  expect guide_text(tab) == "Try another pair. {ask_okafor}"
+  tab.click("Which blind?")
+  expect compared_rows(tab) == ["All is well", "Come for tea"]
+  expect cells_with(tab, "target") == ["tea A"] and guide_text(tab).starts_with("Compare")
+  expect finish(tab) == "with 2 hints"
+}
+
+test "the words about another pair come and go with the open one, at the first stage alone" {
+  tab = open_tab("/")
+  open_pair(tab, :shopping, :cat)
+  tab.click("Hint")
+  expect guide_text(tab) == "Try another pair. {ask_okafor}"
+  tab.click("Close this pair")
+  expect guide_text(tab) == ask_okafor
+  open_pair(tab, :tea, :doctor)
+  expect guide_text(tab) == "Try another pair. {ask_okafor}"
+  open_pair(tab, :well, :tea)
+  expect guide_text(tab) == ask_okafor
+
+  for label in ["Which blind?", "Why?"] {
+    tab.click(label)
+    said = guide_text(tab)
+    open_pair(tab, :tea, :doctor)
+    expect guide_text(tab) == said and not said.contains("Try another pair.")
+  }
+}
+
+test "opening another pair keeps the hint, and asking again there gives its own, uncounted" {
+  tab = open_tab("/")
+  open_pair(tab, :tea, :doctor)
+  tab.click("Hint")
+  open_pair(tab, :well, :tea)
+  expect guide_text(tab) == "Try another pair. {ask_pym}"
+  tab.click("Which blind?")
+  expect compared_rows(tab) == ["Come for tea", "Get a doctor"]
+  expect cells_with(tab, "target") == ["tea D"]
+
+  tab.click("Put the hint away")
+  open_pair(tab, :well, :tea)
+  tab.click("Hint")
+  expect guide_text(tab) == ask_okafor
+  expect finish(tab) == "with 1 hint"
+}
+
+test "one table gives a different hint for a picked remark, an open pair and no pair" {
+  (opener, name, ending) = each(
+    (some(remark(3, 2)), "Dr. Rao", "Raise it: cat B"),
+    (some(pair_button(:tea, :doctor)), "Mr. Okafor", "Lower it: doctor D"),
+    (none, "Mr. Okafor", "Raise it: well A"),
+  )
+
+  tab = open_tab("/?street=blossom&code=2")
+  if opener is some(target) { tab.click(target) }
+  tab.press("h")
+  expect guide_text(tab) == "Ask {name}, whose view is enough to force a blind."
+  expect follow(tab) == ending
+}
+
+test "a hint about the open pair can need two neighbors, and pays no heed to a false note" {
+  tab = open_tab("/?street=maple&code=1")
+  note(tab, :well, :shopping, "...=..")
+  expect shown_places(tab)[3] == "match"
+  tab.click("Hint")
+  expect guide_text(tab)
+    == "Ask Dr. Novak and Mr. Haddad. Their views overlap at E and F, and together they force a blind."
+  expect follow(tab) == "Lower it: well D"
+
+  fresh = open_tab("/?street=maple&code=1", browser: "other")
+  fresh.click("Hint")
+  expect guide_text(fresh).starts_with("Ask Mr. Chen and Dr. Novak.")
+  expect follow(fresh) == "Lower it: doctor E"
+}
+
+// Miss Pym and Dr. Rao together settle cat A, as guide.tests shows, but Mr. Okafor is enough alone.
+test "a hint leaves the open pair if another needs fewer neighbors" {
+  tab = open_tab("/")
+  open_pair(tab, :well, :cat)
+  tab.click("Hint")
+  expect guide_text(tab) == "Try another pair. {ask_okafor}"
+
+  fill_in(tab, [".v..", "^..v"])
+  tab.click("Hint")
+  expect guide_text(tab).starts_with("Ask Miss Pym and Dr. Rao.")
+}
+
+test "a hint that names nobody can send the player to another pair too" {
+  tab = open_tab("/")
+  fill_in(tab, [".vv.", "^.vv"])
+  open_pair(tab, :shopping, :cat)
+  tab.click("Hint")
+  expect guide_text(tab).starts_with("Try another pair. You needn't ask anyone.")
+}
+
+test "a wrong blind still comes first, and its hint doesn't speak of pairs" {
+  tab = open_tab("/")
+  tab.click(blind(:shopping, 'A'))
+  open_pair(tab, :tea, :doctor)
+  tab.click("Hint")
+  expect guide_text(tab)
+    == "Before you ask anyone, check “Out of milk”. You have a blind wrong there."
+  tab.click("Which blind?")
+  expect cells_with(tab, "target") == ["shopping A"]
+  expect compared_rows(tab) == ["Come for tea", "Get a doctor"]
+}
