@@ -1,9 +1,18 @@
 // A hint favors the pair that's open when it's asked for.
-import test_tabs { BrowserTab, css, open_tab }
+import json
+import random
+import test_tabs { BrowserTab, css, open_tab, wait }
+import ./address { Address }
+import ./advice { Depth }
+import ./code { Pair }
+import ./game { Game, Hint }
+import ./generator
+import ./notebook { Notebook }
 import ./pages {
   blind, cells_with, compared_rows, fill_in, finish, guide_text, note, open_pair, pair_button,
   remark, shown_places, shown_table,
 }
+import ./board
 
 with test_tabs
 
@@ -135,4 +144,81 @@ test "a wrong blind still comes first, and its hint doesn't speak of pairs" {
   tab.click("Which blind?")
   expect cells_with(tab, "target") == ["shopping A"]
   expect compared_rows(tab) == ["Come for tea", "Get a doctor"]
+}
+
+type Move = ask | put_away | press_pair | press_remark | escape
+
+const moves: List<Move> = [
+  :ask, :ask, :ask, :ask, :put_away, :press_pair, :press_remark, :press_remark, :escape,
+]
+
+// The model takes each hint from the game as it's asked for, and keeps it until it's put away.
+data Player { open: Pair? = none, hint: Hint? = none, depth: Depth = :who }
+
+test "in two tabs, opening and closing pairs changes neither a showing hint nor the count" {
+  set_time_limit(120s)
+  here = Address { street: :blossom, number: 2 }
+  tabs = [open_tab("/?street=blossom&code=2"), open_tab("/?street=blossom&code=2")]
+  var rng = random.new(each(0..3)), game = Game(generator.generate(here))
+  var players = [Player {}, Player {}], hints = 0, is_counted = false, turn = 0
+  for _ in 0..50 {
+    if rng.below(6) == 0 { turn = 1 - turn }
+    (tab, was) = (tabs[turn], players[turn])
+    match moves[rng.below(moves.size)] {
+      :ask => {
+        tab.press("h")
+        match (was.hint, was.depth) {
+          (some(:lead(lead)), :why) => {
+            game.mark(lead.step.blind, board.mark_for(lead.step.is_raised))
+            for edit player in players { player = Player { open: player.open } }
+            is_counted = false
+          }
+          (some(hint), _) => {
+            players[turn].open = hint.pair()
+            players[turn].depth = if was.depth == :who { :which } else { :why }
+          }
+          (none, _) => {
+            players[turn].hint = game.hint(open_pair: was.open)
+            if not is_counted { hints += 1 }
+            is_counted = true
+          }
+        }
+      }
+      :put_away => if was.hint is not none {
+        tab.click("Put the hint away")
+        players[turn] = Player { open: was.open }
+      }
+      :press_pair => {
+        pair = code.pairs[rng.below(10)]
+        tab.click(pair_button(pair.first, pair.second))
+        players[turn].open = if was.open == pair { none } else { pair }
+      }
+      :press_remark => {
+        speaker = rng.below(3)
+        said = game.puzzle.remarks.filter(one => one.speaker == speaker)
+        line = rng.below(said.size)
+        tab.click(remark(speaker + 1, line + 1))
+        players[turn].open = said[line].pair
+      }
+      :escape => if was.open is not none {
+        tab.press("escape")
+        players[turn].open = none
+      }
+    }
+
+    wait(1s)
+    for index, player in players {
+      expect tabs[index].is_visible("Hint") == (player.hint is none)
+      some(:lead(lead)) = player.hint else continue
+      is_elsewhere = player.depth == :who and player.open is some(pair) and pair != lead.step.pair
+      words = advice.advise(:lead(lead), player.depth, game, :blossom)
+      expect guide_text(tabs[index])
+        == "{if is_elsewhere { "Try another pair. " } else { "" }}{words}"
+    }
+
+    book = json.decode<Notebook>(tab.stored(:local, "window-blinds") else "\{}")
+    expect book.entry(here).hints == hints
+  }
+
+  expect hints > 1
 }
