@@ -221,6 +221,18 @@ test "on a phone, a hint brings its pair into sight, even with the guide at its 
   expect guide_text(tab).size > 280
 }
 
+test "on a phone, all of an open pair is seen while the guide says to try another" {
+  set_time_limit(120s)
+  tab = open_tab("/?street=juniper&code=2")
+  tab.resize(390, 664)
+  tab.press("h")
+  tab.click(pair_button(:well, :cat))
+  wait(1s)
+  expect guide_text(tab).starts_with("Try another pair.")
+  expect_pair_in_sight(tab, 390, 5)
+  expect focus_is_in_sight(tab, 664)
+}
+
 fn press_until(tab: BrowserTab, key: Str, target: Str) {
   while not tab.is_focused(target) {
     tab.press(key)

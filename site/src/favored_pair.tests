@@ -146,6 +146,12 @@ test "a wrong blind still comes first, and its hint doesn't speak of pairs" {
   expect compared_rows(tab) == ["Come for tea", "Get a doctor"]
 }
 
+test "the help says that a hint favors the open pair" {
+  tab = open_tab("/")
+  tab.click("How to play")
+  expect tab.has_text(css(".help p"), "the hint is about that pair whenever it can be")
+}
+
 type Move = ask | put_away | press_pair | press_remark | escape
 
 const moves: List<Move> = [

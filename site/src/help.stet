@@ -46,6 +46,7 @@ pub view Help(on.close) {
         <h3>"When you're stuck"</h3>
         <p>
           "Look for two neighbors who speak of the same two messages. If one sees a single difference in A and B, and the other sees two in A, B and C, then C has to differ."
+          " If a pair is open when you ask for a hint, the hint is about that pair whenever it can be, though a wrong blind or a pair that needs fewer neighbors comes first."
         </p>
       </section>
       <section class="keys">
