@@ -139,6 +139,11 @@ pub fn Game.hint(self, open_pair: Pair? = none) -> Hint? {
     hints.are_fewest_for(lead.step, lead.evidence(@puzzle.remarks), @board, @puzzle.remarks)
   }
 
+  // The open pair is passed over only if it forces nothing, or another needs fewer neighbors.
+  claim if result is some(:lead(lead)) and open_pair is some(pair) {
+    (lead.step.pair == pair) == hints.has_lead(pair, @board, @puzzle.remarks)
+  }
+
   if @board.disagreement(@puzzle.answer) is some(blind) { return :mistake(blind) }
   prove Board(@board.width).fits(@puzzle.answer)
   prove @board.fits(@puzzle.answer) and @board.covers(@puzzle.givens)
@@ -150,7 +155,22 @@ pub fn Game.hint(self, open_pair: Pair? = none) -> Hint? {
   lead = open_pair.map(pair => usual.favoring(pair, @board, @puzzle.remarks)) else usual
   prove solver.is_solution(@puzzle.answer, @board, hints.said_by(lead.group, @puzzle.remarks))
   proof hints.evidence_is_fewest(lead, @board, @puzzle.remarks, @puzzle.answer)
+  if open_pair is some(pair) {
+    proof hints.favoring_misses_nothing(usual, pair, @board, @puzzle.remarks, @puzzle.answer)
+  }
+
   :lead(lead)
+}
+
+// A hint that isn't about the open pair is the one that's given with none open.
+pub proof fn is_otherwise_as_usual(game: Game, pair: Pair) {
+  claim game.hint(open_pair: pair)?.pair() == pair or game.hint(open_pair: pair) == game.hint()
+}
+
+// Notes make no difference to a hint.
+pub proof fn hints_ignore_notes(game: Game, other: Game, open_pair: Pair?) {
+  require game.puzzle == other.puzzle and game.board == other.board
+  claim game.hint(open_pair: open_pair) == other.hint(open_pair: open_pair)
 }
 
 spec fn Game.is_wrong(self, blind: Blind) -> Bool {

@@ -66,6 +66,18 @@ pub fn find_lead(board: Board, all: [Remark]) -> Lead? {
 // Returns a lead about this pair, if there's one that needs no more neighbors. Otherwise it returns
 // the lead as it is.
 pub fn Lead.favoring(self, pair: Pair, board: Board, all: [Remark]) -> Lead {
+  claim result.size() == @size()
+  claim result == self
+    or (result.step.pair == pair
+      and solver.is_sound(result.step, board, said_by(result.group, all)))
+
+  // The pair is passed over only if no group of this size gets anywhere with it.
+  claim every group: Group {
+    if result.step.pair != pair and group.count_ones() == @size() {
+      solver.is_stuck_on(pair, board, said_by(group, all))
+    }
+  }
+
   for group in 0..1 << remarks.max_neighbors {
     if group.count_ones() != @size() { continue }
     if solver.compare(board, said_by(group, all), pair) is some(step) {
@@ -110,10 +122,11 @@ pub spec fn are_fewest_for(step: Step, quoted: [Remark], board: Board, all: [Rem
     }
 }
 
-// The claims of `find_lead` are about a group. This carries them over to the remarks that are
-// quoted.
+// The claims of `find_lead` and `favoring` are about a group. This carries them over to the remarks
+// that are quoted.
 pub proof fn evidence_is_fewest(lead: Lead, board: Board, all: [Remark], answer: Code) {
-  require find_lead(board, all) == lead
+  require find_lead(board, all)?.size() == lead.size()
+  require solver.is_sound(lead.step, board, said_by(lead.group, all))
   require remarks.has_no_repeats(all) and solver.is_solution(answer, board, all)
   claim are_fewest_for(lead.step, lead.evidence(all), board, all)
 
@@ -133,6 +146,43 @@ pub proof fn evidence_is_fewest(lead: Lead, board: Board, all: [Remark], answer:
     spec group = group_of(heard)
     prove solver.is_stuck(board, said_by(group, all))
     solver.nothing_follows_from_less(board, said_by(group, all), heard, answer)
+  }
+}
+
+// Whether a hint could be about this pair, and still name as few neighbors as any hint could.
+pub spec fn has_lead(pair: Pair, board: Board, all: [Remark]) -> Bool {
+  any step: Step {
+    any quoted: List<Remark> {
+      step.pair == pair and are_fewest_for(step, quoted, board, all)
+    }
+  }
+}
+
+pub proof fn favoring_misses_nothing(
+  usual: Lead,
+  pair: Pair,
+  board: Board,
+  all: [Remark],
+  answer: Code,
+) {
+  require find_lead(board, all) == usual
+  require remarks.has_no_repeats(all) and solver.is_solution(answer, board, all)
+  claim if has_lead(pair, board, all) { usual.favoring(pair, board, all).step.pair == pair }
+
+  if usual.favoring(pair, board, all).step.pair == pair { return }
+  evidence_is_fewest(usual, board, all, answer)
+  group_has_its_voices(usual.group, usual.evidence(all))
+  prove every step: Step {
+    every quoted: List<Remark> {
+      step.pair != pair or not are_fewest_for(step, quoted, board, all)
+    }
+  } by {
+    if step.pair == pair and are_fewest_for(step, quoted, board, all) {
+      prove voices(quoted) <= voices(usual.evidence(all))
+      spec group = group_of(quoted)
+      prove solver.is_stuck_on(pair, board, said_by(group, all))
+      solver.nothing_follows_from_less(board, said_by(group, all), quoted, answer)
+    }
   }
 }
 

@@ -113,7 +113,7 @@ pub spec fn is_sound(step: Step, board: Board, remarks: [Remark]) -> Bool {
 
 // Returns the leftmost blind that's forced by comparing a pair.
 pub fn compare(board: Board, remarks: [Remark], pair: Pair) -> Step? {
-  claim if result is some(step) { is_sound(step, board, remarks) }
+  claim if result is some(step) { is_sound(step, board, remarks) and step.pair == pair }
   claim (result is none) == every window: Window { not forces(board, remarks, pair, window) }
 
   candidates = half_known(board, pair)
@@ -141,7 +141,7 @@ pub fn compare(board: Board, remarks: [Remark], pair: Pair) -> Step? {
 fn copy_across(board: Board, remarks: [Remark], pair: Pair, window: Window, differs: Bool) -> Step {
   proved require windows.has(half_known(board, pair), window)
   proved require must_be(board, remarks, pair, window, differs)
-  claim is_sound(result, board, remarks)
+  claim is_sound(result, board, remarks) and result.pair == pair
 
   prove every code: Code {
     if suits(code, board, remarks, pair) { windows.has(code.differences(pair), window) == differs }
@@ -172,19 +172,31 @@ pub spec fn is_stuck(board: Board, remarks: [Remark]) -> Bool {
   }
 }
 
-// Where the solver is stuck, nothing follows from the remarks or from any part of them.
+pub spec fn is_stuck_on(pair: Pair, board: Board, remarks: [Remark]) -> Bool {
+  every window: Window { not forces(board, remarks, pair, window) }
+}
+
+// Where the solver is stuck on a pair, nothing about it follows from the remarks or from any part
+// of them.
 pub proof fn nothing_follows_from_less(
   board: Board,
   remarks: [Remark],
   part: [Remark],
   answer: Code,
 ) {
-  require is_stuck(board, remarks) and is_solution(answer, board, remarks)
+  require is_solution(answer, board, remarks)
   require every remark in part { remarks.has(remark) }
-  claim every step: Step { not follows(step, board, part) }
+  claim every step: Step {
+    if is_stuck_on(step.pair, board, remarks) { not follows(step, board, part) }
+  }
 
-  prove every step: Step { not follows(step, board, part) } by {
-    stuck_means_nothing_follows(board, remarks, answer, step)
+  prove every step: Step {
+    if is_stuck_on(step.pair, board, remarks) { not follows(step, board, part) }
+  } by {
+    if is_stuck_on(step.pair, board, remarks) {
+      stuck_means_nothing_follows(board, remarks, answer, step)
+    }
+
     prove every code: Code {
       if suits(code, board, remarks, step.pair) { suits(code, board, part, step.pair) }
     }
@@ -193,7 +205,7 @@ pub proof fn nothing_follows_from_less(
 
 // The solver misses nothing that can be worked out from two messages, unless no code suits them.
 proof fn stuck_means_nothing_follows(start: Board, remarks: [Remark], code: Code, step: Step) {
-  require is_stuck(start, remarks) and suits(code, start, remarks, step.pair)
+  require is_stuck_on(step.pair, start, remarks) and suits(code, start, remarks, step.pair)
   claim not follows(step, start, remarks)
 
   spec (pair, window) = (step.pair, step.blind.window)
