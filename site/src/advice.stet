@@ -26,6 +26,11 @@ pub fn advise(
     }
   }
 
+  claim if depth == :who {
+    result.starts_with("Try another pair. ")
+      == (hint.pair() is some(own) and open_pair is some(open) and open != own)
+  }
+
   match hint {
     :mistake(blind) if depth == :who =>
       "Before you ask anyone, check “{blind.message.words}”. You have a blind wrong there."
@@ -45,6 +50,7 @@ pub fn advise(
 
 fn whom_to_ask(evidence: [Remark], street: Street) -> Text {
   claim every remark in evidence { result.contains(wording.speaker_name(remark, street)) }
+  claim not result.starts_with("Try another pair. ")
 
   if evidence.is_empty() {
     return "You needn't ask anyone. Remember that no two messages use the same blinds."

@@ -184,6 +184,9 @@ pub helper session(address: Address) {
 
   // The focus goes to the row and not to a place, so that a key that's still down makes no note.
   pub fn compare(pair: Pair) {
+    // The count of hints is saved, so opening or closing a pair can't change it.
+    claim never uses Storage
+
     open(pair)
     Window.focus("notes")
     if Window.matches_media(on_a_phone) { Window.scroll_to("blinds") }
@@ -195,11 +198,15 @@ pub helper session(address: Address) {
   }
 
   pub fn stop_comparing() {
+    claim never uses Storage
+
     @open_pair = none
     @chosen = none
   }
 
   pub fn choose(remark: Remark) {
+    claim never uses Storage
+
     if Window.matches_media(on_a_phone) { compare(remark.pair) } else { open(remark.pair) }
     @chosen = if @chosen == remark { none } else { remark }
     if @peeker is not none { @peeker = remark.speaker }
@@ -225,6 +232,8 @@ pub helper session(address: Address) {
 
   // Puts away one thing at a time, beginning with the one that's most in the way.
   pub fn dismiss() {
+    claim never uses Storage
+
     if @peeker is not none {
       @peeker = none
     } else if @open_pair is not none {
