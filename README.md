@@ -43,6 +43,7 @@ The table then picks out the pair's two rows. Under them are a place for a note 
 - **A tab that's still running a version from before notes drops them when it saves,** for every puzzle. Reload any such tab before you make notes.
 - **Start over doesn't ask.** Undo takes it back, until you reload, open another puzzle or change this one in another tab.
 - **A hint compares two messages at a time,** so that its reason stays short. A longer argument about three or more can sometimes force a blind with fewer neighbors.
+- **"Try another pair." doesn't mean that the open one forces nothing.** It may only need more neighbors than the hint's does, or have been opened after you asked.
 - **A phone on its side is too short** to show all of an open pair at once.
 - **The letter keys are for Latin layouts.** On the others, use Tab, the arrows and Enter.
 
@@ -63,6 +64,8 @@ These are proved:
 - Two messages count as looking alike exactly when they're filled in, and the same, at each window in view.
 - There's a hint until the puzzle is solved, whatever you've filled in and in whatever order. If you have a blind wrong, it points to a wrong one. Otherwise it gives an empty blind as the answer has it.
 - The remarks that a hint quotes are enough to force its blind, and those of fewer neighbors would force no blind at all. "Force" means by comparing two messages, as a person would. Someone who juggles three or more at once may sometimes manage with fewer neighbors.
+- With a pair open and no blind wrong, a hint is about that pair exactly when it forces a blind with as few neighbors as any pair does. Any other hint is the one that's given with no pair open, and notes make no difference to a hint. A first stage begins "Try another pair." exactly when its hint is about one pair and a different one is open. That the page passes on the pair that's open is only tested.
+- Opening or closing a pair saves nothing, so it can't change the count of hints. The compiler checks this one.
 - At each of its three stages, a hint's words include the name of everyone whom it quotes. The overlap that's worked out for it is the windows that two or more of them see. The ways that are worked out for its reason are just those that the two messages could differ in, each once.
 - A table that's recorded in the notebook resumes with every blind and every note as it was. Recording it changes no other puzzle's entry, and keeps the count of hints and that it was once solved.
 - In the notebook, asking again about unchanged blinds never raises the count of hints, whatever has become of the notes, and the first hint after a change to a blind raises it by one, up to about four billion. Counting a hint never lowers a count, and changes no other puzzle's entry. That the page tells the notebook of each hint and each change is only tested.
@@ -73,8 +76,9 @@ These are only tested:
 
 - The generator comes up with all hundred puzzles, and they stay the same from one build to the next. The page's JavaScript makes the same ones as native code.
 - Each neighbor's view is what the trees on the plan leave clear. No window is half hidden, or so near a shadow's edge that a browser's rounding could matter.
-- The rest of a hint's words: that they name nobody else, give the right name for each neighbor, and state the overlap, the ways and the conclusion truly. They're compared with a plain model all the way through every puzzle, from three starting tables each.
+- The rest of a hint's words: that they name nobody else, give the right name for each neighbor, and state the overlap, the ways and the conclusion truly. They're compared with a plain model all the way through every puzzle, from three starting tables each, with each pair open and with none. With none open, they're the same words as before hints favored a pair.
 - A hint that's showing is about the blinds as they stand, and a picked remark is about the open pair. Each is a `tested claim`, which the tests check after each event.
+- That a hint is chosen by the pair that's open when it's asked for, and stays as pairs are opened and closed, against a plain model with two tabs. That its later stages never say "Try another pair."
 - That the page shows notes, results and clashes as they were worked out, and no clash once a puzzle is solved. The code that works them out is given only the table and the notes, so it can't give the answer away. It's also compared with a plain model that follows chains.
 - Notes with Undo, hints and two tabs, against a plain model. That an open pair is all in sight at 390 by 664, and can be worked by the keys alone.
 - All that the page draws and the guide says. The plan, the cards and every peek are read back on all four streets. A peek shows each window in view as your table has it, and no other.
