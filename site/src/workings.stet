@@ -317,6 +317,7 @@ proof fn count_can_be(worked: Workings, remark: Remark, more: Count) {
   }
 
   windows.is_within_by_window(code.differences(remark.pair), differing | added)
+
   // It holds the other way round too, so the two sets are the same.
   windows.is_within_by_window(differing | added, code.differences(remark.pair))
   prove code.differences(remark.pair) == (differing | added)
