@@ -49,28 +49,48 @@ The table then picks out the pair's two rows. Under them are a place for a note 
 
 ## The rules that it keeps
 
-These are proved:
+These are proved, of the code that works things out. That the page calls that code at the right times, draws its answers and keeps them in the browser is only tested.
 
-- No two messages of a puzzle's answer use the same full set of blinds.
+**Puzzles.** The generator isn't proved, so these rules are checked on each puzzle as it's made. What's proved is that a puzzle that breaks one can't pass the check.
+
+- No two messages of the answer use the same full set of blinds.
 - Each neighbor sees some of the windows and not all, and speaks at most once of any two messages.
-- A remark counts the windows in its speaker's view, and nothing at any other window can make it true or false. Every remark is true of the answer.
-- A puzzle has exactly one answer.
-- The given blinds never change, and starting over clears all the others, and the notes. A full table wins exactly when it keeps the rules.
-- Making a note changes no blind and no other note, and setting a blind changes no note. A solved puzzle takes no note, and none of its notes can be cleared but by starting over.
-- A window clashes exactly when no way of filling its empty blinds keeps all its notes. Below, a table is finished "in keeping with the notes" if it keeps all but those at such windows. With no notes nothing clashes, and every way to finish the table counts.
-- Two messages are worked out to match at a window exactly when they would, however the table was finished in keeping with the notes. The same goes for differing.
-- Filling in sets exactly the empty blinds that would be the same however the table was finished in keeping with the notes, and changes no other blind and no note. Right notes and right blinds never give a wrong blind.
-- A remark is judged kept exactly when it would be true however the table was finished in keeping with the notes, and broken exactly when it would be false. A full table leaves none open.
-- Two messages count as looking alike exactly when they're filled in, and the same, at each window in view.
-- There's a hint until the puzzle is solved, whatever you've filled in and in whatever order. If you have a blind wrong, it points to a wrong one. Otherwise it gives an empty blind as the answer has it.
-- The remarks that a hint quotes are enough to force its blind, and those of fewer neighbors would force no blind at all. "Force" means by comparing two messages, as a person would. Someone who juggles three or more at once may sometimes manage with fewer neighbors.
-- With a pair open and no blind wrong, a hint is about that pair exactly when it forces a blind with as few neighbors as any pair does. Any other hint is the one that's given with no pair open, and notes make no difference to a hint. A first stage begins "Try another pair." exactly when its hint is about one pair and a different one is open. That the page passes on the pair that's open is only tested.
-- Opening or closing a pair saves nothing, so it can't change the count of hints. The compiler checks this one.
-- At each of its three stages, a hint's words include the name of everyone whom it quotes. The overlap that's worked out for it is the windows that two or more of them see. The ways that are worked out for its reason are just those that the two messages could differ in, each once.
-- A table that's recorded in the notebook resumes with every blind and every note as it was. Recording it changes no other puzzle's entry, and keeps the count of hints and that it was once solved.
-- In the notebook, asking again about unchanged blinds never raises the count of hints, whatever has become of the notes, and the first hint after a change to a blind raises it by one, up to about four billion. Counting a hint never lowers a count, and changes no other puzzle's entry. That the page tells the notebook of each hint and each change is only tested.
+- Every remark is true of the answer, and counts only the windows that its speaker sees.
+- There's exactly one answer.
 
-The generator isn't proved. For the first four rules, each puzzle is checked as it's made, and the proof is that no other kind passes the check. The proofs also stop at the values and the words. None says what's drawn, what the browser stores, or that a call ends.
+**The table**
+
+- The given blinds never change. Starting over clears all the others, and the notes.
+- A full table wins exactly when it keeps the rules.
+- Two messages count as looking alike exactly when they're filled in, and the same, at each window in view.
+
+**Notes.** Here, to "finish" the table is to fill its empty blinds in any way that keeps your notes, whatever the remarks say. Notes at a window that clashes are left out.
+
+- Making a note changes no blind and no other note, and setting a blind changes no note.
+- No note can be made or cleared while the table is solved. Starting over unsolves it, and so does undoing the winning move.
+- A window clashes exactly when no way of filling its empty blinds keeps all its notes. With no notes, nothing clashes.
+- Two messages are worked out to match at a window exactly when they'd match however you finished the table. The same goes for differing.
+- Filling in sets exactly the empty blinds that would be the same however you finished the table, and changes nothing else. Right notes and right blinds never give a wrong blind.
+- A remark gets a tick exactly when it would be true however you finished the table, and a cross exactly when it would always be false. On a full table, each has one or the other.
+
+**Hints.** Here, a blind is "forced" if comparing just two messages settles it.
+
+- There's a hint until the puzzle is solved, whatever you've filled in. If you have a blind wrong, it points to a wrong one. Otherwise it gives an empty blind as the answer has it.
+- The remarks that a hint quotes are enough to force its blind, and fewer neighbors would force no blind at all.
+- With no blind wrong, a hint is about the open pair exactly when that pair forces a blind and no other pair needs fewer neighbors. Any other hint is the one that you'd get with no pair open.
+- Notes make no difference to a hint.
+- A hint's first stage begins "Try another pair." exactly when the hint is about one pair and a different one is open.
+- At each of its three stages, a hint names everyone whose remark it quotes.
+- A hint correctly works out which windows two or more of those neighbors see, and each way that the two messages could differ at the windows that any of them sees. That its sentences state these, and the right blind, is only tested.
+
+**Saves and the count of hints**
+
+- A table that's saved comes back with every blind and every note as it was. Saving keeps the puzzle's count of hints, and that it was once solved.
+- Asking again about unchanged blinds never raises the count, whatever has become of the notes. The first hint after a change to a blind raises it by one, up to about four billion. Counting a hint never lowers it.
+- Saving one puzzle, or counting a hint for it, changes no other puzzle.
+- The code that opens and closes a pair saves nothing, which the compiler checks. That a press which opens or closes one leaves the count alone is only tested.
+
+No proof says that a call ends.
 
 These are only tested:
 
