@@ -34,3 +34,40 @@ All of it was on the built page, in Chromium alone, and with no screen reader.
 - **Saves:** two tabs with different pairs open, a frozen tab, storage that's blocked or full, old saves and odd ones. With storage blocked or full, play goes on, and with it full I saw the notice that nothing is saved.
 - **Doing things twice, and taking them back:** Enter held on Hint and on a blind, undoing a win and a Start over, picking the puzzle that's already open, Back with a dialog open, keys behind a dialog, and ten odd links.
 - **Windows from 320 to 1,366 wide.** At 390 by 664 and 360 by 640, the pair was in sight at "Why?" for all 650 hints on Juniper Circle.
+
+## 2027-01-09, a second look: touch, keys, large text and the released site
+
+I found two small bugs, both in the layout. I found no lost work and no panic. The code is the same as at the review above, so its bug and its questions are still open.
+
+### The bugs
+
+**1. In a narrow window, P hides the focus behind the guide, where keys still change the table.** README.md says that "the focus never hides behind the guide".
+
+- **Input:** a window of 683 by 657, which is half of a small laptop's screen, with nothing saved. On Blossom Close No. 1, Tab to the table, and use the arrows to reach window D of "Come for tea". Press P, and then R.
+- **Right answer:** after P, whatever has the focus is in sight, as it is at 761 wide.
+- **What it did:** the page scrolled up to the peek, and the guide covered the blind, which kept the focus. R raised it unseen. Mr. Okafor doesn't see D, so the peek's house didn't show it either, and the guide said "Your table disagrees with 1 remark." Undo takes it back.
+- **Elsewhere:** P hid a focused place for a note at 320 by 600, 390 by 664 and 750 by 900. In 16,000 random keys at those four sizes, P put the focus wholly behind the guide 65 times, and H did twice.
+
+**2. With the browser's font size raised, the Peek buttons slide under the next card.** README.md says that you can peek from a doorstep "by its card".
+
+- **Input:** a default font size of 24 px, which is Chromium's "Very large", in a window of 1,280 by 720. Open Juniper Circle No. 7, and press the middle of Mrs. Osei's Peek button.
+- **Right answer:** each button is whole and on its own card, as it is at 16 px, and the press opens her peek.
+- **What it did:** nothing, since Mr. Finch's card was on top. 55 of the button's 75 px were outside her card, which left the eye and a sliver of the P. All five buttons were cut off, and the page scrolled sideways. The eye still works, and so does the house on the plan.
+- **Elsewhere:** all five stuck out at each of seven widths from 768 to 1,920. At 1,024, the ten pairs' icons and counts also ran into each other, and couldn't be read. At 20 px ("Large"), three buttons stuck out by 18 px at 1,280 wide, and the counts overlapped at 1,024.
+
+### For the owner to decide
+
+1. **Should a hint about a wrong blind bring it into sight on a phone?** At 390 by 664 on Blossom Close No. 1, raise window A of "Out of milk", scroll to the top, and press Hint and "Which blind?". The marked blind stays behind the guide, and "Clear it" clears it unseen. The words name it rightly, and README.md promises scrolling only for a pair.
+2. **Is a peek too small on the narrowest phones?** With a touch screen at 320 by 568, Miss Vane's peek on Juniper Circle can shrink to 75 px high. Its windows are then 9 px wide, and their letters 5 px high. At 360 wide they're about 15 and 7. The table below still shows her view.
+
+### What I tried
+
+It was all in Chromium, with emulated phones and no screen reader. I didn't repeat the brute force of the rules.
+
+- **A touch screen,** which makes the buttons larger. At 390 by 664, 375 by 629, 360 by 640 and 360 by 616, the open pair was in sight for every pair and every hint on Juniper Circle. Quick taps on neighboring blinds all counted, and a swipe over the table changed nothing. I couldn't emulate a long press's menu.
+- **Double presses.** On "Next code", on each of the hundred links in the list, and on a pair or a remark that scrolls a phone, the second press didn't act on whatever came under it. On "Raise it", it asks for the next hint, which counts.
+- **Keys:** Caps Lock, a German layout, where the focus goes when its control vanishes, and undoing 602 steps in a row.
+- **Leaving and coming back:** Back to a cached page after another tab had played, Back between puzzles, and the site in a subfolder. Each kept the table.
+- **The site that `stet release` makes.** Its hundred puzzles all differ. From a file, it says that it needs a server.
+- **Looks:** all 17 doorsteps, where no tree covers a window that's in view, dark mode, a tablet, and dark forced colors with a hint, a peek and another pair at once. In that last scene, every control had a name in the accessibility tree.
+- **Speed:** with the processor slowed six times, the slowest of the hundred puzzles opened in 1.2 s.
