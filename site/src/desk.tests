@@ -1,6 +1,6 @@
 import test_tabs { BoundingBox, BrowserTab, css, open_blank_tab, open_tab, wait }
 import ./pages {
-  blind, compared_rows, fill, fill_in, first_answer, first_givens, guide_text, pair_button, place,
+  blind, compared_rows, fill, fill_in, first_answer, first_givens, guide_text, is_inside, pair_button, place,
   remark, shown_places, shown_table,
 }
 
@@ -156,13 +156,6 @@ test "on a phone, the opening words and their button are whole, and hide no blin
   }
 
   expect focus_is_in_sight(tab, height) and guide_text(tab).ends_with("tells you nothing.")
-}
-
-fn is_inside(inner: BoundingBox, outer: BoundingBox) -> Bool {
-  outer.x <= inner.x
-    and inner.x + inner.width <= outer.x + outer.width
-    and outer.y <= inner.y
-    and inner.y + inner.height <= outer.y + outer.height
 }
 
 // The parts are the two rows, the places, and the remarks with their views.

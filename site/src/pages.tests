@@ -1,5 +1,5 @@
 // Helpers for the tests that open the page.
-import test_tabs { BrowserTab, css, open_blank_tab }
+import test_tabs { BoundingBox, BrowserTab, css, open_blank_tab }
 import ./code { Message }
 import ./streets { Street }
 
@@ -160,4 +160,11 @@ pub fn miss_steps(tab: BrowserTab, steps: [Text]) {
   other.visit("/")
   for step in steps { other.click(step) }
   tab.store(:local, "window-blinds", other.stored(:local, "window-blinds"), is_heard: false)
+}
+
+pub fn is_inside(inner: BoundingBox, outer: BoundingBox) -> Bool {
+  outer.x <= inner.x
+    and inner.x + inner.width <= outer.x + outer.width
+    and outer.y <= inner.y
+    and inner.y + inner.height <= outer.y + outer.height
 }

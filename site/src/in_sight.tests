@@ -1,0 +1,52 @@
+// What's in sight on a small screen. test/in_sight.mjs tries many more screens and puzzles.
+import test_tabs { BoundingBox, BrowserTab, css, open_blank_tab }
+import ./pages { cells_with, compared_rows, is_inside, pair_button }
+
+with test_tabs
+
+data Screen { tab: BrowserTab, width: Int, height: Int, has_touch: Bool }
+
+fn open_screen(address: Str, size: (Int, Int), has_touch: Bool) -> Screen {
+  tab = open_blank_tab()
+  if has_touch { tab.add_touch_screen() }
+  tab.visit(address)
+  tab.resize(size.0, size.1)
+  Screen { tab, width: size.0, height: size.1, has_touch }
+}
+
+fn Screen.press(self, target: Str) {
+  if @has_touch { @tab.tap(target) } else { @tab.click(target) }
+}
+
+// How many matches are wholly on the screen, and either clear of the guide or part of it.
+fn Screen.in_sight(self, selector: Str) -> Int {
+  whole = BoundingBox { x: 0.0, y: 0.0, width: F64(@width), height: F64(@height) }
+  guide = @tab.bounding_box(css(".guide"))
+  is_in_guide = @tab.count(css(".guide {selector}")) > 0
+  @tab.bounding_boxes(css(selector))
+    .count(box => is_inside(box, whole) and (is_in_guide or not box.overlaps(guide)))
+}
+
+fn Screen.shows_guide(self, button: Str) -> Bool {
+  @in_sight("[role=status]") == 1 and @in_sight("#hint") == 1 and @tab.is_visible(button)
+}
+
+test "on a short phone, a hint shows its two rows with its words and its button" {
+  set_time_limit(120s)
+  screen = open_screen("/", each((375, 553), (320, 568), (360, 599)), each(false, true))
+  for button in ["Hint", "Which blind?"] { screen.press(button) }
+  expect compared_rows(screen.tab) == ["All is well", "Come for tea"]
+  expect cells_with(screen.tab, "target") == ["tea A"]
+  expect screen.in_sight(".compared") == 2 and screen.shows_guide("Why?")
+
+  screen.press("Why?")
+  expect screen.in_sight(".compared") == 2 and screen.shows_guide("Raise it")
+}
+
+test "on a short phone, opening a pair shows all of it, down to the last remark" {
+  set_time_limit(120s)
+  screen = open_screen("/?street=juniper&code=2", each((320, 600), (375, 553)), each(false, true))
+  screen.press(pair_button(:well, :cat))
+  expect screen.in_sight(".compared") == 2 and screen.in_sight(".place") == 7
+  expect screen.in_sight("tr:has(.tally)") == 5
+}
