@@ -1,13 +1,8 @@
 #!/usr/bin/env node
 // Looks at the built page's pixels with forced colors on, in the light scheme and in the dark.
 import { withBrowser } from "./support/browser.mjs";
+import { expect } from "./support/expect.mjs";
 import { contrast, contrastOfWords, isClear, pictureOf } from "./support/pixels.mjs";
-
-function expect(holds, complaint) {
-  if (holds) return;
-  console.error(`failed: ${complaint}`);
-  process.exitCode = 1;
-}
 
 // Lists the blinds that the steps put a mark on, as in "tea B". Dimming one doesn't mark it.
 async function blindsMarkedBy(tab, steps) {

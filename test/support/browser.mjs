@@ -1,4 +1,4 @@
-// Opens the built site in Chromium with forced colors, which Stet's own tabs can't turn on.
+// Opens the built site in Chromium, with settings that Stet's own tabs lack, such as forced colors.
 import { spawn } from "node:child_process";
 import { once } from "node:events";
 import { mkdtemp, readFile, rm } from "node:fs/promises";
@@ -65,7 +65,8 @@ export async function withBrowser(site, use) {
   }
 }
 
-async function openTab(sendToBrowser, url, { scheme, forcedColors, width = 1280, height = 900 }) {
+async function openTab(sendToBrowser, url, device) {
+  const { scheme = "light", forcedColors, width = 1280, height = 900, fontSize = 16, touch = false } = device;
   const { browserContextId } = await sendToBrowser("Target.createBrowserContext");
   const { targetId } = await sendToBrowser("Target.createTarget", { url: "", browserContextId });
   const { sessionId } = await sendToBrowser("Target.attachToTarget", { targetId, flatten: true });
@@ -86,7 +87,13 @@ async function openTab(sendToBrowser, url, { scheme, forcedColors, width = 1280,
     selector,
   );
 
-  await send("Emulation.setDeviceMetricsOverride", { width, height, deviceScaleFactor: 1, mobile: false });
+  async function resize(width, height) {
+    await send("Emulation.setDeviceMetricsOverride", { width, height, deviceScaleFactor: 1, mobile: touch });
+  }
+
+  await resize(width, height);
+  await send("Emulation.setTouchEmulationEnabled", { enabled: touch });
+  await send("Page.setFontSizes", { fontSizes: { standard: fontSize } });
   await send("Emulation.setFocusEmulationEnabled", { enabled: true });
   await send("Emulation.setEmulatedMedia", {
     features: [
@@ -106,6 +113,7 @@ async function openTab(sendToBrowser, url, { scheme, forcedColors, width = 1280,
   return {
     run,
     boxes,
+    resize,
     close: () => sendToBrowser("Target.disposeBrowserContext", { browserContextId }),
 
     async hover(selector) {
