@@ -26,7 +26,7 @@ It's written in Stet, whose pages are experimental. It has only been tried in Ch
 
 The ten pairs of messages are under the table. Each shows how many remarks speak of it, a pencil if it has notes, and a warning if any of them clash. Press one to open it. A remark opens its pair too, and so do a hint's "Which blind?" and "Why?", unless the hint is about a wrong blind.
 
-The table then picks out the pair's two rows. Under them are a place for a note at each window, and each remark about the pair beside its speaker's view. A phone that's held upright scrolls to show all that at once. The pair stays open until you open another, or close it by its cross, its own button or Escape. A picked remark goes with it. Escape puts away a peek first, then the pair, and then a hint.
+The table then picks out the pair's two rows. Under them are a place for a note at each window, and each remark about the pair beside its speaker's view. A phone that's held upright, from 320 by 550 up, scrolls to show all that at once, and "Which blind?" and "Why?" show it with the hint's words and its button. The pair stays open until you open another, or close it by its cross, its own button or Escape. A picked remark goes with it. Escape puts away a peek first, then the pair, and then a hint.
 
 - **A place** goes round blank, "match" and "differ", and a right click goes the other way. The arrows move, M and D make a note, and Backspace clears one. Any place can take a note. A note never sets a blind by itself, and stays when blinds change. The page never writes one.
 - **Notes and filled blinds at one window combine,** through chains of any length. A blank place that they settle shows the result, in outline where a note is solid. Nothing is worked out from remarks, or from the rule that no two messages are alike.
@@ -44,6 +44,7 @@ The table then picks out the pair's two rows. Under them are a place for a note 
 - **Start over doesn't ask.** Undo takes it back, until you reload, open another puzzle or change this one in another tab.
 - **A hint compares two messages at a time,** so that its reason stays short. A longer argument about three or more can sometimes force a blind with fewer neighbors.
 - **"Try another pair." doesn't mean that the open one forces nothing.** It may only need more neighbors than the hint's does, or have been opened after you asked.
+- **Below 360 by 640, a long hint can cover the places and the remarks,** which then take a scroll. The pair's two rows always show. With no hint on a screen under 640 high, it's the guide that gives way to an open pair, so the end of its words can take a scroll.
 - **A phone on its side is too short** to show all of an open pair at once.
 - **The letter keys are for Latin layouts.** On the others, use Tab, the arrows and Enter.
 
@@ -117,6 +118,7 @@ It's all in site/src, where each view's styles and tests are beside it. Only the
 | The streets and their puzzles | sight, streets, generator, address |
 | What's said and lit up | wording, advice, commentary, spotlight |
 | The state | session, notebook, saves |
+| What's scrolled into sight | framing |
 | The views | app and desk, and those that they import |
 
 Only a player's marks and notes are saved, and a puzzle is made again from its address. So a change to the generator or the streets would spoil saved tables, and two tests in generator.tests are there to catch one.

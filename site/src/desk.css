@@ -49,9 +49,14 @@ h1 {
 }
 
 .table { grid-area: table }
+.lower { display: contents }
 .comparing { grid-area: comparing }
 .guidance { grid-area: guidance }
 .talk { grid-area: talk }
+
+/* Whatever is scrolled to stops clear of the guide. The page scrolls by whole pixels, so this also
+   keeps rounding from cutting off an edge. */
+.desk :global(*) { scroll-margin-block: 0.5px calc(var(--covered, 0px) + 1px) }
 
 @media (max-width: 760px) {
   .desk {
@@ -67,9 +72,22 @@ h1 {
 }
 
 /* The guide stays in reach, unless the screen is too short to spare the room. */
-@media (max-width: 760px) and (min-height: 600px) {
+@media (max-width: 760px) and (min-height: 550px) {
   .guidance { position: sticky; bottom: 0; z-index: 1 }
 
-  /* Whatever takes the focus scrolls clear of the guide, even when that has its longest hint. */
-  .desk > :not(.guidance) :global(*) { scroll-margin-bottom: 14rem }
+  /* framing.stet measures the guide. */
+  .picture, .table, .comparing, .talk { --covered: var(--guide-height, 14rem) }
+}
+
+/* A short screen can't hold both a pair and the guide's longer words, so it keeps below the table. */
+@media (max-width: 760px) and (height < 40em) {
+  .needs-room .lower {
+    grid-area: comparing / 1 / guidance;
+    display: flex;
+    flex-direction: column;
+    gap: inherit;
+  }
+
+  .needs-room .guidance { order: 1 }
+  .needs-room .table { --covered: 0px }
 }

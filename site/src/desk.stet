@@ -7,6 +7,7 @@ import ./code_table { CodeTable }
 import ./commands { Action, commands }
 import ./doorstep { Doorstep }
 import ./finale { Finale }
+import ./framing
 import ./guide { Guide }
 import ./help { Help }
 import ./neighbor_cards { NeighborCards }
@@ -35,17 +36,25 @@ pub view Desk(address: Address) {
   }
 
   fn press(key: KeyEvent) {
+    // Tab and the arrows are about to scroll to the focus.
+    framing.measure_guide()
     command = @listener.press(key, commands) else return
     if command.repeats() or not key.repeat { run(command) }
   }
 
-  <main class="desk season-{address.street.season}" on.keydown={press(event)}>
+  <main
+    class="desk season-{address.street.season}"
+    class.needs-room={@play.open_pair is not none and @play.hint is none}
+    on.keydown={press(event)}
+  >
     <Toolbar play={@play} title={address.title()} on.run={run(value)}/>
     <Picture play={@play}/>
     <section class="table" aria-label="Your table"><CodeTable play={@play}/></section>
-    <div class="comparing"><PairList play={@play}/></div>
-    <div class="guidance"><Guide play={@play} next={address.next()}/></div>
-    <div class="talk"><NeighborCards play={@play}/></div>
+    <div class="lower">
+      <div class="comparing"><PairList play={@play}/></div>
+      <div class="guidance"><Guide play={@play} next={address.next()}/></div>
+      <div class="talk"><NeighborCards play={@play}/></div>
+    </div>
     match @dialog {
       none => {}
       some(:picker) => <Picker current={address} on.close={@dialog = none}/>

@@ -1,7 +1,7 @@
 import test_tabs { BoundingBox, BrowserTab, css, open_blank_tab, open_tab, wait }
 import ./pages {
-  blind, compared_rows, fill, fill_in, first_answer, first_givens, guide_text, is_inside, pair_button, place,
-  remark, shown_places, shown_table,
+  blind, compared_rows, fill, fill_in, first_answer, first_givens, guide_text, is_inside,
+  pair_button, place, remark, shown_places, shown_table,
 }
 
 with test_tabs

@@ -4,6 +4,7 @@ import ./address { Address }
 import ./advice { Depth }
 import ./board { Board, Mark }
 import ./code { Blind, Message, Pair }
+import ./framing { on_a_phone, with_guide_in_reach }
 import ./game { Game, Hint }
 import ./generator
 import ./notes { Note, Place }
@@ -11,10 +12,6 @@ import ./remarks { Remark, Speaker }
 import ./saves
 import ./spotlight { Spotlight }
 import ./windows { Windows }
-
-// These are desk.css's. On a phone the table may be off the screen when a pair is opened.
-const on_a_phone = "(max-width: 760px)"
-const with_guide_in_reach = "(max-width: 760px) and (min-height: 600px)"
 
 pub helper session(address: Address) {
   pub var game = saves.book.entry(address).resume(generator.generate(address))
@@ -173,7 +170,7 @@ pub helper session(address: Address) {
     if Window.matches_media(with_guide_in_reach) {
       // Anywhere but in the table or the guide, the focus could be scrolled out of sight.
       if Window.find("#blinds :focus", "id").is_empty() { Window.focus("hint") }
-      Window.scroll_to("blinds")
+      framing.show_hint()
     }
   }
 
@@ -189,7 +186,7 @@ pub helper session(address: Address) {
 
     open(pair)
     Window.focus("notes")
-    if Window.matches_media(on_a_phone) { Window.scroll_to("blinds") }
+    if Window.matches_media(on_a_phone) { framing.show_pair() }
   }
 
   fn open(pair: Pair) {
