@@ -1,6 +1,6 @@
 // What's in sight on a small screen. test/in_sight.mjs tries many more screens and puzzles.
 import test_tabs { BoundingBox, BrowserTab, css, open_blank_tab }
-import ./pages { cells_with, compared_rows, is_inside, pair_button }
+import ./pages { blind, cells_with, compared_rows, guide_text, is_inside, pair_button }
 
 with test_tabs
 
@@ -49,4 +49,17 @@ test "on a short phone, opening a pair shows all of it, down to the last remark"
   screen.press(pair_button(:well, :cat))
   expect screen.in_sight(".compared") == 2 and screen.in_sight(".place") == 7
   expect screen.in_sight("tr:has(.tally)") == 5
+}
+
+test "on a phone, a hint about a wrong blind shows that blind, and opens no pair" {
+  set_time_limit(120s)
+  screen = open_screen("/", each((390, 664), (375, 553)), each(false, true))
+  screen.tab.press_in(blind(:cat, 'A'), "l")
+  screen.tab.scroll_by(blind(:cat, 'A'), 0.0, -2000.0)
+  expect screen.in_sight("h1") == 1
+
+  for button in ["Hint", "Which blind?"] { screen.press(button) }
+  expect guide_text(screen.tab) == "Window A isn't lowered for “Cat is out”."
+  expect screen.in_sight(".target #blind-cat-0") == 1 and screen.shows_guide("Clear it")
+  expect compared_rows(screen.tab).is_empty()
 }
