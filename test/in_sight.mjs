@@ -51,6 +51,30 @@ async function checkWholePuzzle(open, phone) {
   await tab.close();
 }
 
+// A wrong blind in each row of the first puzzle, and what else is showing when Hint is pressed.
+const mistakes = [
+  ["#blind-well-1", "r", []],
+  ["#blind-tea-0", "l", ["#pair-cat-doctor"]],
+  ["#blind-shopping-0", "r", [".neighbor-0 .peek"]],
+  ["#blind-cat-0", "l", [".neighbor-2 .remark"]],
+  ["#blind-doctor-2", "l", []],
+];
+
+async function checkWrongBlinds(open, phone) {
+  const tab = await open("/", phone);
+  for (const [index, [blind, key, steps]] of mistakes.entries()) {
+    await tab.run(blind => document.querySelector(blind).focus(), blind);
+    await tab.press(key);
+    for (const step of steps) await scrollAndClick(tab, step);
+    await tab.run(top => scrollTo(0, top), index % 2 ? 0 : 9999);
+    for (let press = 0; press < 2; press++) await scrollAndClick(tab, "#hint");
+    await expectInSight(tab, [`.target ${blind}`, ...guide], `${describe(phone)}, wrong blind`);
+    await tab.click("#hint");
+  }
+
+  await tab.close();
+}
+
 // Well and cat have five remarks, and the guide has its opening words, which are its longest.
 async function checkPairs(open, phone) {
   const tab = await open("/?street=juniper&code=2", phone);
@@ -63,9 +87,10 @@ async function checkPairs(open, phone) {
   await tab.close();
 }
 
-await Promise.all([false, true].map(touch => withBrowser(process.env.SITE, async open => {
-  for (const phone of phones.filter(phone => phone.touch === touch)) {
+await Promise.all([0, 1, 2].map(share => withBrowser(process.env.SITE, async open => {
+  for (const phone of phones.filter((_, index) => index % 3 === share)) {
     await checkHints(open, phone);
+    await checkWrongBlinds(open, phone);
     await checkPairs(open, phone);
     if ([568, 664].includes(phone.height)) await checkWholePuzzle(open, phone);
   }
