@@ -165,8 +165,7 @@ pub helper session(address: Address) {
 
   fn go_deeper(depth: Depth) {
     @depth = depth
-    some(:lead(lead)) = @hint else return
-    open(lead.step.pair)
+    if @hint is some(:lead(lead)) { open(lead.step.pair) }
     if Window.matches_media(with_guide_in_reach) {
       // Anywhere but in the table or the guide, the focus could be scrolled out of sight.
       if Window.find("#blinds :focus", "id").is_empty() { Window.focus("hint") }
