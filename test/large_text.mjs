@@ -60,7 +60,41 @@ async function checkPairButtons(open) {
   }
 }
 
-await withBrowser(process.env.SITE, async open => {
-  await checkPeekButtons(open);
-  await checkPairButtons(open);
-});
+// The layout is tightest just past each width at which it changes, and some of those go by the font.
+function widthsFor(fontSize) {
+  const steps = Array.from({ length: 40 }, (_, step) => 360 + step * 40);
+  const inEms = [19, 47.5, 62.5].map(ems => Math.floor(ems * fontSize) + 1);
+  return [...steps, 521, 621, 761, 1001, 1100, 1261, ...inEms].filter(width => width >= 360);
+}
+
+// A pair is at its widest with a pencil, and a peek and a hint bring more buttons.
+async function checkEveryWidth(open, address, device) {
+  const tab = await open(address, { ...device, width: 1920, height: 1400 });
+  for (const selector of ["#pair-well-tea", "#place-0", "#hint", ".neighbor-1 .peek"]) {
+    await scrollAndClick(tab, selector);
+  }
+
+  for (const width of widthsFor(device.fontSize)) {
+    await tab.resize(width, 720);
+    const where = `${address}, ${describe({ ...device, width, height: 720 })}`;
+    await expectAllInside(tab, ".neighbor, .neighbor header, .peek, .pair, .fill, .guide", where);
+    await expectNoSidewaysScroll(tab, width, where);
+    const [row] = await tab.boxes(".cards"), cards = await tab.boxes(".neighbor");
+    expect(cards.every(card => card.width <= row.width), `${where}: a card is wider than its row`);
+  }
+
+  await tab.close();
+}
+
+await Promise.all([false, true].map(touch => withBrowser(process.env.SITE, async open => {
+  if (!touch) {
+    await checkPeekButtons(open);
+    await checkPairButtons(open);
+  }
+
+  for (const fontSize of [16, 18, 20, 22, 24]) {
+    for (const street of ["blossom", "linden", "maple", "juniper"]) {
+      await checkEveryWidth(open, `/?street=${street}&code=7`, { fontSize, touch });
+    }
+  }
+})));
