@@ -12,6 +12,8 @@ There are a hundred puzzles, on four streets whose houses have four to seven win
 
 Press `?` for the rules and the keys.
 
+The page follows the browser's font size. From 16 to 24 pixels, in windows from 360 to 1,920 wide, the cards and the pairs take more rows as they need them, and only a phone's row of cards scrolls sideways.
+
 With the browser's forced colors, the blinds that are counted and the remarks that are picked or quoted are filled with its highlight color. The blind that a hint points to has a double frame, and the neighbors whom it names have an outline. A broken remark, or a row that's the same as another, has a dashed frame. The open pair's button and the names of its two rows are filled with the highlight color too. A note is solid, a result that's worked out is in outline, and a note or a pair that clashes has a dashed frame and a "!".
 
     stet run --watch       # serves it at http://127.0.0.1:8080
@@ -45,7 +47,7 @@ The table then picks out the pair's two rows. Under them are a place for a note 
 - **A hint compares two messages at a time,** so that its reason stays short. A longer argument about three or more can sometimes force a blind with fewer neighbors.
 - **"Try another pair." doesn't mean that the open one forces nothing.** It may only need more neighbors than the hint's does, or have been opened after you asked.
 - **Below 360 by 640, a long hint can cover the places and the remarks,** which then take a scroll. The pair's two rows always show. With no hint on a screen under 640 high, it's the guide that gives way to an open pair, so the end of its words can take a scroll.
-- **A phone on its side is too short** to show all of an open pair at once.
+- **A phone on its side is too short** to show all of an open pair at once. With large text, a pair or a hint may not fit on any one screen.
 - **The letter keys are for Latin layouts.** On the others, use Tab, the arrows and Enter.
 
 ## The rules that it keeps

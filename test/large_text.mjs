@@ -63,7 +63,7 @@ async function checkPairButtons(open) {
 // The layout is tightest just past each width at which it changes, and some of those go by the font.
 function widthsFor(fontSize) {
   const steps = Array.from({ length: 40 }, (_, step) => 360 + step * 40);
-  const inEms = [19, 47.5, 62.5].map(ems => Math.floor(ems * fontSize) + 1);
+  const inEms = [20, 47.5, 62.5].map(ems => Math.floor(ems * fontSize) + 1);
   return [...steps, 521, 621, 761, 1001, 1100, 1261, ...inEms].filter(width => width >= 360);
 }
 
@@ -86,14 +86,15 @@ async function checkEveryWidth(open, address, device) {
   await tab.close();
 }
 
-await Promise.all([false, true].map(touch => withBrowser(process.env.SITE, async open => {
-  if (!touch) {
-    await checkPeekButtons(open);
-    await checkPairButtons(open);
-  }
+await withBrowser(process.env.SITE, async open => {
+  await checkPeekButtons(open);
+  await checkPairButtons(open);
+});
 
+const streets = ["blossom", "linden", "maple", "juniper"];
+await Promise.all(streets.map(street => withBrowser(process.env.SITE, async open => {
   for (const fontSize of [16, 18, 20, 22, 24]) {
-    for (const street of ["blossom", "linden", "maple", "juniper"]) {
+    for (const touch of [false, true]) {
       await checkEveryWidth(open, `/?street=${street}&code=7`, { fontSize, touch });
     }
   }

@@ -126,7 +126,7 @@ tfoot th {
   color: var(--ink);
   font-size: 0.78rem;
   font-weight: 600;
-  line-height: 18px;
+  line-height: 1.125rem;
   white-space: nowrap;
 }
 
@@ -148,7 +148,7 @@ tfoot th {
   border-radius: 4px;
   background: var(--paint);
   color: white;
-  line-height: 17px;
+  line-height: 1.0625rem;
 }
 
 .seen {
@@ -159,7 +159,7 @@ tfoot th {
   color: var(--ink);
   font-size: 0.66rem;
   font-weight: 700;
-  line-height: 14px;
+  line-height: 0.875rem;
 }
 
 @media (max-width: 520px), (761px <= width <= 1000px) {
@@ -170,9 +170,9 @@ tfoot th {
   tbody th :global(.message-name) { display: flex; align-items: center; white-space: normal }
 
   /* A remark goes under its speaker's name. The room is kept for it, so that the page holds still. */
-  tfoot th { height: 27px; font-size: 0.72rem; line-height: 12px }
+  tfoot th { height: 1.6875rem; font-size: 0.72rem; line-height: 0.75rem }
   .said { float: none; flex-direction: row }
-  .tally { line-height: 13px }
+  .tally { line-height: 0.8125rem }
 }
 
 /* Forced colors take away tints and shadows. These marks differ in shape, so they can be combined. */

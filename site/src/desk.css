@@ -8,7 +8,7 @@
     "talk talk"
     / minmax(0, 1fr) minmax(0, 1fr);
   gap: 10px 22px;
-  max-width: 1400px;
+  max-width: max(1400px, 87.5rem);
   margin-inline: auto;
   padding: 10px 22px 22px;
 }
@@ -58,15 +58,18 @@ h1 {
    keeps rounding from cutting off an edge. */
 .desk :global(*) { scroll-margin-block: 0.5px calc(var(--covered, 0px) + 1px) }
 
+@media (max-width: 760px), (max-width: 47.5em) {
+  header { flex-wrap: wrap; gap: 2px }
+  h1 { flex-basis: 100%; font-size: 1.45rem }
+  .choose { margin-inline-end: auto }
+}
+
 @media (max-width: 760px) {
   .desk {
     grid-template: "header" "picture" "table" "comparing" "talk" "guidance" / minmax(0, 1fr);
     padding: 8px 8px 0;
   }
 
-  header { flex-wrap: wrap; gap: 2px }
-  h1 { flex-basis: 100%; font-size: 1.45rem }
-  .choose { margin-inline-end: auto }
   .picture { min-height: 0; aspect-ratio: 640 / 480 }
   .guidance { padding-bottom: 4px }
 }

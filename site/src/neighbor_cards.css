@@ -1,6 +1,6 @@
 .cards {
   display: grid;
-  grid-template-columns: repeat(auto-fit, minmax(228px, 1fr));
+  grid-template-columns: repeat(auto-fit, minmax(max(228px, 14.25rem), 1fr));
   gap: 10px;
 }
 
@@ -105,7 +105,7 @@ li { margin: 0 }
 /* On a phone the cards scroll sideways, which keeps all of them next to the table. */
 @media (max-width: 760px) {
   .cards {
-    grid: auto / auto-flow 256px;
+    grid: auto / auto-flow clamp(256px, 16rem, 100%);
     overflow-x: auto;
     scroll-snap-type: x proximity;
   }

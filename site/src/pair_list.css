@@ -73,13 +73,18 @@ li { margin: 0 }
   white-space: nowrap;
 }
 
-@media (max-width: 1000px) {
+/* These widths are in ems too, since larger words need the extra rows sooner. */
+@media (max-width: 1000px), (max-width: 62.5em) {
   .pairs { grid-template: "title fill" "list list" / minmax(0, 1fr) auto }
 }
 
-@media (max-width: 760px) {
+@media (max-width: 760px), (max-width: 47.5em) {
   ul { grid-template-columns: repeat(5, minmax(0, 1fr)) }
   .icons { gap: 2px; font-size: 0.9rem }
+}
+
+@media (width < 20em) {
+  ul { grid-template-columns: repeat(auto-fill, minmax(3.6rem, 1fr)) }
 }
 
 /* The look lets a pressed button keep its own colors, so both of them have to be set here. */
