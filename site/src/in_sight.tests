@@ -1,6 +1,8 @@
 // What's in sight on a small screen. test/in_sight.mjs tries many more screens and puzzles.
-import test_tabs { BoundingBox, BrowserTab, css, open_blank_tab }
-import ./pages { blind, cells_with, compared_rows, guide_text, is_inside, pair_button }
+import test_tabs { BoundingBox, BrowserTab, css, open_blank_tab, role }
+import ./code { Message }
+import ./pages { blind, cells_with, compared_rows, guide_text, is_inside, pair_button, views_on }
+import ./streets { Street }
 
 with test_tabs
 
@@ -62,4 +64,25 @@ test "on a phone, a hint about a wrong blind shows that blind, and opens no pair
   expect guide_text(screen.tab) == "Window A isn't lowered for “Cat is out”."
   expect screen.in_sight(".target #blind-cat-0") == 1 and screen.shows_guide("Clear it")
   expect compared_rows(screen.tab).is_empty()
+}
+
+test "on the narrowest phone, a peek is 130 high, with all of its windows, words and buttons" {
+  set_time_limit(120s)
+  screen = open_screen("/?street=juniper&code=1", (320, 568), true)
+  tab = screen.tab
+  speaker = each(0..5)
+  screen.press("Peek from {Street.juniper.neighbors()[speaker].name}'s doorstep")
+  for message in Message.all {
+    screen.press(role(:tab, message.words))
+    scene = tab.bounding_box(css(".scene"))
+    expect scene.height >= 130.0
+
+    frames = tab.bounding_boxes(css(".scene .frame"))
+    expect frames.size == views_on(:juniper)[speaker].size
+    expect frames.all(frame => is_inside(frame, scene))
+
+    picture = tab.bounding_box(css(".picture"))
+    parts = tab.bounding_boxes(css(".outlook :is(h2, .caption, button)"))
+    expect parts.size == 2 + 2 + 5 and parts.all(part => is_inside(part, picture))
+  }
 }
