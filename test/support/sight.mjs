@@ -30,6 +30,33 @@ export async function expectInSight(tab, selectors, where) {
   }
 }
 
+// Lists the boxes in which some part, or some of its words, sticks out.
+const overflowing = (tab, selector) => tab.run(selector => {
+  function partsOf(it) {
+    if (it.nodeType === Node.TEXT_NODE) {
+      const range = new Range();
+      range.selectNode(it);
+      return [...range.getClientRects()];
+    }
+
+    // Words for a screen reader are clipped to one pixel.
+    if (it.nodeType !== Node.ELEMENT_NODE || it.offsetWidth === 1) return [];
+    return [it.getBoundingClientRect(), ...it.matches("svg") ? [] : [...it.childNodes].flatMap(partsOf)];
+  }
+
+  return [...document.querySelectorAll(selector)].filter(it => {
+    const [box, ...parts] = partsOf(it);
+    return parts.some(part => part.width > 0 &&
+      (part.left < box.left || part.right > box.right || part.top < box.top || part.bottom > box.bottom));
+  }).map(it => it.id || it.textContent.slice(0, 20));
+}, selector);
+
+export async function expectAllInside(tab, selector, where) {
+  expect((await tab.boxes(selector)).length > 0, `${where}: nothing matches ${selector}`);
+  const found = await overflowing(tab, selector);
+  expect(found.length === 0, `${where}: something sticks out of ${found.join(", ")}`);
+}
+
 export async function scrollAndClick(tab, selector) {
   if ((await outOfSight(tab, selector)).length > 0) {
     await tab.run(it => document.querySelector(it).scrollIntoView({ block: "start", inline: "center" }), selector);
