@@ -7,7 +7,7 @@ There are a hundred puzzles, on four streets whose houses have four to seven win
 - **Press a window** in the table to raise its blind, lower it or clear it. Those with flowers are given.
 - **Press a remark** to light up the blinds that it counts, and to compare its two messages.
 - **Compare** any two messages, and **note** where they match or differ, as below.
-- **Peek** from a doorstep, by its card or by its house on the plan. You see your own table from there, and never the answer.
+- **Peek** from a doorstep, by its card or by its house on the plan. You see your own table from there, and never the answer. From 320 pixels wide up, the view of the house is at least 130 high.
 - **Hint** says whom to ask, then which blind they force, then why. If you have a blind wrong, it points to that first, and on an upright phone "Which blind?" scrolls to it. Otherwise it favors the pair that's open, as below. A hint counts once for as long as the blinds don't change, however often and in whichever tab you ask for it. After any change to a blind the next one counts, even if Undo or Start over has brought an earlier table back. The count stays with a puzzle even if you start over.
 
 Press `?` for the rules and the keys.

@@ -34,7 +34,8 @@ h1 {
 
 .picture {
   grid-area: picture;
-  position: relative;
+  display: grid;
+  grid-template-columns: minmax(0, 1fr);
   min-height: 380px;
   overflow: hidden;
   border-radius: 14px;
@@ -42,11 +43,9 @@ h1 {
   box-shadow: 0 0 0 1px var(--rule);
 }
 
-/* The picture takes its height from the table, so that the page holds still when it changes. */
-.picture > :global(*) {
-  position: absolute;
-  inset: 0;
-}
+/* The picture takes its height from the table, so that the page holds still when it changes. It
+   only grows for a view of the house that would be too small. */
+.picture::before, .picture > :global(*) { grid-area: 1 / 1 }
 
 .table { grid-area: table }
 .lower { display: contents }
@@ -70,7 +69,8 @@ h1 {
     padding: 8px 8px 0;
   }
 
-  .picture { min-height: 0; aspect-ratio: 640 / 480 }
+  .picture { min-height: 0 }
+  .picture::before { content: ""; width: 100%; aspect-ratio: 640 / 480 }
   .guidance { padding-bottom: 4px }
 }
 

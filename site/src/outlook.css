@@ -1,8 +1,11 @@
 .outlook {
   display: grid;
-  grid-template: auto minmax(0, 1fr) auto / minmax(0, 1fr);
+  grid-template: auto 1fr auto / minmax(0, 1fr);
   background: var(--sheet);
   animation: arrive 0.3s;
+
+  /* This has room for most captions, so that the tabs hold still as they change. */
+  min-height: 300px;
 }
 
 @keyframes arrive {
@@ -26,7 +29,7 @@ header :global(h2) {
 
 .panel {
   display: grid;
-  grid-template: minmax(0, 1fr) auto / minmax(0, 1fr);
+  grid-template: minmax(130px, 1fr) auto / minmax(0, 1fr);
   margin: 0;
   padding: 0;
   outline-offset: -2px;
@@ -57,7 +60,7 @@ header :global(h2) {
 }
 
 /* Without room for all the names, only the message that's showing has one. */
-@media (max-width: 620px), (761px <= width <= 1260px) {
+@media (max-width: 38.75em), (761px <= width <= 78.75em) {
   .messages :global([aria-selected="false"]) span {
     position: absolute;
     width: 1px;
@@ -66,11 +69,17 @@ header :global(h2) {
   }
 }
 
-@media (max-width: 520px), (761px <= width <= 1000px) {
+@media (max-width: 32.5em), (761px <= width <= 62.5em) {
   header { gap: 4px; padding-inline: 6px }
   header :global(h2) { font-size: 0.95rem }
   header :global(button) { padding-inline: 4px }
   .caption { font-size: 0.88rem }
+}
+
+/* With large text, the buttons go under the heading. */
+@media (width < 20em), (761px <= width < 42em) {
+  header { flex-wrap: wrap; justify-content: end }
+  header :global(h2) { flex-basis: calc(100% - 40px) }
 }
 
 /* The focus has to show against the picture, and against the tab that's selected. */

@@ -2,6 +2,7 @@
   display: block;
   width: 100%;
   height: 100%;
+  contain: size;
   user-select: none;
 }
 

@@ -2,6 +2,7 @@
   display: block;
   width: 100%;
   height: 100%;
+  contain: size;
   background: linear-gradient(var(--sky), var(--horizon) 75%);
   user-select: none;
 
