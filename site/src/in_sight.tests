@@ -1,7 +1,10 @@
 // What's in sight on a small screen. test/in_sight.mjs tries many more screens and puzzles.
 import test_tabs { BoundingBox, BrowserTab, css, open_blank_tab, role }
 import ./code { Message }
-import ./pages { blind, cells_with, compared_rows, guide_text, is_inside, pair_button, views_on }
+import ./pages {
+  blind, cells_with, compared_rows, first_givens, guide_text, is_inside, pair_button, place,
+  shown_places, shown_table, views_on,
+}
 import ./streets { Street }
 
 with test_tabs
@@ -85,4 +88,55 @@ test "on the narrowest phone, a peek is 130 high, with all of its windows, words
     parts = tab.bounding_boxes(css(".outlook :is(h2, .caption, button)"))
     expect parts.size == 2 + 2 + 5 and parts.all(part => is_inside(part, picture))
   }
+}
+
+fn Screen.tab_to(self, target: Str) {
+  while not @tab.is_focused(target) { @tab.press("tab") }
+}
+
+fn screen_at_tea_d(size: (Int, Int)) -> Screen {
+  screen = open_screen("/", size, false)
+  screen.tab_to(blind(:well, 'A'))
+  for key in ["down", "right", "right", "right"] { screen.tab.press(key) }
+  screen
+}
+
+test "in a narrow window, P shows the peek and the focus, and Escape goes back to the blind" {
+  set_time_limit(120s)
+  screen = screen_at_tea_d((683, 657))
+  tab = screen.tab
+  tab.press("p")
+  expect tab.is_visible("From Mr. Okafor's doorstep")
+  expect screen.in_sight(".outlook") == 1 and screen.in_sight(":focus") == 1
+
+  // The blind is out of sight, so its keys leave it alone, even a doorstep later.
+  for key in ["r", "p", "r", "escape"] { tab.press(key) }
+  expect shown_table(tab) == first_givens and tab.count(css(".plan")) == 1
+  expect tab.is_focused(blind(:tea, 'D')) and screen.in_sight(":focus") == 1
+  tab.press("r")
+  expect shown_table(tab)[1] == ".v.^"
+}
+
+test "in a wide window, P leaves the focus on its blind" {
+  set_time_limit(120s)
+  screen = screen_at_tea_d((1366, 768))
+  for key in ["p", "r"] { screen.tab.press(key) }
+  expect screen.tab.is_focused(blind(:tea, 'D')) and shown_table(screen.tab)[1] == ".v.^"
+  expect screen.in_sight(".outlook") == 1 and screen.in_sight(":focus") == 1
+}
+
+test "on a phone, Escape goes back from a peek to the place, and its pair is still open" {
+  set_time_limit(120s)
+  screen = open_screen("/", each((390, 664), (750, 900)), each(false, true))
+  tab = screen.tab
+  screen.press(pair_button(:well, :tea))
+  screen.tab_to(place('A'))
+  tab.press("p")
+  expect screen.in_sight(".outlook") == 1 and screen.in_sight(":focus") == 1
+
+  tab.press("escape")
+  expect compared_rows(tab) == ["All is well", "Come for tea"]
+  expect tab.is_focused(place('A')) and screen.in_sight(":focus") == 1
+  tab.press("m")
+  expect shown_places(tab)[0] == "match"
 }
