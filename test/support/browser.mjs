@@ -8,6 +8,9 @@ import { extname, join } from "node:path";
 
 const types = { ".html": "text/html", ".js": "text/javascript", ".svg": "image/svg+xml" };
 
+// The browser itself acts on these keys only if they come with their codes.
+const keyCodes = { Tab: 9, Enter: 13, Escape: 27 };
+
 async function serve(site) {
   const server = createServer(async (request, response) => {
     const path = new URL(request.url, "http://localhost").pathname.replace(/\/$/, "/index.html");
@@ -130,9 +133,13 @@ async function openTab(sendToBrowser, url, device) {
       await point(0, 0);
     },
 
-    async press(key) {
-      await send("Input.dispatchKeyEvent", { type: "keyDown", key });
-      await send("Input.dispatchKeyEvent", { type: "keyUp", key });
+    // Takes a key's name, as in "h", "Enter" or "ctrl+shift+z".
+    async press(keys) {
+      const [key, ...held] = keys.split("+").reverse();
+      const modifiers = (held.includes("ctrl") ? 2 : 0) + (held.includes("shift") ? 8 : 0);
+      const event = { key, modifiers, windowsVirtualKeyCode: keyCodes[key] };
+      await send("Input.dispatchKeyEvent", { type: "keyDown", ...event, text: key === "Enter" ? "\r" : "" });
+      await send("Input.dispatchKeyEvent", { type: "keyUp", ...event });
       await settle();
     },
 
