@@ -17,8 +17,8 @@ const keys = [
 
 // A run of keys begins at one of these, so that every part of the page has its turn.
 const starts = [
-  ".choose", "#blind-well-1", "#blind-doctor-3", "#place-0", "#pair-tea-cat", ".fill", "#hint",
-  ".neighbor-0 .peek", ".neighbor-4 li:last-child .remark",
+  ".choose", "[aria-label='How to play']", "#cottage-4", "#blind-well-1", "#blind-doctor-3", "#place-0",
+  "#pair-tea-cat", ".fill", "#hint", ".neighbor-0 .peek", ".neighbor-4 li:last-child .remark",
 ];
 
 // The same seed gives the same numbers, so that a failure can be seen again.
@@ -71,6 +71,9 @@ async function checkHintsAndPeeks(open, device) {
     for (const key of ["p", "Escape"]) await pressAndCheck(tab, key, device, `${where}, from ${start}`);
     expect(await exists(tab, `${start}:focus`), `${where}: Escape doesn't go back to ${start}`);
   }
+
+  // This goes from the last card into the one before it.
+  for (let press = 0; press < 7; press++) await pressAndCheck(tab, "shift+Tab", device, `${where}, the cards`);
 
   await tab.close();
 }

@@ -3,6 +3,7 @@ import extra/data_table/cells { Cell }
 import ./blind_art { WindowArt }
 import ./board { Mark }
 import ./code { Blind, Message }
+import ./framing
 import ./labels { MessageName, VerdictMark }
 import ./note_row { NoteRow }
 import ./remarks { Speaker }
@@ -36,6 +37,7 @@ pub view CodeTable(play: session) {
     if key.ctrl or key.meta or key.alt { return }
     if mark_for_key(key.key) is some(mark) {
       play.mark(@cursor, mark)
+      framing.show_focus()
     } else {
       move = cells.move_for(key.key, false, false) else return
       here = Cell { line: Int(@cursor.message), column: @cursor.window }

@@ -39,9 +39,13 @@ h1 {
   min-height: 380px;
   overflow: hidden;
   border-radius: 14px;
-  outline: none;
   box-shadow: 0 0 0 1px var(--rule);
 }
+
+.picture:focus-visible { outline: 2px solid var(--ring) }
+
+/* A view of the house is no taller than the screen, if it can help it. */
+.picture:has(:global(.outlook)) { min-height: min-content; max-height: calc(100svh - 4px) }
 
 /* The picture takes its height from the table, so that the page holds still when it changes. It
    only grows for a view of the house that would be too small. */
@@ -71,6 +75,7 @@ h1 {
 
   .picture { min-height: 0 }
   .picture::before { content: ""; width: 100%; aspect-ratio: 640 / 480 }
+  .picture:has(:global(.outlook))::before { max-height: calc(100svh - 9rem) }
   .guidance { padding-bottom: 4px }
 }
 
@@ -79,7 +84,7 @@ h1 {
   .guidance { position: sticky; bottom: 0; z-index: 1 }
 
   /* framing.stet measures the guide. */
-  .picture, .table, .comparing, .talk { --covered: var(--guide-height, 14rem) }
+  header, .picture, .table, .comparing, .talk { --covered: var(--guide-height, 14rem) }
 }
 
 /* A short screen can't hold both a pair and the guide's longer words, so it keeps below the table. */
@@ -93,4 +98,12 @@ h1 {
 
   .needs-room .guidance { order: 1 }
   .needs-room .table { --covered: 0px }
+}
+
+/* With large text the guide could fill the screen, so it leaves room for the focus, and gives way
+   to a view of the house. */
+@media (max-width: 760px) and (550px <= height < 34em) {
+  .guidance :global(p) { max-height: calc(100svh - 8rem); overflow-y: auto }
+  .desk:has(:global(.outlook)) { --guide-height: 0px }
+  .desk:has(:global(.outlook)) .guidance { position: static }
 }

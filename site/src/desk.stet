@@ -39,13 +39,14 @@ pub view Desk(address: Address) {
     // Tab and the arrows are about to scroll to the focus.
     framing.measure_guide()
     command = @listener.press(key, commands) else return
-    if command.repeats() or not key.repeat { run(command) }
+    if command.repeats() or not key.repeat { framing.keeping_focus_in_sight(() => run(command)) }
   }
 
   <main
     class="desk season-{address.street.season}"
     class.needs-room={@play.open_pair is not none and @play.hint is none}
     on.keydown={press(event)}
+    on.mount={framing.follow_presses()}
   >
     <Toolbar play={@play} title={address.title()} on.run={run(value)}/>
     <Picture play={@play}/>

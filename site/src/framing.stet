@@ -1,11 +1,21 @@
-// Scrolls the page so that what the player has asked about can be seen, clear of the guide.
+// Scrolls the page so that what the player has asked about can be seen, and so can the focus.
+//
+// Only the guide is measured, and only on a phone. The browser's own scrolling does the rest, which
+// lets the tests that aren't about layout run without Chromium.
 import browser
+import page
 
 // These are desk.css's.
 pub const on_a_phone = "(max-width: 760px)"
 pub const with_guide_in_reach = "(max-width: 760px) and (min-height: 550px)"
 
 const remarks = "#blinds tr:has(.tally)"
+
+// In pixels. It's more than a control's height, so one that's partly hidden is within this.
+const short_scroll = 120.0
+
+// Where the focus was before it went to the picture.
+var came_from: browser.Element? = none
 
 pub action show_pair() {
   restart if running
@@ -19,6 +29,73 @@ pub action show_hint() {
 
   await next_draw()
   show_table([".target", ".compared", "#blinds :focus", "#notes", remarks])
+
+  // Anywhere but in the table or the guide, the focus could have been scrolled out of sight.
+  if not page.exists("#blinds :focus") or distance_to_focus() >= 1.0 { move_focus("hint") }
+}
+
+// The picture takes the focus if there's no room to show both.
+pub action show_picture() {
+  restart if running
+
+  await next_draw()
+  show([".scene", "#picture", ":focus"])
+  if distance_to_focus() >= 1.0 and not page.exists("#picture:focus-within") {
+    remember_focus()
+    move_focus("picture")
+  }
+}
+
+pub fn remember_focus() { @came_from = document.active_element }
+
+// If the player has since moved the focus out of the picture, it stays where they put it.
+pub fn return_from_picture() {
+  if page.exists("#picture:focus-within") and @came_from is some(element) {
+    // A cottage is drawn anew with the plan, so it's found by its id.
+    if element.as<HTMLElement>() is some(control) {
+      control.focus(prevent_scroll: true)
+    } else {
+      Window.focus(element.id)
+    }
+  }
+
+  show_focus()
+}
+
+pub action show_focus(selector: Literal = ":focus") {
+  overlap if running
+
+  await next_draw()
+  show([selector])
+}
+
+pub fn follow_presses() {
+  // Enter and Space click too. The page mustn't move under a pointer, whose click shows no focus.
+  window.on_click(_ => show_focus(selector: ":focus-visible"))
+
+  // The browser doesn't scroll the row of cards while any of the focus shows.
+  window.on_keyup(event => if event.key == "Tab" { show_focus() })
+}
+
+// A change can make the guide taller, or move the page. If the player had scrolled well away from
+// the focus, the page stays where they put it.
+pub fn keeping_focus_in_sight(change: fn()) {
+  was_near = distance_to_focus() < short_scroll
+  change()
+  if was_near { show_focus() }
+}
+
+// How far the page would have to scroll to show all of whatever has the focus.
+fn distance_to_focus() -> F64 {
+  before = window.scroll_y
+  show([":focus"])
+  distance = (window.scroll_y - before).abs()
+  window.scroll_to(window.scroll_x, before)
+  distance
+}
+
+fn move_focus(id: Str) {
+  document.get_element_by_id(id)?.as<HTMLElement>()?.focus(prevent_scroll: true)
 }
 
 // The table goes to the top of the screen, and further only if that would leave a part out.

@@ -140,3 +140,22 @@ test "on a phone, Escape goes back from a peek to the place, and its pair is sti
   tab.press("m")
   expect shown_places(tab)[0] == "match"
 }
+
+test "Escape leaves the focus alone if it has been moved out of the peek" {
+  set_time_limit(120s)
+  screen = screen_at_tea_d((683, 657))
+  screen.tab.press("p")
+  screen.tab_to(blind(:tea, 'D'))
+  for key in ["down", "escape"] { screen.tab.press(key) }
+  expect screen.tab.is_focused(blind(:shopping, 'D')) and screen.in_sight(":focus") == 1
+}
+
+test "once the page is scrolled away from a blind, H leaves it there, but R shows the blind" {
+  set_time_limit(120s)
+  screen = screen_at_tea_d((390, 550))
+  screen.tab.scroll_by(blind(:tea, 'D'), 0.0, 2000.0)
+  screen.tab.press("h")
+  expect screen.tab.is_visible("Which blind?") and screen.in_sight(":focus") == 0
+  screen.tab.press("r")
+  expect shown_table(screen.tab)[1] == ".v.^" and screen.in_sight(":focus") == 1
+}

@@ -1,6 +1,7 @@
 // The row under the table, with a place for a note on the open pair at each window.
 import icons { Icon }
 import extra/data_table/cells { Cell }
+import ./framing
 import ./labels { PairIcons }
 import ./note_art { NoteArt, Standing }
 import ./notes { Note, Place }
@@ -33,6 +34,7 @@ pub view NoteRow(play: session) {
     if key.ctrl or key.meta or key.alt { return }
     if note_for_key(key.key) is some(note) {
       play.note(place, note)
+      framing.show_focus()
     } else {
       move = cells.move_for(key.key, false, false) else return
       there =

@@ -83,6 +83,7 @@ view Cottage(play: session, speaker: Speaker) {
   live facing = ((house_middle - @neighbor.door.x) / (@neighbor.door.y - house_front)).atan()
 
   <g
+    id="cottage-{speaker}"
     class="cottage neighbor-{speaker}"
     transform="translate({@neighbor.door.x} {@neighbor.door.y})"
     role="button"

@@ -127,8 +127,10 @@ pub helper session(address: Address) {
 
   pub fn step_back() {
     catch_up()
-    before = @game.board
-    if @history.undo(edit @game) { after_change(before) }
+    (before, is_finale) = (@game.board, @is_solved and @peeker is none)
+    if not @history.undo(edit @game) { return }
+    after_change(before)
+    if is_finale { framing.return_from_picture() }
   }
 
   pub fn step_forward() {
@@ -142,7 +144,7 @@ pub helper session(address: Address) {
     saves.record(address, @game)
     if @is_solved {
       clear_the_view()
-      Window.scroll_into_view("picture")
+      framing.show_picture()
     }
   }
 
@@ -150,6 +152,7 @@ pub helper session(address: Address) {
   pub fn ask() {
     catch_up()
     if @is_solved { return }
+    if @peeker is not none { framing.return_from_picture() }
     clear_the_view()
     match (@hint, @depth) {
       (none, _) => {
@@ -166,11 +169,7 @@ pub helper session(address: Address) {
   fn go_deeper(depth: Depth) {
     @depth = depth
     if @hint is some(:lead(lead)) { open(lead.step.pair) }
-    if Window.matches_media(with_guide_in_reach) {
-      // Anywhere but in the table or the guide, the focus could be scrolled out of sight.
-      if Window.find("#blinds :focus", "id").is_empty() { Window.focus("hint") }
-      framing.show_hint()
-    }
+    if Window.matches_media(with_guide_in_reach) { framing.show_hint() }
   }
 
   pub fn drop_hint() {
@@ -212,12 +211,13 @@ pub helper session(address: Address) {
   pub fn point_at(speaker: Speaker?) { @pointed_at = speaker }
 
   pub fn peek_from(speaker: Speaker) {
+    if @peeker is none { framing.remember_focus() }
     @peeker = speaker
     if @chosen?.speaker != speaker { @chosen = none }
 
     // A cottage that's replaced under the pointer never hears the pointer leave.
     @pointed_at = none
-    Window.scroll_into_view("picture")
+    framing.show_picture()
   }
 
   pub fn peek_next_door() { peek_from(((@peeker else -1) + 1) % @neighbors.size) }
@@ -232,6 +232,7 @@ pub helper session(address: Address) {
 
     if @peeker is not none {
       @peeker = none
+      framing.return_from_picture()
     } else if @open_pair is not none {
       stop_comparing()
     } else {
