@@ -42,6 +42,7 @@ The table then picks out the pair's two rows. Under them are a place for a note 
 ## Limits
 
 - **A browser's crash may lose the last minute of play.** Saves are in its local storage, which it writes to disk a little later.
+- **A save that can't be read opens as new,** with no notice, and for every puzzle. Its text stays in the browser's local storage, under "window-blinds" until the next save, and then under "window-blinds.unread".
 - **A tab that's still running a version from before notes drops them when it saves,** for every puzzle. Reload any such tab before you make notes.
 - **Start over doesn't ask.** Undo takes it back, until you reload, open another puzzle or change this one in another tab.
 - **A hint compares two messages at a time,** so that its reason stays short. A longer argument about three or more can sometimes force a blind with fewer neighbors.

@@ -26,6 +26,18 @@ test "a notebook that's already in someone's browser reads as it did" {
     == ["0 of 25 solved", "0 of 25 solved", "1 of 25 solved", "0 of 25 solved"]
 }
 
+test "a save that can't be read opens as new, and its text is kept at the next save" {
+  cut_short = `{"entries":{"blossom-1":{"rows":["^v`
+  tab = open_blank_tab()
+  tab.store(:local, "window-blinds", cut_short)
+  tab.visit("/")
+  expect shown_table(tab) == first_givens and tab.stored(:local, "window-blinds") == cut_short
+
+  fill_in(tab, [".v.."])
+  tab.reload()
+  expect shown_table(tab)[0] == "^v.." and tab.stored(:local, "window-blinds.unread") == cut_short
+}
+
 test "undo and redo go a blind at a time, and starting over can be undone" {
   tab = open_tab("/")
   expect tab.is_disabled("Undo") and tab.is_disabled("Start over")
