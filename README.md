@@ -17,8 +17,8 @@ The page follows the browser's font size. From 16 to 24 pixels, in windows from 
 With the browser's forced colors, the blinds that are counted and the remarks that are picked or quoted are filled with its highlight color. The blind that a hint points to has a double frame, and the neighbors whom it names have an outline. A broken remark, or a row that's the same as another, has a dashed frame. The open pair's button and the names of its two rows are filled with the highlight color too. A note is solid, a result that's worked out is in outline, and a note or a pair that clashes has a dashed frame and a "!".
 
     stet run --watch       # serves it at http://127.0.0.1:8080
-    stet test              # runs the tests, a few of which need Chromium
-    stet test --scripts    # also checks the look with forced colors
+    stet test              # runs the tests, some of which need Chromium
+    stet test --scripts    # also checks small screens, large text and forced colors
     stet prove             # proves the claims
     stet release           # writes the site to site/dist
 
@@ -104,16 +104,18 @@ These are only tested:
 - A hint that's showing is about the blinds as they stand, and a picked remark is about the open pair. Each is a `tested claim`, which the tests check after each event.
 - That a hint is chosen by the pair that's open when it's asked for, and stays as pairs are opened and closed, against a plain model with two tabs. That its later stages never say "Try another pair."
 - That the page shows notes, results and clashes as they were worked out, and no clash once a puzzle is solved. The code that works them out is given only the table and the notes, so it can't give the answer away. It's also compared with a plain model that follows chains.
-- Notes with Undo, hints and two tabs, against a plain model. That an open pair is all in sight at 390 by 664, and can be worked by the keys alone.
+- Notes with Undo, hints and two tabs, against a plain model. That an open pair can be worked by the keys alone.
 - All that the page draws and the guide says. The plan, the cards and every peek are read back on all four streets. A peek shows each window in view as your table has it, and no other.
+- What's in sight. test/in_sight.mjs tries hints, wrong blinds and pairs on eleven upright phones from 320 by 550 up, with touch and without. test/focus.mjs presses keys at random on fourteen screens, and looks for the focus after each.
+- That the Peek buttons, the pairs and the guide hold their parts with large text, and that the view of the house keeps its size. test/large_text.mjs and test/peeks.mjs drive Chromium itself, since Stet's tabs can't change the font. They use whichever typefaces are installed, and a player's may be wider.
 - With forced colors, that each mark and the focus show, that the kinds of note differ, and that the controls' words can be read. test/forced_colors.mjs reads the pixels of the built page, in Chromium's own light and dark palettes. It drives Chromium itself, since Stet's tabs can't force colors.
-- Saving to the browser and reading what's already there, undo, links and the keys. A shortcut that's held down acts once, apart from undo and redo, and the focus never hides behind the guide.
+- Saving to the browser and reading what's already there, undo, links and the keys. A shortcut that's held down acts once, apart from undo and redo.
 - Two tabs on one puzzle, including one that has missed the other's saves. It catches up by its next change to the table, or its next hint, at the latest.
 - The count of hints on the page, against a plain model, with two tabs on two puzzles. In a save from before hints were counted this way, the next hint counts.
 
 ## The code
 
-It's all in site/src, where each view's styles and tests are beside it. Only the script for forced colors is in test/.
+It's all in site/src, where each view's styles and tests are beside it. Only the scripts that drive Chromium are in test/.
 
 | Part | Files |
 |-|-|
