@@ -10,7 +10,7 @@ There are a hundred puzzles, on four streets whose houses have four to seven win
 - **Peek** from a doorstep, by its card or by its house on the plan. You see your own table from there, and never the answer. From 320 pixels wide up, the view of the house is at least 130 high.
 - **Hint** says whom to ask, then which blind they force, then why. If you have a blind wrong, it points to that first, and on an upright phone "Which blind?" scrolls to it. Otherwise it favors the pair that's open, as below. A hint counts once for as long as the blinds don't change, however often and in whichever tab you ask for it. After any change to a blind the next one counts, even if Undo or Start over has brought an earlier table back. The count stays with a puzzle even if you start over.
 
-Press `?` for the rules and the keys. No key puts the focus out of sight. If there's no room to show it beside a peek or a win, the picture takes it. Putting that peek away by Escape or H, or undoing that win, gives it back, unless you've moved it out of the picture yourself. If you've scrolled well away from the focus, a shortcut doesn't scroll back to it, but a key that sets a blind or a note does.
+Press `?` for the rules and the keys. None of them puts the focus out of sight. If there's no room to show it beside a peek or a win, the picture takes it. Putting that peek away by Escape or H, or undoing that win, gives it back, unless you've moved it out of the picture yourself. If you've scrolled well away from the focus, a shortcut doesn't scroll back to it, but a key that sets a blind or a note does.
 
 The page follows the browser's font size. From 16 to 24 pixels, in windows from 360 to 1,920 wide, the cards and the pairs take more rows as they need them, and only a phone's row of cards scrolls sideways.
 
@@ -47,7 +47,7 @@ The table then picks out the pair's two rows. Under them are a place for a note 
 - **Start over doesn't ask.** Undo takes it back, until you reload, open another puzzle or change this one in another tab.
 - **A hint compares two messages at a time,** so that its reason stays short. A longer argument about three or more can sometimes force a blind with fewer neighbors.
 - **"Try another pair." doesn't mean that the open one forces nothing.** It may only need more neighbors than the hint's does, or have been opened after you asked.
-- **Below 360 by 640, a long hint can cover the places and the remarks,** which then take a scroll. The pair's two rows always show. With no hint on a screen under 640 high, it's the guide that gives way to an open pair, so the end of its words can take a scroll.
+- **Below 360 by 640, a long hint can cover the places and the remarks,** which then take a scroll. The pair's two rows still show. With no hint on a screen under 640 high, it's the guide that gives way to an open pair, so the end of its words can take a scroll.
 - **A phone on its side is too short** to show all of an open pair at once. With large text, a pair or a hint may not fit on any one screen. On a phone, the guide's words may then scroll in their box, and the guide may wait at the foot of the page during a peek or a win.
 - **The letter keys are for Latin layouts.** On the others, use Tab, the arrows and Enter.
 
