@@ -36,6 +36,33 @@ test "the keys move around the table, stop at its edges, and set blinds" {
   expect shown_table(tab) == ["^v..", ".v.^", "..v.", "..v.", "^v.^"]
 }
 
+test "a blind's key works with Shift, and does nothing with Ctrl, Alt or Meta" {
+  tab = open_tab("/")
+  tab.resize(1366, 768)
+  tab.focus(blind(:well, 'B'))
+  for held in ["ctrl", "alt", "meta"] {
+    tab.press("{held}+l")
+    expect shown_table(tab) == first_givens
+  }
+
+  tab.press("shift+L")
+  expect shown_table(tab)[0] == "^v.."
+  tab.press("delete")
+  expect shown_table(tab) == first_givens
+}
+
+test "Page Down and Page Up go to the ends of a column, and Home to the start of a row" {
+  tab = open_tab("/")
+  tab.resize(1366, 768)
+  tab.focus(blind(:shopping, 'C'))
+  tab.press("pagedown")
+  expect tab.is_focused(blind(:doctor, 'C'))
+  tab.press("home")
+  expect tab.is_focused(blind(:doctor, 'A'))
+  tab.press("pageup")
+  expect tab.is_focused(blind(:well, 'A'))
+}
+
 test "the keys reach the far end of the widest house, whose blinds are named by their windows" {
   tab = open_tab("/?street=juniper&code=1")
   tab.focus(blind(:tea, 'A'))

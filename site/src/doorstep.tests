@@ -44,6 +44,20 @@ test "the player can walk to every doorstep, and back to the plan" {
   expect tab.count(css(".plan")) == 1 and cells_with(tab, "unseen").is_empty()
 }
 
+test "a Peek button is pressed for as long as its peek shows, and Space peeks from a house" {
+  tab = open_tab("/")
+  tab.resize(1366, 768)
+  (button, pressed) = ("Peek from Miss Pym's doorstep", css(".peek[aria-pressed=true]"))
+  tab.click(button)
+  expect tab.texts(css(".picture h2")) == ["From Miss Pym's doorstep"]
+  expect tab.count(pressed) == 1 and tab.name_of(pressed) == button
+  tab.click(button)
+  expect tab.count(css(".plan")) == 1 and tab.count(pressed) == 0
+
+  tab.press_in("Dr. Rao's house, which sees A, B and C", "space")
+  expect tab.texts(css(".picture h2")) == ["From Dr. Rao's doorstep"]
+}
+
 test "the next door after the last is the first, however long the street" {
   street = Street.all[each(0..4)]
   tab = open_tab("/?street={street.name}&code=1")

@@ -40,6 +40,24 @@ test "she runs through her signals and ends with tea, unless the player picks on
   expect shown_scene(tab) == "^^vv"
 }
 
+test "the guide praises a win, and she has a reply for each signal that's picked" {
+  tab = open_tab("/")
+  tab.resize(1366, 768)
+  fill_in(tab, first_answer)
+  expect guide_text(tab)
+    == "You've worked out the whole code, without a hint. Of course, now that everyone knows it, she'll have to change it."
+
+  for (message, caption) in [
+    ("All is well", "“Nothing to report, dear. Isn't that nice?”"),
+    ("Out of milk", "“A pint will do, if you're passing the shop.”"),
+    ("Cat is out", "“Do look under your car before you drive off.”"),
+    ("Get a doctor", "“Only practicing. But I'm glad that you'd know.”"),
+  ] {
+    tab.click(role(:tab, message))
+    expect tab.texts(css(".caption")) == [caption]
+  }
+}
+
 test "picking the signal that she's showing keeps it there" {
   tab = open_tab("/")
   fill_in(tab, first_answer)
@@ -84,6 +102,15 @@ test "the last code of a street leads to the next street, and the very last lead
   fill_in(tab, answer.rows.map(row => row_of(row, street.width)))
   expect tab.is_visible("Next code") == has_next
   expect guide_text(tab).contains("Linden Green, where the house has 5 windows") == has_next
+}
+
+test "the hints alone solve the very last code, and the guide says that it's the last" {
+  set_time_limit(120s)
+  tab = open_tab("/?street=juniper&code=25")
+  tab.resize(1366, 768)
+  for _ in 0..27 * 4 { tab.click(css(".hint")) }
+  expect guide_text(tab)
+    == "You've worked out the whole code, with 27 hints. That's the last code on the last street."
 }
 
 test "the ending shows every window of each signal, on the widest house too" {

@@ -1,5 +1,7 @@
 import test_tabs { css, open_tab }
-import ./pages { blind, cells_with, fill_in, first_answer, guide_text, remark, shown_table }
+import ./pages {
+  blind, cells_with, fill_in, first_answer, guide_text, note, remark, shown_places, shown_table,
+}
 
 with test_tabs
 
@@ -115,6 +117,22 @@ test "the guide says when the table breaks a rule" {
   fill_in(tab, ["....", "^..^", "....", "....", "..^."])
   expect guide_text(tab)
     == "“Come for tea” and “Get a doctor” have the same blinds, and no two messages may."
+}
+
+test "a hint keeps its place when notes clash, and the clash comes ahead of a picked remark" {
+  tab = open_tab("/")
+  tab.resize(1366, 768)
+  tab.click("Hint")
+  note(tab, :tea, :doctor, ".x..")
+  expect shown_places(tab)[1] == "!differ"
+  expect guide_text(tab)
+    == "Try another pair. Ask Mr. Okafor, whose view is enough to force a blind."
+
+  tab.click("Put the hint away")
+  expect guide_text(tab) == "Your notes clash at B."
+  tab.click(remark(2, 3))
+  expect guide_text(tab)
+    == "Your notes clash at B. Miss Pym sees two differences in B, C and D. Your table has none, with C and D still to compare."
 }
 
 test "the hints alone finish the puzzle" {

@@ -2,8 +2,8 @@
 import test_tabs { BoundingBox, BrowserTab, css, open_blank_tab, role }
 import ./code { Message }
 import ./pages {
-  blind, cells_with, compared_rows, first_givens, guide_text, is_inside, pair_button, place,
-  shown_places, shown_table, views_on,
+  blind, cells_with, compared_rows, fill_in, first_givens, guide_text, is_inside, pair_button,
+  place, shown_places, shown_table, views_on,
 }
 import ./streets { Street }
 
@@ -158,4 +158,32 @@ test "once the page is scrolled away from a blind, H leaves it there, but R show
   expect screen.tab.is_visible("Which blind?") and screen.in_sight(":focus") == 0
   screen.tab.press("r")
   expect shown_table(screen.tab)[1] == ".v.^" and screen.in_sight(":focus") == 1
+}
+
+test "in a narrow window, H puts a peek away, and gives the focus back to the blind" {
+  set_time_limit(120s)
+  screen = screen_at_tea_d((683, 657))
+  tab = screen.tab
+  expect screen.in_sight(":focus") == 1
+  tab.press("p")
+  expect tab.texts(css(".picture h2")) == ["From Mr. Okafor's doorstep"]
+  expect tab.is_focused(css("#picture"))
+
+  tab.press("h")
+  expect tab.count(css(".plan")) == 1
+  expect tab.is_focused(blind(:tea, 'D')) and screen.in_sight(":focus") == 1
+  expect guide_text(tab) == "Ask Mr. Okafor, whose view is enough to force a blind."
+}
+
+test "on a phone, a win takes the focus, and undoing it gives the focus back to the last blind" {
+  set_time_limit(120s)
+  screen = open_screen("/", (390, 664), false)
+  tab = screen.tab
+  fill_in(tab, [".vv^", "^.vv", "v^.v", "^^.v", "..^."])
+  expect tab.texts(css(".picture h2")) == ["You can read Mrs. Wren's blinds!"]
+  expect tab.is_focused(css("#picture"))
+
+  tab.press("ctrl+z")
+  expect tab.count(css(".plan")) == 1 and shown_table(tab)[4] == "^v.^"
+  expect tab.is_focused(blind(:doctor, 'C')) and screen.in_sight(":focus") == 1
 }

@@ -35,6 +35,34 @@ test "the keys move along the places, stop at the ends, make notes and leave the
   expect tab.count(css(".place[tabindex='0']")) == 1 and tab.is_focused(place('G'))
 }
 
+test "a place's key works with Shift, and does nothing with Ctrl, Alt or Meta" {
+  tab = open_tab("/")
+  tab.resize(1366, 768)
+  open_pair(tab, :well, :tea)
+  tab.focus(place('A'))
+  for held in ["ctrl", "alt", "meta"] {
+    tab.press("{held}+m")
+    expect shown_places(tab) == ["", "", "", ""]
+  }
+
+  tab.press("shift+M")
+  expect shown_places(tab) == ["match", "", "", ""]
+}
+
+test "Page Down and Page Up stay at a place, and Home goes to the first" {
+  tab = open_tab("/")
+  tab.resize(1366, 768)
+  open_pair(tab, :well, :tea)
+  tab.focus(place('C'))
+  for key in ["pagedown", "pageup"] {
+    tab.press(key)
+    expect tab.is_focused(place('C'))
+  }
+
+  tab.press("home")
+  expect tab.is_focused(place('A'))
+}
+
 test "a place that's settled still takes any note, which stays when the blinds change" {
   tab = open_tab("/")
   fill_in(tab, ["....", "^..."])
