@@ -1,5 +1,5 @@
 // A table of messages against windows that's only partly filled in.
-import ./code { Blind, Code, Message, Pair }
+import ./code { Blind, Code, Message, Pair, message_count }
 import ./windows { Window, Windows }
 
 pub type Mark = unknown | raised | lowered
@@ -8,12 +8,12 @@ pub type Mark = unknown | raised | lowered
 pub type Width = Int where 1 <= it <= windows.max_windows
 
 // A bit of `raised` only means something where `known` has that window too.
-pub type Board { pub readonly width: Width, known: [Windows; 5], raised: Code }
+pub type Board { pub readonly width: Width, known: [Windows; message_count], raised: Code }
 
 pub fn Board.new(width: Width) -> Board {
   claim every blind: Blind { result.mark(blind) == :unknown }
 
-  Board { width, known: [0; 5], raised: Code { rows: [0; 5] } }
+  Board { width, known: [0; message_count], raised: code.all_lowered }
 }
 
 pub fn Board.house(self) -> Windows { windows.first(@width) }
@@ -201,8 +201,8 @@ pub spec fn Board.finished(self, pair: Pair, differences: Windows, free: Windows
     | ((@raised.raised(pair.second) ^ differences) & second & ~first)
     | (free & @house() & ~first & ~second)
 
-  var made = Code { rows: [0; 5] }
-  for index in 0..5 { made.rows[index] = @raised.rows[index] & @house() }
+  var made = code.all_lowered
+  for index in 0..message_count { made.rows[index] = @raised.rows[index] & @house() }
   made.rows[Int(pair.first)] = row
   made.rows[Int(pair.second)] = row ^ differences
   made

@@ -9,10 +9,17 @@ pub table Message | words: Str {
   doctor          | "Get a doctor"
 }
 
+pub const message_count = Message.all.size
+
 // Two different messages, in the order of the table.
 pub data Pair { first: Message, second: Message } where Int(first) < Int(second)
 
 pub const pairs: List<Pair> = all_pairs()
+pub const pair_count = message_count * (message_count - 1) / 2
+
+// For each message, this says how many pairs come before those that begin with it.
+const pairs_before: List<Int> =
+  Message.all.map(message => pairs.count(pair => Int(pair.first) < Int(message)))
 
 fn all_pairs() -> List<Pair> {
   var found = List<Pair>()
@@ -35,14 +42,16 @@ pub fn Pair.other(self, message: Message) -> Message {
 pub fn Pair.index(self) -> Int {
   claim pairs.get(result) == self
 
-  [0, 4, 7, 9][Int(@first)] + Int(@second) - Int(@first) - 1
+  pairs_before[Int(@first)] + Int(@second) - Int(@first) - 1
 }
 
 // One cell of the table of messages against windows.
 pub data Blind { message: Message, window: Window }
 
 // Any way to fill in the table, whether or not it keeps the rules.
-pub data Code { rows: [Windows; 5] }
+pub data Code { rows: [Windows; message_count] }
+
+pub const all_lowered = Code { rows: [0; message_count] }
 
 pub fn Code.raised(self, message: Message) -> Windows { @rows[Int(message)] }
 

@@ -1,12 +1,14 @@
 // The ways to set the five blinds at one window. There are so few that they can all be tried, which
 // follows a chain of notes however long it is.
 import ./board { Board }
-import ./code { Blind, Code, Message, Pair }
+import ./code { Blind, Code, Message, Pair, message_count }
 import ./notes { Notes, Place }
 import ./windows { Window }
 
 // A column has one bit for each message.
-pub type Column = Int where 0 <= it < 32
+pub type Column = Int where 0 <= it < column_count
+
+const column_count = 1 << message_count
 
 pub fn raises(column: Column, message: Message) -> Bool { ((column >> Int(message)) & 1) == 1 }
 
@@ -26,7 +28,7 @@ pub fn fitting_columns(window: Window, board: Board) -> List<Column> {
   claim every column: Column { result.has(column) == fits_blinds(column, window, board) }
 
   var found = List<Column>()
-  for column in 0..32 {
+  for column in 0..column_count {
     if fits_blinds(column, window, board) { found.push(column) }
   }
 
@@ -53,7 +55,7 @@ pub spec fn column_of(code: Code, window: Window) -> Column {
   }
 
   var column = 0
-  for row in 0..5 {
+  for row in 0..message_count {
     if windows.has(code.rows[row], window) { column += 1 << row }
   }
 
@@ -66,7 +68,7 @@ pub spec fn with_column(code: Code, window: Window, column: Column) -> Code {
   }
 
   var made = code
-  for row in 0..5 {
+  for row in 0..message_count {
     made.rows[row] &= ~windows.only(window)
     if ((column >> row) & 1) == 1 { made.rows[row] |= windows.only(window) }
   }

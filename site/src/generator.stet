@@ -2,7 +2,7 @@
 import random { Rng }
 import ./address { Address }
 import ./board { Board, Width }
-import ./code { Blind, Code, Message }
+import ./code { Blind, Code, Message, message_count }
 import ./hints
 import ./puzzle { Puzzle }
 import ./remarks { Remark }
@@ -52,18 +52,22 @@ fn draft(edit rng: Rng, views: [Windows], width: Width, recipe: Recipe) -> Puzzl
 
 // Each message has some blinds up and some down, so that it looks like a signal.
 fn pick_answer(edit rng: Rng, width: Width) -> Code {
-  rows = rng.sample(List.filled_by(windows.first(width) - 1, index => u8(index + 1)), 5)
-  Code { rows: [rows[0], rows[1], rows[2], rows[3], rows[4]] }
+  rows = rng.sample(List.filled_by(windows.first(width) - 1, index => u8(index + 1)), message_count)
+  var answer = code.all_lowered
+  for index, row in rows { answer.rows[index] = row }
+  answer
 }
 
 // Remarks only compare messages, so each window needs a given blind to say which way is up.
 fn pick_givens(edit rng: Rng, answer: Code, width: Width, spare: Int) -> Board {
   var givens = Board(width)
-  var chosen = List.filled_by(width, window => Blind { message: Message.all[rng.below(5)], window })
+  var chosen = List.filled_by(width, window => Blind { message: pick_message(edit rng), window })
   chosen.extend(rng.sample(givens.blinds().filter(blind => not chosen.has(blind)), spare))
   for blind in chosen { givens.set(blind, board.mark_for(answer.is_raised(blind))) }
   givens
 }
+
+fn pick_message(edit rng: Rng) -> Message { Message.all[rng.below(message_count)] }
 
 // Drops each remark that the solver can do without.
 fn drop_needless(edit said: List<Remark>, givens: Board) {

@@ -7,6 +7,8 @@ import ./solver { Step }
 // A group has one bit for each neighbor.
 pub type Group = Int where 0 <= it < 1 << remarks.max_neighbors
 
+const everyone: Group = (1 << remarks.max_neighbors) - 1
+
 pub fn is_in(group: Group, speaker: Speaker) -> Bool { ((group >> speaker) & 1) == 1 }
 
 pub fn said_by(group: Group, all: [Remark]) -> List<Remark> {
@@ -44,7 +46,7 @@ pub fn find_lead(board: Board, all: [Remark]) -> Lead? {
 
   claim if result is none { solver.is_stuck(board, all) }
 
-  prove said_by(0b11111, all) == all
+  prove said_by(everyone, all) == all
   for size in 0..=remarks.max_neighbors {
     invariant every tried: Group {
       tried.count_ones() >= size or solver.is_stuck(board, said_by(tried, all))

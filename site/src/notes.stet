@@ -1,6 +1,6 @@
 // What the player has noted about where two messages match or differ.
-import ./code { Code, Pair }
-import ./windows { Window, Windows }
+import ./code { Code, Pair, pair_count }
+import ./windows { Window, Windows, max_windows }
 
 pub table Note | word: Str {
   blank        | "blank"
@@ -21,12 +21,12 @@ pub fn Place.truth_in(self, code: Code) -> Note {
 }
 
 // There's a row for each pair, in the order of `code.pairs`.
-pub type Notes { rows: [[Note; 8]; 10] }
+pub type Notes { rows: [[Note; max_windows]; pair_count] }
 
 pub fn Notes.new() -> Notes {
   claim every place: Place { result.at(place) == :blank }
 
-  Notes { rows: [[Note.blank; 8]; 10] }
+  Notes { rows: [[Note.blank; max_windows]; pair_count] }
 }
 
 pub fn Notes.at(self, place: Place) -> Note { @rows[place.pair.index()][place.window] }
@@ -47,7 +47,7 @@ pub fn Notes.windows_of(self, pair: Pair) -> Windows {
   }
 
   var found: Windows = 0
-  for window in 0..windows.max_windows {
+  for window in 0..max_windows {
     if @at(Place { pair, window }) != :blank { found |= windows.only(window) }
   }
 

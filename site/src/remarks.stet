@@ -1,5 +1,5 @@
 // What the neighbors say about the messages.
-import ./code { Code, Pair }
+import ./code { Code, Pair, message_count }
 import ./windows { Window, Windows }
 
 pub const max_neighbors = 5
@@ -27,7 +27,7 @@ pub fn Remark.is_true_of(self, code: Code) -> Bool {
 // Goes along the house, and counts each window in view that has different blinds in two messages.
 fn noticed(view: Windows, first: Windows, second: Windows) -> Int {
   var count = 0
-  for window in 0..8 {
+  for window in 0..windows.max_windows {
     if windows.has(view, window) and windows.has(first, window) != windows.has(second, window) {
       count += 1
     }
@@ -38,7 +38,7 @@ fn noticed(view: Windows, first: Windows, second: Windows) -> Int {
 
 // Nothing that happens at a window that the speaker can't see makes a remark true or false.
 pub proof fn hidden_windows_never_count(remark: Remark, code: Code, other: Code) {
-  require every row in 0..5 {
+  require every row in 0..message_count {
     (code.rows[row] & remark.view) == (other.rows[row] & remark.view)
   }
 

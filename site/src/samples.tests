@@ -7,7 +7,7 @@ import ./windows { Windows }
 
 // Each row names the windows whose blinds are raised.
 pub fn code_of(rows: [Str]) -> Code {
-  var made = Code { rows: [0; 5] }
+  var made = code.all_lowered
   for index, row in rows { made.rows[index] = windows.named(row) }
   made
 }

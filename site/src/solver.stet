@@ -228,9 +228,9 @@ proof fn stuck_means_nothing_follows(start: Board, remarks: [Remark], code: Code
     // Neither message has that blind yet, so both can be turned over together.
     solutions_are_possible(code, start, remarks, pair)
     possibilities_are_real(start, remarks, pair, code.differences(pair), 0)
-    possibilities_are_real(start, remarks, pair, code.differences(pair), 255)
+    possibilities_are_real(start, remarks, pair, code.differences(pair), windows.all)
     prove start.finished(pair, code.differences(pair), 0).is_raised(step.blind)
-      != start.finished(pair, code.differences(pair), 255).is_raised(step.blind)
+      != start.finished(pair, code.differences(pair), windows.all).is_raised(step.blind)
   }
 }
 

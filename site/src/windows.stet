@@ -8,6 +8,8 @@ pub type Window = Int where 0 <= it < max_windows
 // A set has one bit for each window, so that the solver can try every set quickly.
 pub type Windows = u8
 
+pub const all = first(max_windows)
+
 pub fn only(window: Window) -> Windows { u8(1) << window }
 
 pub fn has(set: Windows, window: Window) -> Bool { (set & only(window)) != 0 }

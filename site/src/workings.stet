@@ -130,7 +130,7 @@ spec fn Workings.finished(self, pair: Pair, differences: Windows, how_many: Int)
       or column_of(result, window) == @pick(window, pair, windows.has(differences, window))
   }
 
-  if how_many == 0 { return Code { rows: [0; 5] } }
+  if how_many == 0 { return code.all_lowered }
   last = how_many - 1
   with_column(
     @finished(pair, differences, last),
