@@ -117,7 +117,7 @@ fn what_follows(lead: Lead, evidence: [Remark], board: Board) -> Text {
 
   ways = ways_to_differ(board, evidence, pair)
   relation = if windows.has(ways[0], blind.window) { "differs" } else { "matches" }
-  "{places(ways)} window {letter} {relation}, and is {outcome}"
+  "{where_they_differ(ways)} window {letter} {relation}, and is {outcome}"
 }
 
 // Lists each way that a pair could differ at the windows that the speakers see, once.
@@ -157,7 +157,7 @@ fn ways_to_differ(board: Board, evidence: [Remark], pair: Pair) -> List<Windows>
 }
 
 // Says where the differences could be, and leads into the conclusion.
-fn places(ways: [Windows]) -> Text {
+fn where_they_differ(ways: [Windows]) -> Text {
   claim if ways.size > 3 { result.contains("there are {ways.size} ways") }
   claim if ways.size <= 3 and ways != [0] {
     every way in ways { result.contains(letters(way)) }

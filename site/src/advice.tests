@@ -59,26 +59,24 @@ fn spoken(words: [Text]) -> Text {
   text
 }
 
-fn lettered(places: [Int]) -> Text { spoken(places.map(at => "{Char("ABCDEFGH"[at])}")) }
+fn lettered(numbers: [Int]) -> Text { spoken(numbers.map(at => "{Char("ABCDEFGH"[at])}")) }
 
 fn sees(remark: Remark, at: Int) -> Bool { (remark.view >> at) % 2 == 1 }
 
-// Lists the places at which the two messages could differ, by trying every list of them.
+// Lists the windows at which the two messages could differ, by trying every list of them.
 fn arrangements(board: Board, heard: [Remark], pair: Pair) -> List<List<Int>> {
   all = List.filled_by(board.width, at => at)
-  List
-    .filled_by(1 << board.width, bits => all.filter(at => (bits >> at) % 2 == 1))
-    .filter(places => {
-      agrees_with_table = all.all(window => {
-        first = board.mark(Blind { message: pair.first, window })
-        second = board.mark(Blind { message: pair.second, window })
-        first == :unknown or second == :unknown or (first != second) == places.has(window)
-      })
-
-      agrees_with_table
-        and not places.is_empty()
-        and heard.all(remark => places.count(at => sees(remark, at)) == remark.count)
+  List.filled_by(1 << board.width, bits => all.filter(at => (bits >> at) % 2 == 1)).filter(way => {
+    agrees_with_table = all.all(window => {
+      first = board.mark(Blind { message: pair.first, window })
+      second = board.mark(Blind { message: pair.second, window })
+      first == :unknown or second == :unknown or (first != second) == way.has(window)
     })
+
+    agrees_with_table
+      and not way.is_empty()
+      and heard.all(remark => way.count(at => sees(remark, at)) == remark.count)
+  })
 }
 
 fn model_hint(lead: Lead, game: Game, street: Street) -> Told {
@@ -119,9 +117,9 @@ fn model_argument(possible: [List<Int>], heard: [Remark], window: Int) -> Text {
     return "The two messages match everywhere but {letter}, and no two may be the same. So {letter} is"
   }
 
-  in_view = possible.map(places => places.filter(at => heard.any(remark => sees(remark, at))))
+  in_view = possible.map(way => way.filter(at => heard.any(remark => sees(remark, at))))
   var ways = List<List<Int>>()
-  for way in in_view.sorted_by(places => places.sum(at => 1 << at)) {
+  for way in in_view.sorted_by(way => way.sum(at => 1 << at)) {
     if not ways.has(way) { ways.push(way) }
   }
 

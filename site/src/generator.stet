@@ -34,7 +34,7 @@ pub fn generate(address: Address) -> Puzzle {
   views = address.street.views()
   loop {
     puzzle = draft(edit rng, views, address.street.width, recipe) else continue
-    if suits(puzzle, recipe) { return puzzle }
+    if meets_recipe(puzzle, recipe) { return puzzle }
   }
 }
 
@@ -77,7 +77,7 @@ fn drop_needless(edit said: List<Remark>, givens: Board) {
   }
 }
 
-fn suits(puzzle: Puzzle, recipe: Recipe) -> Bool {
+fn meets_recipe(puzzle: Puzzle, recipe: Recipe) -> Bool {
   for speaker in 0..puzzle.views.size {
     count = puzzle.remarks.count(remark => remark.speaker == speaker)
     if count == 0 or count > max_remarks_each { return false }

@@ -1,14 +1,14 @@
 import ./generator
 
-const place = Address { street: :linden, number: 2 }
-const sample = generator.generate(place)
+const here = Address { street: :linden, number: 2 }
+const sample = generator.generate(here)
 
 test "a table reads back as it was saved" (moves: List<(Blind, Mark)>, noted: List<(Place, Note)>) {
   var game = Game(sample), book = Notebook {}
-  for (where_noted, note) in noted { game.note(where_noted, note) }
+  for (place, note) in noted { game.note(place, note) }
   for (blind, mark) in moves { game.mark(blind, mark) }
-  book.record(place, game)
-  expect json.decode<Notebook>(json.encode(book)).entry(place).resume(sample) == game
+  book.record(here, game)
+  expect json.decode<Notebook>(json.encode(book)).entry(here).resume(sample) == game
   expect book.entry(Address { street: :maple, number: 2 }) == Entry {}
 }
 
@@ -23,12 +23,12 @@ const last_place = Place { pair: Pair { first: :cat, second: :doctor }, window: 
 test "a puzzle with only a note is begun, and is new again once that's cleared" {
   var game = Game(sample), book = Notebook {}
   game.note(last_place, :differing)
-  book.record(place, game)
-  expect book.entry(place).progress() == :begun
-  expect book.entry(place).notes == List.filled(9, Text(".....")) + ["....x"]
+  book.record(here, game)
+  expect book.entry(here).progress() == :begun
+  expect book.entry(here).notes == List.filled(9, Text(".....")) + ["....x"]
   game.note(last_place, :blank)
-  book.record(place, game)
-  expect book.entry(place) == Entry {}
+  book.record(here, game)
+  expect book.entry(here) == Entry {}
 }
 
 test "a solved puzzle keeps its notes" {
@@ -38,8 +38,8 @@ test "a solved puzzle keeps its notes" {
     game.mark(blind, board.mark_for(sample.answer.is_raised(blind)))
   }
 
-  book.record(place, game)
-  expect game.is_solved() and book.entry(place).resume(sample) == game
+  book.record(here, game)
+  expect game.is_solved() and book.entry(here).resume(sample) == game
 }
 
 test "saved notes that make no sense, or are for windows that the house lacks, are left blank" {

@@ -114,7 +114,7 @@ pub spec fn is_sound(step: Step, board: Board, remarks: [Remark]) -> Bool {
 // Returns the leftmost blind that's forced by comparing a pair.
 pub fn compare(board: Board, remarks: [Remark], pair: Pair) -> Step? {
   claim if result is some(step) { is_sound(step, board, remarks) and step.pair == pair }
-  claim (result is none) == every window: Window { not forces(board, remarks, pair, window) }
+  claim (result is none) == is_stuck_on(pair, board, remarks)
 
   candidates = half_known(board, pair)
   if candidates == 0 { return none }
@@ -167,9 +167,7 @@ pub fn next_step(board: Board, remarks: [Remark]) -> Step? {
 }
 
 pub spec fn is_stuck(board: Board, remarks: [Remark]) -> Bool {
-  every pair: Pair {
-    every window: Window { not forces(board, remarks, pair, window) }
-  }
+  every pair: Pair { is_stuck_on(pair, board, remarks) }
 }
 
 pub spec fn is_stuck_on(pair: Pair, board: Board, remarks: [Remark]) -> Bool {
