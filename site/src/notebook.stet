@@ -7,9 +7,11 @@ import ./game { Game }
 import ./notes { Note, Notes, Place }
 import ./puzzle { Puzzle }
 import ./streets { Street }
+import ./windows { Window }
 
-// Only the player's marks are saved, since the puzzle can be made again from its address. `rows`
-// has a row for each message, and `notes` one for each pair, with a character for each window.
+// What the player has done on one puzzle. The puzzle itself can be made again from its address.
+// `rows` has the blinds, in a row for each message, and `notes` has a row for each pair. A row has
+// a symbol for each window.
 // `was_solved` stays true if the player starts over. `is_hinted` says that a hint has been counted
 // since a blind last changed.
 pub data Entry is Json {
@@ -29,13 +31,16 @@ pub fn Entry.progress(self) -> Progress {
 // `latest` is the puzzle that was last worked on.
 pub data Notebook is Json { entries: Map<Text, Entry> = Map(), latest: Address = address.first }
 
-table symbol(mark: Mark) -> u8 {
+// A symbol is ASCII, so that a row has one byte for each window.
+type Symbol = u8 where it < 128
+
+table mark_symbol(mark: Mark) -> Symbol {
   :raised  => '^'
   :lowered => 'v'
   :unknown => '.'
 }
 
-table note_symbol(note: Note) -> u8 {
+table note_symbol(note: Note) -> Symbol {
   :matching  => '='
   :differing => 'x'
   :blank     => '.'
@@ -57,11 +62,11 @@ pub fn Notebook.solved_on(self, street: Street) -> Int {
 }
 
 pub fn Notebook.record(edit self, address: Address, game: Game) {
-  claim @entry(address).holds(game) and @entry(address).holds_notes(game)
+  claim @entry(address).holds_blinds(game) and @entry(address).holds_notes(game)
   claim @entry(address).hints == (old self).entry(address).hints
   claim @entry(address).was_solved == ((old self).entry(address).was_solved or game.is_solved())
   claim @entry(address).is_hinted
-    == ((old self).entry(address).is_hinted and (old self).entry(address).holds(game))
+    == ((old self).entry(address).is_hinted and (old self).entry(address).holds_blinds(game))
   claim every other: Address { other == address or @entry(other) == (old self).entry(other) }
   claim @latest == address
 
@@ -73,13 +78,13 @@ pub fn Notebook.record(edit self, address: Address, game: Game) {
   entry.rows = if game.board == game.puzzle.givens {
     []
   } else {
-    Message.all.map(message => row_text(game, message))
+    Message.all.map(message => blinds_row(game, message))
   }
 
   entry.notes = if game.notes.is_empty() {
     []
   } else {
-    code.pairs.map(pair => notes_text(game, pair))
+    code.pairs.map(pair => notes_row(game, pair))
   }
 
   if game.is_solved() { entry.was_solved = true }
@@ -98,45 +103,34 @@ pub fn Notebook.count_hint(edit self, address: Address) {
   entry.is_hinted = true
 }
 
-fn row_text(game: Game, message: Message) -> Text {
-  claim result.size == game.board.width
-  claim every window in 0..game.board.width {
-    result[window] == symbol(game.board.mark(Blind { message, window }))
-  }
+fn blinds_row(game: Game, message: Message) -> Text {
+  write_row(game.board.width, window => mark_symbol(game.board.mark(Blind { message, window })))
+}
+
+fn notes_row(game: Game, pair: Pair) -> Text {
+  write_row(game.board.width, window => note_symbol(game.notes.at(Place { pair, window })))
+}
+
+fn write_row(width: Width, symbol_at: fn(Window) -> Symbol) -> Text {
+  claim result.size == width
+  claim every window in 0..width { result[window] == symbol_at(window) }
 
   var text = ""
-  for window in 0..game.board.width {
-    text.push(symbol(game.board.mark(Blind { message, window })))
-  }
-
+  for window in 0..width { text.push(symbol_at(window)) }
   text
 }
 
-fn notes_text(game: Game, pair: Pair) -> Text {
-  claim result.size == game.board.width
-  claim every window in 0..game.board.width {
-    result[window] == note_symbol(game.notes.at(Place { pair, window }))
-  }
+fn read_symbol(rows: [Text], row: Int, window: Window) -> u8? { rows.get(row)?.bytes.get(window) }
 
-  var text = ""
-  for window in 0..game.board.width {
-    text.push(note_symbol(game.notes.at(Place { pair, window })))
-  }
-
-  text
-}
-
-// Whatever in the entry makes no sense is left unknown.
+// Whatever in the entry makes no sense is left unknown, or blank.
 fn Entry.mark(self, blind: Blind) -> Mark {
-  row = @rows.get(Int(blind.message)) else return :unknown
-  saved = row.bytes.get(blind.window) else return :unknown
-  Mark.all.first_where(mark => symbol(mark) == saved) else :unknown
+  saved = read_symbol(@rows, Int(blind.message), blind.window)
+  Mark.all.first_where(mark => saved == mark_symbol(mark)) else :unknown
 }
 
 fn Entry.note(self, place: Place) -> Note {
-  row = @notes.get(place.pair.index()) else return :blank
-  saved = row.bytes.get(place.window) else return :blank
-  Note.all.first_where(note => note_symbol(note) == saved) else :blank
+  saved = read_symbol(@notes, place.pair.index(), place.window)
+  Note.all.first_where(note => saved == note_symbol(note)) else :blank
 }
 
 fn Entry.read_notes(self, width: Width) -> Notes {
@@ -155,7 +149,7 @@ fn Entry.read_notes(self, width: Width) -> Notes {
 }
 
 // Whether the entry has each blind that the player can change, as it is in the game.
-spec fn Entry.holds(self, game: Game) -> Bool {
+spec fn Entry.holds_blinds(self, game: Game) -> Bool {
   every blind: Blind {
     blind.window >= game.board.width
       or game.is_given(blind)
@@ -171,7 +165,7 @@ spec fn Entry.holds_notes(self, game: Game) -> Bool {
 
 // The givens are never overwritten.
 pub fn Entry.resume(self, puzzle: Puzzle) -> Game {
-  claim result.puzzle == puzzle and @holds(result) and @holds_notes(result)
+  claim result.puzzle == puzzle and @holds_blinds(result) and @holds_notes(result)
 
   var game = Game(puzzle, notes: @read_notes(puzzle.givens.width))
   blinds = game.board.blinds()
@@ -188,8 +182,8 @@ pub fn Entry.resume(self, puzzle: Puzzle) -> Game {
 }
 
 // So a table that's recorded and then resumed has every blind as it was.
-pub proof fn resumes_as_recorded(entry: Entry, game: Game) {
-  require entry.holds(game)
+pub proof fn blinds_resume_as_recorded(entry: Entry, game: Game) {
+  require entry.holds_blinds(game)
   claim every blind: Blind {
     entry.resume(game.puzzle).board.mark(blind) == game.board.mark(blind)
   }
@@ -220,7 +214,7 @@ fn Notebook.after_recording(self, address: Address, game: Game) -> Notebook {
 // Asking again about a table costs nothing, even if it has been recorded again meanwhile, with any
 // notes at all.
 pub proof fn asking_again_is_free(book: Notebook, address: Address, game: Game) {
-  require book.entry(address).holds(game)
+  require book.entry(address).holds_blinds(game)
 
   spec asked = book.after_hint(address)
   claim asked.after_hint(address).entry(address).hints == asked.entry(address).hints
@@ -235,7 +229,7 @@ pub proof fn asking_after_a_change_counts(
   game: Game,
   next: Game,
 ) {
-  require not book.entry(address).holds(game)
+  require not book.entry(address).holds_blinds(game)
   require book.entry(address).hints < u32.max_value()
 
   spec changed = book.after_recording(address, game)
