@@ -3,7 +3,7 @@ import extra/data_table/cells { Cell }
 import ./blind_art { WindowArt }
 import ./board { Mark }
 import ./code { Blind, Message }
-import ./framing
+import ./grid_keys
 import ./labels { MessageName, VerdictMark }
 import ./note_row { NoteRow }
 import ./remarks { Speaker }
@@ -34,19 +34,14 @@ pub view CodeTable(play: session) {
   live twins = play.game.board.twins()
 
   fn press(key: KeyEvent) {
-    if key.ctrl or key.meta or key.alt { return }
-    if mark_for_key(key.key) is some(mark) {
-      play.mark(@cursor, mark)
-      framing.show_focus()
-    } else {
-      move = cells.move_for(key.key, false, false) else return
-      here = Cell { line: Int(@cursor.message), column: @cursor.window }
-      there =
-        here.after(move, Cell { line: Message.all.size - 1, column: @width - 1 }, Message.all.size)
-      Window.focus(id_of(Blind { message: Message.all[there.line], window: there.column }))
-    }
-
-    key.prevent_default()
+    grid_keys.press(
+      key,
+      Cell { line: Int(@cursor.message), column: @cursor.window },
+      Cell { line: code.message_count - 1, column: @width - 1 },
+      mark_for_key,
+      mark => play.mark(@cursor, mark),
+      cell => id_of(Blind { message: Message.all[cell.line], window: cell.column }),
+    )
   }
 
   <div class="house">

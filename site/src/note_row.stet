@@ -1,7 +1,7 @@
 // The row under the table, with a place for a note on the open pair at each window.
 import icons { Icon }
 import extra/data_table/cells { Cell }
-import ./framing
+import ./grid_keys
 import ./labels { PairIcons }
 import ./note_art { NoteArt, Standing }
 import ./notes { Note, Place }
@@ -31,18 +31,14 @@ pub view NoteRow(play: session) {
   live width = play.game.board.width
 
   fn press(key: KeyEvent, place: Place) {
-    if key.ctrl or key.meta or key.alt { return }
-    if note_for_key(key.key) is some(note) {
-      play.note(place, note)
-      framing.show_focus()
-    } else {
-      move = cells.move_for(key.key, false, false) else return
-      there =
-        Cell { line: 0, column: place.window }.after(move, Cell { line: 0, column: @width - 1 }, 1)
-      Window.focus(id_of(there.column))
-    }
-
-    key.prevent_default()
+    grid_keys.press(
+      key,
+      Cell { line: 0, column: place.window },
+      Cell { line: 0, column: @width - 1 },
+      note_for_key,
+      note => play.note(place, note),
+      cell => id_of(cell.column),
+    )
   }
 
   // The row is always there, so that the page holds still and the focus has somewhere to go.
