@@ -5,12 +5,10 @@ import ./game { Game, Hint }
 import ./hints { Lead }
 import ./remarks { Remark }
 import ./solver
+import ./stages { Depth }
 import ./streets { Street }
 import ./windows { Window, Windows }
 import ./wording { letters, series }
-
-// A hint first says whom to ask, then which blind they force, and last of all why.
-pub type Depth = who | which | why
 
 pub fn advise(
   hint: Hint,

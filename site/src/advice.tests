@@ -35,7 +35,7 @@ test "every reason is short enough to read, in every puzzle" {
         expect reason.size < 330 and not reason.contains(" ,") and not reason.contains(" .")
       }
 
-      game.mark(lead.step.blind, board.mark_for(lead.step.is_raised))
+      game.mark(lead.step.blind, lead.step.mark())
     }
 
     expect game.is_solved()
@@ -157,7 +157,7 @@ test "every hint of every puzzle names the right neighbors, and gives a true rea
             reasons.push(told.why)
           }
 
-          game.mark(lead.step.blind, board.mark_for(lead.step.is_raised))
+          game.mark(lead.step.blind, lead.step.mark())
         }
       }
     }
@@ -218,10 +218,7 @@ test "with no pair open, the hints of every puzzle are the ones that they've alw
 
       while game.hint() is some(hint) {
         for depth in Depth.all { said.add(advise(hint, depth, game, street)) }
-        match hint {
-          :mistake(blind) => game.mark(blind, :unknown)
-          :lead(lead) => game.mark(lead.step.blind, board.mark_for(lead.step.is_raised))
-        }
+        game.mark(hint.blind(), hint.mark())
       }
     }
   }

@@ -44,7 +44,7 @@ pub view Desk(address: Address) {
 
   <main
     class="desk season-{address.street.season}"
-    class.needs-room={@play.open_pair is not none and @play.hint is none}
+    class.needs-room={@play.open_pair is not none and @play.hint_stage is none}
     on.keydown={press(event)}
     on.mount={framing.follow_presses()}
   >

@@ -3,7 +3,7 @@ import json
 import random
 import test_tabs { BrowserTab, css, open_tab, wait }
 import ./address { Address }
-import ./advice { Depth }
+import ./advice
 import ./code { Pair }
 import ./game { Game, Hint }
 import ./generator
@@ -13,6 +13,7 @@ import ./pages {
   remark, shown_places, shown_table,
 }
 import ./board
+import ./stages { Depth }
 
 with test_tabs
 
@@ -175,7 +176,10 @@ test "in two tabs, opening and closing pairs changes neither a showing hint nor 
         tab.press("h")
         match (was.hint, was.depth) {
           (some(:lead(lead)), :why) => {
-            game.mark(lead.step.blind, board.mark_for(lead.step.is_raised))
+            game.mark(
+              lead.step.blind,
+              board.mark_for(game.puzzle.answer.is_raised(lead.step.blind)),
+            )
             for edit player in players { player = Player { open: player.open } }
             is_counted = false
           }

@@ -120,6 +120,21 @@ pub fn Hint.pair(self) -> Pair? {
   }
 }
 
+// Carrying out a hint gives this blind the hint's mark.
+pub fn Hint.blind(self) -> Blind {
+  match self {
+    :mistake(blind) => blind
+    :lead(lead) => lead.step.blind
+  }
+}
+
+pub fn Hint.mark(self) -> Mark {
+  match self {
+    :mistake(_) => :unknown
+    :lead(lead) => lead.step.mark()
+  }
+}
+
 pub fn Game.hint(self, open_pair: Pair? = none) -> Hint? {
   claim (result is none) == @is_solved()
   claim if result is some(:mistake(blind)) { @is_wrong(blind) }

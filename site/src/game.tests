@@ -34,10 +34,7 @@ test "whatever the player has marked, the hints lead to the answer" (
   for (blind, mark) in moves { game.mark(blind, mark) }
   while game.hint(open_pair: open_pair) is some(hint) {
     expect not game.is_solved()
-    match hint {
-      :mistake(blind) => game.mark(blind, :unknown)
-      :lead(lead) => game.mark(lead.step.blind, board.mark_for(lead.step.is_raised))
-    }
+    game.mark(hint.blind(), hint.mark())
   }
 
   expect game.is_solved()

@@ -4,21 +4,22 @@ import ./address { Address }
 import ./advice
 import ./commentary
 import ./session { session }
+import ./stages
 
 pub view Guide(play: session, next: Address?) {
   live trouble = commentary.trouble(play.game)
 
   <section
     class="guide"
-    class.hinting={play.hint is not none}
+    class.hinting={play.hint_stage is not none}
     class.won={play.is_solved}
     aria-label="Guide"
   >
     <p role="status">
       if play.is_solved {
         {commentary.congratulations(play.entry.hints, next)}
-      } else if play.hint is some(hint) {
-        {advice.advise(hint, play.depth, play.game, play.street, open_pair: play.open_pair)}
+      } else if play.hint_stage is some(stage) {
+        {advice.advise(stage.hint, stage.depth, play.game, play.street, open_pair: play.open_pair)}
       } else if @trouble is some(trouble) {
         <span class="danger">{trouble}</span>
         if play.chosen is some(remark) {
@@ -31,14 +32,14 @@ pub view Guide(play: session, next: Address?) {
       }
     </p>
     <div class="buttons">
-      if play.hint is not none {
+      if play.hint_stage is not none {
         <button class="ghost icon" aria-label="Put the hint away" on.click={play.drop_hint()}>
           <Icon name={icons.x}/>
         </button>
       }
       if not play.is_solved {
         <button id="hint" class="primary hint" on.click={play.ask()}>
-          <Icon name={icons.lightbulb}/>{next_request(play)}
+          <Icon name={icons.lightbulb}/>{stages.next_request(play.hint_stage).words()}
         </button>
       } else if next is some(address) {
         <a class="button primary" href={address.link()}>
@@ -47,14 +48,4 @@ pub view Guide(play: session, next: Address?) {
       }
     </div>
   </section>
-}
-
-fn next_request(play: session) -> Str {
-  match (play.hint, play.depth) {
-    (none, _) => "Hint"
-    (_, :who) => "Which blind?"
-    (some(:mistake(_)), _) => "Clear it"
-    (_, :which) => "Why?"
-    (some(:lead(lead)), :why) => if lead.step.is_raised { "Raise it" } else { "Lower it" }
-  }
 }

@@ -94,7 +94,7 @@ pub fn Lead.favoring(self, pair: Pair, board: Board, all: [Remark]) -> Lead {
 pub fn walk_through(start: Board, all: [Remark]) -> List<Lead> {
   var reached = start, leads = List<Lead>()
   while find_lead(reached, all) is some(lead) {
-    reached.set(lead.step.blind, board.mark_for(lead.step.is_raised))
+    reached.set(lead.step.blind, lead.step.mark())
     leads.push(lead)
   }
 

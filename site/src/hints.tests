@@ -164,7 +164,7 @@ test "a hint is about the open pair exactly when a search finds that none needs 
       }
 
       step = leads[rng.below(leads.size)].step
-      game.mark(step.blind, board.mark_for(step.is_raised))
+      game.mark(step.blind, step.mark())
     }
 
     expect game.is_solved()

@@ -1,16 +1,16 @@
 // The state of the puzzle that's open. It starts over whenever another one is opened.
 import extra/undo
 import ./address { Address }
-import ./advice { Depth }
 import ./board { Board, Mark }
 import ./code { Blind, Message, Pair }
 import ./framing { on_a_phone, with_guide_in_reach }
-import ./game { Game, Hint }
+import ./game { Game }
 import ./generator
 import ./notes { Note, Place }
 import ./remarks { Remark, Speaker }
 import ./saves
 import ./spotlight { Spotlight }
+import ./stages { Stage }
 import ./windows { Windows }
 
 pub helper session(address: Address) {
@@ -19,9 +19,8 @@ pub helper session(address: Address) {
 
   // A hint is about the blinds as they were when it was asked for, so changing one puts it away.
   // It's kept whichever pair is opened or closed afterward.
-  pub var hint: Hint? = none
-  pub var depth = Depth.who
-  tested claim if @hint is some(hint) { hint == @game.hint(open_pair: hint.pair()) }
+  pub var hint_stage: Stage? = none
+  tested claim if @hint_stage?.hint is some(hint) { hint == @game.hint(open_pair: hint.pair()) }
 
   // The remark that the player has picked, to see what it counts.
   pub var chosen: Remark? = none
@@ -51,10 +50,10 @@ pub helper session(address: Address) {
     none => @game.board.house()
   }
 
-  pub live lit: Spotlight = match (@chosen, @hint) {
+  pub live lit: Spotlight = match (@chosen, @hint_stage) {
     (some(remark), _) => spotlight.on_remark(remark)
-    (_, some(hint)) if @peeker is none =>
-      spotlight.on_hint(hint, @depth, @game.puzzle.remarks).beside(@open_pair)
+    (_, some(stage)) if @peeker is none =>
+      spotlight.on_hint(stage, @game.puzzle.remarks).beside(@open_pair)
     else => Spotlight {}
   }
 
@@ -63,7 +62,7 @@ pub helper session(address: Address) {
   pub live lined_up: Pair? = if @open_pair is none { @lit.pair } else { @open_pair }
 
   // The neighbors whom the hint names.
-  pub live asked: List<Speaker> = match @hint {
+  pub live asked: List<Speaker> = match @hint_stage?.hint {
     some(:lead(lead)) => lead.evidence(@game.puzzle.remarks).map(remark => remark.speaker)
     else => []
   }
@@ -154,28 +153,21 @@ pub helper session(address: Address) {
     if @is_solved { return }
     if @peeker is not none { framing.return_from_picture() }
     clear_the_view()
-    match (@hint, @depth) {
-      (none, _) => {
-        @hint = @game.hint(open_pair: @open_pair)
+    match stages.next_request(@hint_stage) {
+      :new_hint => {
+        @hint_stage = @game.hint(open_pair: @open_pair).map(hint => Stage { hint, depth: :who })
         saves.count_hint(address)
       }
-      (_, :who) => go_deeper(:which)
-      (some(:mistake(blind)), _) => mark(blind, :unknown)
-      (_, :which) => go_deeper(:why)
-      (some(:lead(lead)), :why) => mark(lead.step.blind, board.mark_for(lead.step.is_raised))
+      :tell_more(stage) => {
+        @hint_stage = stage
+        if stage.hint.pair() is some(pair) { open(pair) }
+        if Window.matches_media(with_guide_in_reach) { framing.show_hint() }
+      }
+      :carry_out(blind, new_mark) => mark(blind, new_mark)
     }
   }
 
-  fn go_deeper(depth: Depth) {
-    @depth = depth
-    if @hint is some(:lead(lead)) { open(lead.step.pair) }
-    if Window.matches_media(with_guide_in_reach) { framing.show_hint() }
-  }
-
-  pub fn drop_hint() {
-    @hint = none
-    @depth = :who
-  }
+  pub fn drop_hint() { @hint_stage = none }
 
   // The focus goes to the row and not to a place, so that a key that's still down makes no note.
   pub fn compare(pair: Pair) {

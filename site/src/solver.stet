@@ -1,11 +1,13 @@
 // Works out blinds as a person would, by comparing two messages at a time. It never guesses.
-import ./board { Board }
+import ./board { Board, Mark }
 import ./code { Blind, Code, Message, Pair }
 import ./remarks { Remark }
 import ./windows { Window, Windows }
 
 // A blind that's forced, and the two messages that were compared to find it.
 pub data Step { pair: Pair, blind: Blind, is_raised: Bool }
+
+pub fn Step.mark(self) -> Mark { board.mark_for(@is_raised) }
 
 // Whether a code keeps all the rules of a puzzle.
 pub fn is_solution(code: Code, board: Board, remarks: [Remark]) -> Bool {
@@ -282,7 +284,7 @@ pub fn solve(start: Board, remarks: [Remark]) -> Board {
       if is_dead_end(other, start, remarks) { step_stays_open(reached, other, remarks, step) }
     }
 
-    reached.set(step.blind, board.mark_for(step.is_raised))
+    reached.set(step.blind, step.mark())
   }
 }
 

@@ -1,8 +1,7 @@
 // Decides what's lit up in the table and on the cards.
-import ./advice { Depth }
 import ./code { Blind, Pair }
-import ./game { Hint }
 import ./remarks { Remark }
+import ./stages { Stage }
 import ./windows
 
 // The remarks are all about the pair.
@@ -11,9 +10,9 @@ pub data Spotlight { remarks: List<Remark> = [], pair: Pair? = none, target: Bli
 pub fn on_remark(remark: Remark) -> Spotlight { Spotlight { remarks: [remark], pair: remark.pair } }
 
 // Nothing is lit while a hint has only said whom to ask.
-pub fn on_hint(hint: Hint, depth: Depth, all: [Remark]) -> Spotlight {
-  match hint {
-    _ if depth == :who => Spotlight {}
+pub fn on_hint(stage: Stage, all: [Remark]) -> Spotlight {
+  match stage.hint {
+    _ if stage.depth == :who => Spotlight {}
     :mistake(blind) => Spotlight { target: blind }
     :lead(lead) => Spotlight {
       remarks: lead.evidence(all),
