@@ -56,7 +56,7 @@ pub view CodeTable(play: session) {
       <tbody on.keydown={press(event)}>
         for message in Message.all {
           <tr
-            class.aside={play.lit.pair?.has(message) == false}
+            class.aside={play.lit.dims(message)}
             class.compared={play.open_pair?.has(message) == true}
             class.twin={@twins.any(pair => pair.has(message))}
           >
@@ -112,13 +112,13 @@ view BlindCell(play: session, blind: Blind, is_tab_stop: Bool, on.enter) {
 // compared.
 view ViewRow(play: session, speaker: Speaker) {
   live said = play.game.puzzle.remarks.first_where(
-    remark => remark.speaker == speaker and remark.pair == play.lined_up
+    remark => remark.speaker == speaker and remark.pair == play.lit.lined_up
   )
 
-  <tr class="neighbor-{speaker}" class.aside={play.lined_up is not none and @said is none}>
+  <tr class="neighbor-{speaker}" class.aside={play.lit.lined_up is not none and @said is none}>
     <th scope="row">
       {play.neighbors[speaker].name}
-      if play.lined_up is none { <span class="verb" aria-hidden="true">" sees"</span> }
+      if play.lit.lined_up is none { <span class="verb" aria-hidden="true">" sees"</span> }
       if @said is some(remark) {
         verdict = play.worked.judge(remark)
         <span class="said is-{verdict.name}">

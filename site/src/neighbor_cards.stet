@@ -47,7 +47,7 @@ view RemarkButton(play: session, remark: Remark) {
   <button
     class="plain remark is-{@verdict.name}"
     class.lit={play.lit.remarks.has(remark)}
-    class.related={play.lined_up == remark.pair}
+    class.related={play.lit.lined_up == remark.pair}
     aria-pressed={play.chosen == remark}
     on.click={play.choose(remark)}
   >

@@ -53,13 +53,9 @@ pub helper session(address: Address) {
   pub live lit: Spotlight = match (@chosen, @hint_stage) {
     (some(remark), _) => spotlight.on_remark(remark)
     (_, some(stage)) if @peeker is none =>
-      spotlight.on_hint(stage, @game.puzzle.remarks).beside(@open_pair)
-    else => Spotlight {}
+      spotlight.on_hint(stage, @open_pair, @game.puzzle.remarks)
+    else => spotlight.on_pair(@open_pair)
   }
-
-  // The pair whose remarks are lined up under the table. A hint keeps its own there once it's
-  // closed.
-  pub live lined_up: Pair? = if @open_pair is none { @lit.pair } else { @open_pair }
 
   // The neighbors whom the hint names.
   pub live asked: List<Speaker> = match @hint_stage?.hint {
