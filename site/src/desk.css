@@ -67,6 +67,7 @@ h1 {
   .choose { margin-inline-end: auto }
 }
 
+/* This query has to be the same as `on_a_phone` in framing.stet. */
 @media (max-width: 760px) {
   .desk {
     grid-template: "header" "picture" "table" "comparing" "talk" "guidance" / minmax(0, 1fr);
@@ -79,7 +80,8 @@ h1 {
   .guidance { padding-bottom: 4px }
 }
 
-/* The guide stays in reach, unless the screen is too short to spare the room. */
+/* The guide stays in reach, unless the screen is too short to spare the room. This query has to be
+   the same as `with_guide_in_reach` in framing.stet. */
 @media (max-width: 760px) and (min-height: 550px) {
   .guidance { position: sticky; bottom: 0; z-index: 1 }
 

@@ -99,12 +99,10 @@ view Tool(label: Str, icon: icons.Drawing, ...button) {
 
 view Picture(play: session) {
   <section id="picture" class="picture" aria-label="The street" tabindex="-1">
-    if play.peeker is some(speaker) {
-      <Doorstep play={play} speaker={speaker}/>
-    } else if play.is_solved {
-      <Finale play={play}/>
-    } else {
-      <StreetPlan play={play}/>
+    match play.subject {
+      :plan => <StreetPlan play={play}/>
+      :doorstep(speaker) => <Doorstep play={play} speaker={speaker}/>
+      :finale => <Finale play={play}/>
     }
   </section>
 }

@@ -3,10 +3,11 @@ import extra/undo
 import ./address { Address }
 import ./board { Board, Mark }
 import ./code { Blind, Message, Pair }
-import ./framing { on_a_phone, with_guide_in_reach }
+import ./framing
 import ./game { Game }
 import ./generator
 import ./notes { Note, Place }
+import ./picture { Subject }
 import ./remarks { Remark, Speaker }
 import ./saves
 import ./spotlight { Spotlight }
@@ -44,6 +45,11 @@ pub helper session(address: Address) {
 
   // A solved puzzle's notes can't be mended, so nothing is said against them.
   pub live clashes: Windows = if @is_solved { 0 } else { @worked.clashes }
+
+  pub live subject: Subject = match @peeker {
+    some(speaker) => :doorstep(speaker)
+    none => if @is_solved { :finale } else { :plan }
+  }
 
   pub live in_view: Windows = match @peeker {
     some(speaker) => @game.puzzle.views[speaker]
@@ -122,10 +128,10 @@ pub helper session(address: Address) {
 
   pub fn step_back() {
     catch_up()
-    (before, is_finale) = (@game.board, @is_solved and @peeker is none)
+    (before, subject_before) = (@game.board, @subject)
     if not @history.undo(edit @game) { return }
     after_change(before)
-    if is_finale { framing.return_from_picture() }
+    framing.follow(:undone(subject_before))
   }
 
   pub fn step_forward() {
@@ -139,7 +145,7 @@ pub helper session(address: Address) {
     saves.record(address, @game)
     if @is_solved {
       clear_the_view()
-      framing.show_picture()
+      framing.follow(:won)
     }
   }
 
@@ -147,7 +153,7 @@ pub helper session(address: Address) {
   pub fn ask() {
     catch_up()
     if @is_solved { return }
-    if @peeker is not none { framing.return_from_picture() }
+    put_peek_away()
     clear_the_view()
     match stages.next_request(@hint_stage) {
       :new_hint => {
@@ -157,7 +163,7 @@ pub helper session(address: Address) {
       :tell_more(stage) => {
         @hint_stage = stage
         if stage.hint.pair() is some(pair) { open(pair) }
-        if Window.matches_media(with_guide_in_reach) { framing.show_hint() }
+        framing.follow(:hint_told_more)
       }
       :carry_out(blind, new_mark) => mark(blind, new_mark)
     }
@@ -165,14 +171,12 @@ pub helper session(address: Address) {
 
   pub fn drop_hint() { @hint_stage = none }
 
-  // The focus goes to the row and not to a place, so that a key that's still down makes no note.
   pub fn compare(pair: Pair) {
     // The count of hints is saved, so opening or closing a pair can't change it.
     claim never uses Storage
 
     open(pair)
-    Window.focus("notes")
-    if Window.matches_media(on_a_phone) { framing.show_pair() }
+    framing.follow(:pair_opened)
   }
 
   fn open(pair: Pair) {
@@ -190,27 +194,36 @@ pub helper session(address: Address) {
   pub fn choose(remark: Remark) {
     claim never uses Storage
 
-    if Window.matches_media(on_a_phone) { compare(remark.pair) } else { open(remark.pair) }
+    open(remark.pair)
     @chosen = if @chosen == remark { none } else { remark }
     if @peeker is not none { @peeker = remark.speaker }
     if not remark.pair.has(@shown) { @shown = remark.pair.first }
+    framing.follow(:remark_picked)
   }
 
   pub fn point_at(speaker: Speaker?) { @pointed_at = speaker }
 
   pub fn peek_from(speaker: Speaker) {
-    if @peeker is none { framing.remember_focus() }
+    before = @subject
     @peeker = speaker
     if @chosen?.speaker != speaker { @chosen = none }
 
     // A cottage that's replaced under the pointer never hears the pointer leave.
     @pointed_at = none
-    framing.show_picture()
+    framing.follow(:peeked(before))
   }
 
   pub fn peek_next_door() { peek_from(((@peeker else -1) + 1) % @neighbors.size) }
 
+  // This leaves the focus alone, which suits a press on one of the peek's own buttons.
   pub fn stop_peeking() { @peeker = none }
+
+  // A player who has turned to something else may need the focus back from the picture.
+  fn put_peek_away() {
+    if @peeker is none { return }
+    stop_peeking()
+    framing.follow(:peek_put_away)
+  }
 
   pub fn show(message: Message) { @shown = message }
 
@@ -219,8 +232,7 @@ pub helper session(address: Address) {
     claim never uses Storage
 
     if @peeker is not none {
-      @peeker = none
-      framing.return_from_picture()
+      put_peek_away()
     } else if @open_pair is not none {
       stop_comparing()
     } else {
@@ -230,7 +242,7 @@ pub helper session(address: Address) {
 
   fn clear_the_view() {
     @chosen = none
-    @peeker = none
+    stop_peeking()
     @pointed_at = none
   }
 }
