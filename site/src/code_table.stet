@@ -94,7 +94,7 @@ view BlindCell(play: session, blind: Blind, is_tab_stop: Bool, on.enter) {
     <button
       id={id_of(blind)}
       class="plain blind"
-      aria-disabled={@is_given or play.is_solved}
+      aria-disabled={@is_given or play.sheet.is_solved}
       aria-label="{blind.message.words}, window {windows.letter(blind.window)}: {@state}"
       tabindex={if is_tab_stop { 0 } else { -1 }}
       on.focus={on.enter()}
@@ -120,7 +120,7 @@ view ViewRow(play: session, speaker: Speaker) {
       {play.neighbors[speaker].name}
       if play.lit.lined_up is none { <span class="verb" aria-hidden="true">" sees"</span> }
       if @said is some(remark) {
-        verdict = play.worked.judge(remark)
+        verdict = play.sheet.worked.judge(remark)
         <span class="said is-{verdict.name}">
           <b class="tally">{wording.tally(remark.count)}</b>
           <VerdictMark verdict={verdict}/>

@@ -29,7 +29,7 @@ pub view Desk(address: Address) {
       :peek => @play.peek_next_door()
       :dismiss => @play.dismiss()
       :undo => @play.step_back()
-      :redo => @play.step_forward()
+      :redo => @play.sheet.step_forward()
       :choose => @dialog = :picker
       :help => @dialog = :help
     }
@@ -74,20 +74,20 @@ view Toolbar(play: session, title: Str, on.run: Action) {
     <Tool
       label="Undo"
       icon={icons.undo_2}
-      disabled={not play.history.can_undo()}
+      disabled={not play.sheet.history.can_undo()}
       on.click={on.run(:undo)}
     />
     <Tool
       label="Redo"
       icon={icons.redo_2}
-      disabled={not play.history.can_redo()}
+      disabled={not play.sheet.history.can_redo()}
       on.click={on.run(:redo)}
     />
     <Tool
       label="Start over"
       icon={icons.eraser}
       disabled={play.game.is_untouched()}
-      on.click={play.start_over()}
+      on.click={play.sheet.start_over()}
     />
     <Tool label="How to play" icon={icons.circle_question_mark} on.click={on.run(:help)}/>
   </header>

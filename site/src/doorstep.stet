@@ -21,7 +21,7 @@ pub view Doorstep(play: session, speaker: Speaker) {
       </button>
       <button class="ghost small" on.click={play.stop_peeking()}>
         <Icon name={icons.map}/>
-        if play.is_solved { "Back" } else { "Plan" }
+        if play.sheet.is_solved { "Back" } else { "Plan" }
       </button>
     }
     <Scene board={play.game.board} message={play.shown} seen={play.in_view} shadows={@shadows}/>

@@ -12,21 +12,21 @@ pub view Guide(play: session, next: Address?) {
   <section
     class="guide"
     class.hinting={play.hint_stage is not none}
-    class.won={play.is_solved}
+    class.won={play.sheet.is_solved}
     aria-label="Guide"
   >
     <p role="status">
-      if play.is_solved {
-        {commentary.congratulations(play.entry.hints, next)}
+      if play.sheet.is_solved {
+        {commentary.congratulations(play.sheet.entry.hints, next)}
       } else if play.hint_stage is some(stage) {
         {advice.advise(stage.hint, stage.depth, play.game, play.street, open_pair: play.open_pair)}
       } else if @trouble is some(trouble) {
         <span class="danger">{trouble}</span>
         if play.chosen is some(remark) {
-          " {commentary.standing(remark, play.worked, play.street)}"
+          " {commentary.standing(remark, play.sheet.worked, play.street)}"
         }
       } else if play.chosen is some(remark) {
-        {commentary.standing(remark, play.worked, play.street)}
+        {commentary.standing(remark, play.sheet.worked, play.street)}
       } else {
         {commentary.progress(play.game, play.street)}
       }
@@ -37,7 +37,7 @@ pub view Guide(play: session, next: Address?) {
           <Icon name={icons.x}/>
         </button>
       }
-      if not play.is_solved {
+      if not play.sheet.is_solved {
         <button id="hint" class="primary hint" on.click={play.ask()}>
           <Icon name={icons.lightbulb}/>{stages.next_request(play.hint_stage).words()}
         </button>

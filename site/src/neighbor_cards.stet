@@ -42,7 +42,7 @@ view Card(play: session, speaker: Speaker) {
 }
 
 view RemarkButton(play: session, remark: Remark) {
-  live verdict = play.worked.judge(remark)
+  live verdict = play.sheet.worked.judge(remark)
 
   <button
     class="plain remark is-{@verdict.name}"

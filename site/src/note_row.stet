@@ -36,7 +36,7 @@ pub view NoteRow(play: session) {
       Cell { line: 0, column: place.window },
       Cell { line: 0, column: @width - 1 },
       note_for_key,
-      note => play.note(place, note),
+      note => play.sheet.note(place, note),
       cell => id_of(cell.column),
     )
   }
@@ -76,19 +76,19 @@ pub view NoteRow(play: session) {
 
 view PlaceButton(play: session, place: Place, ...button) {
   live note = play.game.notes.at(place)
-  live shown = if @note == :blank { play.worked.settled(place) } else { @note }
+  live shown = if @note == :blank { play.sheet.worked.settled(place) } else { @note }
   live standing: Standing = match @note {
     :blank => if @shown == :blank { :empty } else { :worked_out }
-    else => if windows.has(play.clashes, place.window) { :clashing } else { :noted }
+    else => if windows.has(play.sheet.clashes, place.window) { :clashing } else { :noted }
   }
 
   <button
     id={id_of(place.window)}
     class="plain place"
-    aria-disabled={play.is_solved}
+    aria-disabled={play.sheet.is_solved}
     aria-label="{wording.both(place.pair)}, window {windows.letter(place.window)}: {@shown.word}{@standing.words}"
-    on.click={play.note(place, after(@note))}
-    on.contextmenu.prevent={play.note(place, after(after(@note)))}
+    on.click={play.sheet.note(place, after(@note))}
+    on.contextmenu.prevent={play.sheet.note(place, after(after(@note)))}
     ...
   >
     <NoteArt note={@shown} standing={@standing}/>

@@ -9,7 +9,7 @@ pub view PairList(play: session) {
   <section class="pairs" aria-labelledby="pairs-title">
     <h2 id="pairs-title">"Compare two messages"</h2>
     // A button that was really disabled would lose the focus as soon as it was pressed.
-    <button class="fill" aria-disabled={not play.can_fill_in} on.click={play.fill_in()}>
+    <button class="fill" aria-disabled={not play.sheet.can_fill_in} on.click={play.sheet.fill_in()}>
       <Icon name={icons.blinds}/>"Fill in from notes"
     </button>
     <ul>
@@ -23,7 +23,7 @@ view PairButton(play: session, pair: Pair) {
   live said =
     play.game.puzzle.remarks.count(remark => remark.pair == pair).with_noun("remark", "remarks")
   live noted = play.game.notes.windows_of(pair)
-  live is_clashing = (@noted & play.clashes) != 0
+  live is_clashing = (@noted & play.sheet.clashes) != 0
   live state = if @is_clashing {
     ", has notes that clash"
   } else if @noted != 0 {

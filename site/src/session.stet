@@ -1,22 +1,19 @@
 // The state of the puzzle that's open. It starts over whenever another one is opened.
-import extra/undo
 import ./address { Address }
-import ./board { Board, Mark }
+import ./board { Mark }
 import ./code { Blind, Message, Pair }
 import ./framing
-import ./game { Game }
-import ./generator
-import ./notes { Note, Place }
 import ./picture { Subject }
 import ./remarks { Remark, Speaker }
 import ./saves
 import ./spotlight { Spotlight }
 import ./stages { Stage }
 import ./windows { Windows }
+import ./worksheet { worksheet }
 
 pub helper session(address: Address) {
-  pub var game = saves.book.entry(address).resume(generator.generate(address))
-  pub var history = undo.History<Game>.new()
+  pub live sheet = worksheet(address, on.blinds_change: drop_hint(), on.win: show_finale())
+  pub live game = @sheet.game
 
   // A hint is about the blinds as they were when it was asked for, so changing one puts it away.
   // It's kept whichever pair is opened or closed afterward.
@@ -38,17 +35,10 @@ pub helper session(address: Address) {
 
   pub live street = address.street
   pub live neighbors = address.street.neighbors()
-  pub live entry = saves.book.entry(address)
-  pub live is_solved = @game.is_solved()
-  pub live worked = @game.workings()
-  pub live can_fill_in = not @worked.to_fill().is_empty()
-
-  // A solved puzzle's notes can't be mended, so nothing is said against them.
-  pub live clashes: Windows = if @is_solved { 0 } else { @worked.clashes }
 
   pub live subject: Subject = match @peeker {
     some(speaker) => :doorstep(speaker)
-    none => if @is_solved { :finale } else { :plan }
+    none => if @sheet.is_solved { :finale } else { :plan }
   }
 
   pub live in_view: Windows = match @peeker {
@@ -76,83 +66,25 @@ pub helper session(address: Address) {
     else => @asked
   }
 
-  task follow_other_tabs {
-    restart on @entry
-
-    catch_up()
-  }
-
-  // Takes up another tab's changes to this puzzle, which a save or an undo from here would erase. A
-  // tab that was frozen hasn't heard of them, so whatever changes the table does this first.
-  fn catch_up() {
-    saves.read_again()
-
-    // The table may have changed and changed back, and then the next hint is a new one.
-    if not @entry.is_hinted { drop_hint() }
-
-    saved = @entry.resume(@game.puzzle)
-    if saved == @game { return }
-    if saved.board != @game.board { drop_hint() }
-    @game = saved
-    @history.clear()
-  }
-
   pub fn mark(blind: Blind, mark: Mark) {
-    catch_up()
     @shown = blind.message
-    if @is_solved or @game.is_given(blind) or @game.board.mark(blind) == mark { return }
-    take_step(game => game.mark(blind, mark))
-  }
-
-  pub fn note(place: Place, note: Note) {
-    catch_up()
-    if @is_solved or @game.notes.at(place) == note { return }
-    take_step(game => game.note(place, note))
-  }
-
-  pub fn fill_in() {
-    catch_up()
-    if @can_fill_in { take_step(game => game.fill_in()) }
-  }
-
-  pub fn start_over() {
-    catch_up()
-    take_step(game => game.start_over())
-  }
-
-  fn take_step(change: fn(edit Game)) {
-    before = @game.board
-    @history.change(edit @game, change)
-    after_change(before)
+    @sheet.mark(blind, mark)
   }
 
   pub fn step_back() {
-    catch_up()
-    (before, subject_before) = (@game.board, @subject)
-    if not @history.undo(edit @game) { return }
-    after_change(before)
-    framing.follow(:undone(subject_before))
+    before = @subject
+    if @sheet.step_back() { framing.follow(:undone(before)) }
   }
 
-  pub fn step_forward() {
-    catch_up()
-    before = @game.board
-    if @history.redo(edit @game) { after_change(before) }
-  }
-
-  fn after_change(before: Board) {
-    if @game.board != before { drop_hint() }
-    saves.record(address, @game)
-    if @is_solved {
-      clear_the_view()
-      framing.follow(:won)
-    }
+  fn show_finale() {
+    clear_the_view()
+    framing.follow(:won)
   }
 
   // Gives a hint, or the next part of the one that's showing, and at the end carries it out.
   pub fn ask() {
-    catch_up()
-    if @is_solved { return }
+    @sheet.catch_up()
+    if @sheet.is_solved { return }
     put_peek_away()
     clear_the_view()
     match stages.next_request(@hint_stage) {
