@@ -57,7 +57,7 @@ pub view CodeTable(play: session) {
         for message in Message.all {
           <tr
             class.aside={play.lit.dims(message)}
-            class.compared={play.open_pair?.has(message) == true}
+            class.compared={play.comparing.open_pair?.has(message) == true}
             class.twin={@twins.any(pair => pair.has(message))}
           >
             <th scope="row"><MessageName message={message}/></th>
@@ -89,7 +89,7 @@ view BlindCell(play: session, blind: Blind, is_tab_stop: Bool, on.enter) {
   <td
     class.target={play.lit.target == blind}
     class.counted={play.lit.counts(blind)}
-    class.unseen={not windows.has(play.in_view, blind.window)}
+    class.unseen={not windows.has(play.picture.in_view, blind.window)}
   >
     <button
       id={id_of(blind)}

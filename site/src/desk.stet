@@ -44,7 +44,7 @@ pub view Desk(address: Address) {
 
   <main
     class="desk season-{address.street.season}"
-    class.needs-room={@play.open_pair is not none and @play.hint_stage is none}
+    class.needs-room={@play.comparing.open_pair is not none and @play.hint_stage is none}
     on.keydown={press(event)}
     on.mount={framing.follow_presses()}
   >
@@ -99,7 +99,7 @@ view Tool(label: Str, icon: icons.Drawing, ...button) {
 
 view Picture(play: session) {
   <section id="picture" class="picture" aria-label="The street" tabindex="-1">
-    match play.subject {
+    match play.picture.subject {
       :plan => <StreetPlan play={play}/>
       :doorstep(speaker) => <Doorstep play={play} speaker={speaker}/>
       :finale => <Finale play={play}/>

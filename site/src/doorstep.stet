@@ -19,26 +19,32 @@ pub view Doorstep(play: session, speaker: Speaker) {
       <button class="ghost small" on.click={play.peek_next_door()}>
         <Icon name={icons.footprints}/>"Next door"
       </button>
-      <button class="ghost small" on.click={play.stop_peeking()}>
+      <button class="ghost small" on.click={play.picture.stop_peeking()}>
         <Icon name={icons.map}/>
         if play.sheet.is_solved { "Back" } else { "Plan" }
       </button>
     }
-    <Scene board={play.game.board} message={play.shown} seen={play.in_view} shadows={@shadows}/>
+    <Scene
+      board={play.game.board}
+      message={play.picture.shown}
+      seen={play.picture.in_view}
+      shadows={@shadows}
+    />
   </Outlook>
 }
 
 fn caption(play: session) -> Text {
-  open = play.in_view & ~play.game.board.known_in(play.shown)
+  (shown, in_view) = (play.picture.shown, play.picture.in_view)
+  open = in_view & ~play.game.board.known_in(shown)
   if open != 0 {
-    return "Your table doesn't have {wording.letters(open)} for “{play.shown.words}” yet."
+    return "Your table doesn't have {wording.letters(open)} for “{shown.words}” yet."
   }
 
-  pairs = play.game.board.lookalikes(play.in_view).filter(pair => pair.has(play.shown))
+  pairs = play.game.board.lookalikes(in_view).filter(pair => pair.has(shown))
   if pairs.is_empty() {
-    return "So far, nothing else in your table looks like “{play.shown.words}” from here."
+    return "So far, nothing else in your table looks like “{shown.words}” from here."
   }
 
-  others = wording.series(pairs.map(pair => "“{pair.other(play.shown).words}”"))
-  "By your table, “{play.shown.words}” looks just like {others} from here."
+  others = wording.series(pairs.map(pair => "“{pair.other(shown).words}”"))
+  "By your table, “{shown.words}” looks just like {others} from here."
 }

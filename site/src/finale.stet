@@ -22,15 +22,20 @@ pub view Finale(play: session) {
     run while not @has_had_focus
 
     for message in [Message.well, Message.shopping, Message.cat, Message.doctor, Message.tea] {
-      play.show(message)
+      play.picture.show(message)
       await sleep(1.8s)
-      if play.shown != message { return }
+      if play.picture.shown != message { return }
     }
   }
 
-  <Outlook play={play} caption={reply(play.shown)} on.focusin={@has_had_focus = true}>
+  <Outlook play={play} caption={reply(play.picture.shown)} on.focusin={@has_had_focus = true}>
     view heading() { <h2>"You can read {play.street.resident}'s blinds!"</h2> }
-    <Scene board={play.game.board} message={play.shown} seen={play.game.board.house()} shadows={[]}>
+    <Scene
+      board={play.game.board}
+      message={play.picture.shown}
+      seen={play.game.board.house()}
+      shadows={[]}
+    >
       <Resident/>
       for flake in 0..28 {
         <circle

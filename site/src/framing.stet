@@ -4,7 +4,7 @@
 // lets the tests that aren't about layout run without Chromium.
 import browser
 import page
-import ./picture { Subject }
+import ./viewpoint { Subject }
 
 // desk.css changes the layout by these same queries, and framing.tests checks that they agree.
 const on_a_phone = "(max-width: 760px)"

@@ -19,13 +19,14 @@ pub view Guide(play: session, next: Address?) {
       if play.sheet.is_solved {
         {commentary.congratulations(play.sheet.entry.hints, next)}
       } else if play.hint_stage is some(stage) {
-        {advice.advise(stage.hint, stage.depth, play.game, play.street, open_pair: play.open_pair)}
+        open_pair = play.comparing.open_pair
+        {advice.advise(stage.hint, stage.depth, play.game, play.street, open_pair: open_pair)}
       } else if @trouble is some(trouble) {
         <span class="danger">{trouble}</span>
-        if play.chosen is some(remark) {
+        if play.comparing.chosen is some(remark) {
           " {commentary.standing(remark, play.sheet.worked, play.street)}"
         }
-      } else if play.chosen is some(remark) {
+      } else if play.comparing.chosen is some(remark) {
         {commentary.standing(remark, play.sheet.worked, play.street)}
       } else {
         {commentary.progress(play.game, play.street)}

@@ -14,9 +14,13 @@ pub view NeighborCards(play: session) {
 
 view Card(play: session, speaker: Speaker) {
   live neighbor = play.neighbors[speaker]
+  live is_peeking = play.picture.peeker == speaker
 
   <article class="neighbor neighbor-{speaker}" class.asked={play.asked.has(speaker)}>
-    <header on.pointerenter={play.point_at(speaker)} on.pointerleave={play.point_at(none)}>
+    <header
+      on.pointerenter={play.picture.point_at(speaker)}
+      on.pointerleave={play.picture.point_at(none)}
+    >
       <Portrait neighbor={@neighbor}/>
       <div>
         <h2>{@neighbor.name}</h2>
@@ -25,10 +29,8 @@ view Card(play: session, speaker: Speaker) {
       <button
         class="ghost small peek"
         aria-label="Peek from {@neighbor.name}'s doorstep"
-        aria-pressed={play.peeker == speaker}
-        on.click={
-          if play.peeker == speaker { play.stop_peeking() } else { play.peek_from(speaker) }
-        }
+        aria-pressed={@is_peeking}
+        on.click={if @is_peeking { play.picture.stop_peeking() } else { play.peek_from(speaker) }}
       >
         <Icon name={icons.eye}/>"Peek"
       </button>
@@ -48,7 +50,7 @@ view RemarkButton(play: session, remark: Remark) {
     class="plain remark is-{@verdict.name}"
     class.lit={play.lit.remarks.has(remark)}
     class.related={play.lit.lined_up == remark.pair}
-    aria-pressed={play.chosen == remark}
+    aria-pressed={play.comparing.chosen == remark}
     on.click={play.choose(remark)}
   >
     <span class="words">

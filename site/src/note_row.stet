@@ -43,13 +43,13 @@ pub view NoteRow(play: session) {
 
   // The row is always there, so that the page holds still and the focus has somewhere to go.
   <tr id="notes" class="notes" tabindex="-1">
-    if play.open_pair is some(pair) {
+    if play.comparing.open_pair is some(pair) {
       <th scope="row">
         <div>
           <span class="title">
             "Notes"<span class="sr-only">" on {wording.both(pair)}"</span><PairIcons pair={pair}/>
           </span>
-          <button class="icon close" aria-label="Close this pair" on.click={play.stop_comparing()}>
+          <button class="icon close" aria-label="Close this pair" on.click={play.comparing.close()}>
             <Icon name={icons.x}/>
           </button>
         </div>

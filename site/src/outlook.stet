@@ -16,8 +16,8 @@ pub view Outlook(play: session, caption: Str, heading: view(), children: view(),
       class="messages"
       aria-label="The message to show"
       items={Message.all}
-      selected={play.shown}
-      on.select={play.show(value)}
+      selected={play.picture.shown}
+      on.select={play.picture.show(value)}
     >
       view label(message) {
         <MessageIcon message={message}/><span>{message.words}</span>

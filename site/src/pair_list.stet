@@ -19,7 +19,7 @@ pub view PairList(play: session) {
 }
 
 view PairButton(play: session, pair: Pair) {
-  live is_open = play.open_pair == pair
+  live is_open = play.comparing.open_pair == pair
   live said =
     play.game.puzzle.remarks.count(remark => remark.pair == pair).with_noun("remark", "remarks")
   live noted = play.game.notes.windows_of(pair)
@@ -39,7 +39,7 @@ view PairButton(play: session, pair: Pair) {
     aria-label="{wording.both(pair)}: {@said}{@state}"
     aria-pressed={@is_open}
     data-tip={wording.both(pair)}
-    on.click={if @is_open { play.stop_comparing() } else { play.compare(pair) }}
+    on.click={if @is_open { play.comparing.close() } else { play.compare(pair) }}
   >
     <span class="icons">
       <PairIcons pair={pair}/>

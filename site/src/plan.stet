@@ -92,8 +92,8 @@ view Cottage(play: session, speaker: Speaker) {
     on.click={play.peek_from(speaker)}
     on.keydown.enter.prevent={play.peek_from(speaker)}
     on.keydown.space.prevent={play.peek_from(speaker)}
-    on.pointerenter={play.point_at(speaker)}
-    on.pointerleave={play.point_at(none)}
+    on.pointerenter={play.picture.point_at(speaker)}
+    on.pointerleave={play.picture.point_at(none)}
   >
     <g transform="rotate({@facing.to_degrees()})">
       <rect class="shade" x="-27" y="9" width="58" height="38" rx="3"/>
