@@ -86,10 +86,10 @@ test "the given blinds have flowers, and no others do" {
 // The other tests go by a blind's class, and it's the styles that roll it up.
 test "a lowered blind covers its glass, and a raised one leaves it clear" {
   tab = open_tab("/")
-  for (place, is_lowered) in [("#blind-doctor-0", false), ("#blind-doctor-1", true)] {
-    glass = tab.bounding_box(css("{place} .glass"))
+  for (id, is_lowered) in [("#blind-doctor-0", false), ("#blind-doctor-1", true)] {
+    glass = tab.bounding_box(css("{id} .glass"))
     for part in [".cloth", ".hem"] {
-      box = tab.bounding_box(css("{place} {part}"))
+      box = tab.bounding_box(css("{id} {part}"))
       reach = (box.y + box.height - glass.y) / glass.height
       expect if is_lowered { reach > 0.8 } else { reach < 0.2 }
     }

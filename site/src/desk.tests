@@ -1,7 +1,7 @@
 import test_tabs { BoundingBox, BrowserTab, css, open_blank_tab, open_tab, wait }
 import ./pages {
-  blind, compared_rows, fill, fill_in, first_answer, first_givens, guide_text, is_inside,
-  pair_button, place, remark, shown_places, shown_table,
+  blind, compared_rows, fill_in_button, first_answer, first_givens, guide_text, is_inside,
+  pair_button, place, remark, set_blinds, shown_places, shown_table,
 }
 
 with test_tabs
@@ -22,14 +22,14 @@ test "holding the hint key asks for one hint, and gives no blind away" {
   for _ in 0..60 { tab.key_repeat("h") }
   tab.key_up("h")
   expect shown_table(tab) == first_givens and tab.is_visible("Which blind?")
-  fill_in(tab, first_answer)
+  set_blinds(tab, first_answer)
   expect guide_text(tab).contains("with 1 hint.")
 }
 
 // There are steps to undo and to redo, and a hint, a remark and a peek to put away.
 fn busy_tab(browser: Str) -> BrowserTab {
   tab = open_tab("/", browser: browser)
-  fill_in(tab, first_answer[..2])
+  set_blinds(tab, first_answer[..2])
   for _ in 0..3 { tab.click("Undo") }
   tab.click("Hint")
   tab.click(remark(1, 1))
@@ -78,7 +78,7 @@ test "the keys do nothing behind the help" {
 
 test "the hint key costs nothing once the code is solved" {
   tab = open_tab("/")
-  fill_in(tab, first_answer)
+  set_blinds(tab, first_answer)
   tab.press("h")
   expect guide_text(tab).contains("without a hint")
 }
@@ -244,7 +244,9 @@ test "on a phone, the keys alone open a pair, make a note, fill in from it and c
 
   press_until(tab, "tab", place('A'))
   for key in ["right", "d", "tab", "enter"] { tab.press(key) }
-  expect shown_table(tab)[0] == ".^..vv." and tab.is_focused(fill) and tab.is_disabled(fill)
+  expect shown_table(tab)[0] == ".^..vv."
+    and tab.is_focused(fill_in_button)
+    and tab.is_disabled(fill_in_button)
 
   press_until(tab, "shift+tab", "Close this pair")
   tab.press(each("enter", "escape"))

@@ -1,7 +1,9 @@
 import test_tabs { css, open_tab, role }
 import ./code { Message }
 import ./streets { Street }
-import ./pages { blind, cells_with, fill_in, middle_of, remark, shown_scene, shown_table, views_on }
+import ./pages {
+  blind, cells_with, middle_of, remark, set_blinds, shown_scene, shown_table, views_on,
+}
 
 with test_tabs
 
@@ -26,7 +28,7 @@ test "a peek says which messages look alike from there" {
   tab.click("Mr. Okafor's house, which sees A and B")
 
   // Tea differs from the doctor at D, which he can't see.
-  fill_in(tab, ["....", "^..v", "^^..", "....", "...."])
+  set_blinds(tab, ["....", "^..v", "^^..", "....", "...."])
   expect tab.is_visible("So far, nothing else in your table looks like “Out of milk” from here.")
   tab.click(role(:tab, "Come for tea"))
   expect tab.is_visible("By your table, “Come for tea” looks just like “Get a doctor” from here.")
@@ -82,7 +84,7 @@ test "on every street, a peek shows each window in view as the table has it, and
   set_time_limit(120s)
   street = Street.all[each(0..4)]
   tab = open_tab("/?street={street.name}&code=1")
-  fill_in(tab, scribbles.map(row => row.first_bytes(street.width)))
+  set_blinds(tab, scribbles.map(row => row.first_bytes(street.width)))
   rows = shown_table(tab)
   for speaker, view in views_on(street) {
     tab.click("Peek from {street.neighbors()[speaker].name}'s doorstep")
@@ -126,10 +128,10 @@ test "a peek's caption goes by all the windows in view, on the widest house too"
   expect tab.texts(caption) == ["Your table doesn't have A and F for “All is well” yet."]
 
   // Tea differs from the other two at G, and the cat from both at D, which she can't see.
-  fill_in(tab, ["^....v.", "^v.^.vv", ".......", "^v...v^"])
+  set_blinds(tab, ["^....v.", "^v.^.vv", ".......", "^v...v^"])
   expect tab.texts(caption)
     == ["By your table, “Cat is out” looks just like “All is well” from here."]
-  fill_in(tab, [".......", "......^"])
+  set_blinds(tab, [".......", "......^"])
   expect tab.texts(caption)
     == ["By your table, “Come for tea” looks just like “All is well” and “Cat is out” from here."]
 }

@@ -9,8 +9,8 @@ import ./game { Game, Hint }
 import ./generator
 import ./notebook { Notebook }
 import ./pages {
-  blind, cells_with, compared_rows, fill_in, finish, guide_text, note, open_pair, pair_button,
-  remark, shown_places, shown_table,
+  blind, cells_with, compared_rows, finish, guide_text, note, open_pair, pair_button, remark,
+  set_blinds, shown_places, shown_table,
 }
 import ./board
 import ./stages { Depth }
@@ -122,14 +122,14 @@ test "a hint leaves the open pair if another needs fewer neighbors" {
   tab.click("Hint")
   expect guide_text(tab) == "Try another pair. {ask_okafor}"
 
-  fill_in(tab, [".v..", "^..v"])
+  set_blinds(tab, [".v..", "^..v"])
   tab.click("Hint")
   expect guide_text(tab).starts_with("Ask Miss Pym and Dr. Rao.")
 }
 
 test "a hint that names nobody can send the player to another pair too" {
   tab = open_tab("/")
-  fill_in(tab, [".vv.", "^.vv"])
+  set_blinds(tab, [".vv.", "^.vv"])
   open_pair(tab, :shopping, :cat)
   tab.click("Hint")
   expect guide_text(tab).starts_with("Try another pair. You needn't ask anyone.")

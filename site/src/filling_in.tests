@@ -4,8 +4,8 @@ import ./address { Address }
 import ./generator
 import ./notes { Place }
 import ./pages {
-  cells_with, compared_rows, fill, fill_in, finish, first_answer, first_givens, guide_text, note,
-  open_pair, pair_button, place, remark, shown_places, shown_table,
+  cells_with, compared_rows, fill_in_button, finish, first_answer, first_givens, guide_text, note,
+  open_pair, pair_button, place, remark, set_blinds, shown_places, shown_table,
 }
 import ./code
 
@@ -15,13 +15,14 @@ test "two notes keep a remark and force two blinds, which one Undo takes back" {
   tab = open_tab("/")
   verdict = css(".neighbor-0 .verdict")
   tab.click(remark(1, 1))
-  expect compared_rows(tab) == ["All is well", "Come for tea"] and tab.is_disabled(fill)
+  expect compared_rows(tab) == ["All is well", "Come for tea"] and tab.is_disabled(fill_in_button)
   tab.click(place('A'))
   tab.click(place('B'))
   expect shown_table(tab) == first_givens and tab.texts(verdict) == ["Your table agrees."]
 
-  tab.click(fill)
-  expect shown_table(tab) == ["^v..", "^v..", "..v.", "..v.", "^v.^"] and tab.is_disabled(fill)
+  tab.click(fill_in_button)
+  expect shown_table(tab) == ["^v..", "^v..", "..v.", "..v.", "^v.^"]
+    and tab.is_disabled(fill_in_button)
   tab.click("Undo")
   expect shown_table(tab) == first_givens and shown_places(tab) == ["match", "match", "", ""]
   tab.click("Undo")
@@ -33,11 +34,11 @@ test "a chain of notes shows its result, and fills nothing in until it reaches a
   note(tab, :well, :cat, "...x")
   note(tab, :shopping, :cat, "...=")
   open_pair(tab, :well, :shopping)
-  expect shown_places(tab) == ["", "", "", "(differ)"] and tab.is_disabled(fill)
+  expect shown_places(tab) == ["", "", "", "(differ)"] and tab.is_disabled(fill_in_button)
   expect tab.name_of(pair_button(:well, :shopping)).ends_with("1 remark")
 
   note(tab, :well, :doctor, "...=")
-  tab.click(fill)
+  tab.click(fill_in_button)
   expect shown_table(tab) == ["^..^", ".v..", "..vv", "..vv", "^v.^"]
 }
 
@@ -57,12 +58,12 @@ test "notes that clash are marked, and fill nothing in until they're mended" {
   expect guide_text(tab) == "Your notes clash at C and D."
   note(tab, :well, :tea, "=...")
   expect shown_places(tab) == ["match", "", "", "!differ"]
-  tab.click(fill)
+  tab.click(fill_in_button)
   expect shown_table(tab) == ["^...", "^v..", "..v.", "..v.", "^v.^"]
 
   note(tab, :well, :cat, "..-.")
   expect guide_text(tab) == "Your notes clash at D."
-  tab.click(fill)
+  tab.click(fill_in_button)
   expect shown_table(tab) == ["^.v.", "^v..", "..v.", "..v.", "^v.^"]
 }
 
@@ -74,7 +75,7 @@ test "a false note isn't given away, and doesn't stand in the way of winning" {
   expect guide_text(tab)
     == "Try another pair. Ask Mr. Okafor, whose view is enough to force a blind."
 
-  tab.click(fill)
+  tab.click(fill_in_button)
   expect shown_table(tab)[2] == "^.v."
   tab.click("Hint")
   tab.click("Which blind?")
@@ -88,9 +89,9 @@ test "a false note isn't given away, and doesn't stand in the way of winning" {
 
 test "filling in can win, is no hint, and then the notes stay as they are" {
   tab = open_tab("/")
-  fill_in(tab, first_answer[..4])
+  set_blinds(tab, first_answer[..4])
   note(tab, :cat, :doctor, "..x.")
-  tab.click(fill)
+  tab.click(fill_in_button)
   expect guide_text(tab).starts_with("You've worked out the whole code, without a hint.")
 
   for key in ["enter", "m", "backspace"] { tab.press_in(place('C'), key) }
@@ -98,13 +99,13 @@ test "filling in can win, is no hint, and then the notes stay as they are" {
   tab.reload()
   open_pair(tab, :cat, :doctor)
   expect shown_places(tab) == ["(match)", "(differ)", "differ", "(differ)"]
-  expect tab.is_disabled(place('C')) and tab.is_disabled(fill)
+  expect tab.is_disabled(place('C')) and tab.is_disabled(fill_in_button)
 }
 
 test "pressing it while it's off is no step, and leaves a hint showing" {
   tab = open_tab("/")
   tab.click("Hint")
-  tab.press_in(fill, "enter")
+  tab.press_in(fill_in_button, "enter")
   expect tab.is_disabled("Undo") and tab.is_visible("Which blind?")
 }
 
@@ -123,6 +124,6 @@ test "on the widest house, all seventy true notes keep every remark, and fill in
   tab.reload()
   expect tab.count(css(".flag")) == 10 and guide_text(tab).starts_with("25 blinds to go.")
   expect tab.count(css(".remark.is-kept")) == puzzle.remarks.size
-  tab.click(fill)
+  tab.click(fill_in_button)
   expect guide_text(tab).starts_with("You've worked out the whole code, without a hint.")
 }

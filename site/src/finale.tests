@@ -4,14 +4,14 @@ import ./code { Message }
 import ./generator
 import ./streets { Street }
 import ./windows { Windows }
-import ./pages { blind, fill_in, first_answer, guide_text, shown_scene, shown_table }
+import ./pages { blind, first_answer, guide_text, set_blinds, shown_scene, shown_table }
 
 with test_tabs
 
 test "the right table wins, stays as it is, and leads on to the next code" {
   tab = open_tab("/")
   tab.click("Hint")
-  fill_in(tab, first_answer)
+  set_blinds(tab, first_answer)
   expect guide_text(tab).starts_with("You've worked out the whole code, with 1 hint.")
   expect tab.count(css(".remark.is-kept")) == 6
   tab.press_in(blind(:cat, 'D'), "r")
@@ -23,15 +23,15 @@ test "the right table wins, stays as it is, and leads on to the next code" {
 
 test "a full table that suits every remark doesn't win if two messages are the same" {
   tab = open_tab("/")
-  fill_in(tab, ["^vv^", "^vvv", "^^vv", "^^vv", "^v^^"])
+  set_blinds(tab, ["^vv^", "^vvv", "^^vv", "^^vv", "^v^^"])
   expect tab.count(css(".remark.is-kept")) == 6 and tab.count(css(".won")) == 0
-  fill_in(tab, ["....", "....", "v..."])
+  set_blinds(tab, ["....", "....", "v..."])
   expect guide_text(tab).starts_with("You've worked out the whole code, without a hint.")
 }
 
 test "she runs through her signals and ends with tea, unless the player picks one" {
   tab = open_tab("/")
-  fill_in(tab, [".vv^", "^.vv", "v^.v", "^^.v", "..^."])
+  set_blinds(tab, [".vv^", "^.vv", "v^.v", "^^.v", "..^."])
   wait(10s)
   expect shown_scene(tab) == "^vvv" and tab.has_text(css(".caption"), "The kettle's on.")
   tab.reload()
@@ -43,7 +43,7 @@ test "she runs through her signals and ends with tea, unless the player picks on
 test "the guide praises a win, and she has a reply for each signal that's picked" {
   tab = open_tab("/")
   tab.resize(1366, 768)
-  fill_in(tab, first_answer)
+  set_blinds(tab, first_answer)
   expect guide_text(tab)
     == "You've worked out the whole code, without a hint. Of course, now that everyone knows it, she'll have to change it."
 
@@ -60,7 +60,7 @@ test "the guide praises a win, and she has a reply for each signal that's picked
 
 test "picking the signal that she's showing keeps it there" {
   tab = open_tab("/")
-  fill_in(tab, first_answer)
+  set_blinds(tab, first_answer)
   tab.reload()
   wait(2s)
   expect shown_scene(tab) == "v^vv"
@@ -72,7 +72,7 @@ test "picking the signal that she's showing keeps it there" {
 test "whichever signal is picked stays, however far she has got" {
   set_time_limit(120s)
   tab = open_tab("/")
-  fill_in(tab, first_answer)
+  set_blinds(tab, first_answer)
   for signals_shown in 0..Message.all.size {
     for index, message in Message.all {
       tab.reload()
@@ -99,7 +99,7 @@ test "the last code of a street leads to the next street, and the very last lead
   (street, has_next) = each((Street.blossom, true), (Street.juniper, false))
   tab = open_tab("/?street={street.name}&code=25")
   answer = generator.generate(Address { street, number: 25 }).answer
-  fill_in(tab, answer.rows.map(row => row_of(row, street.width)))
+  set_blinds(tab, answer.rows.map(row => row_of(row, street.width)))
   expect tab.is_visible("Next code") == has_next
   expect guide_text(tab).contains("Linden Green, where the house has 5 windows") == has_next
 }
@@ -117,7 +117,7 @@ test "the ending shows every window of each signal, on the widest house too" {
   tab = open_tab("/?street=juniper&code=2")
   rows = generator.generate(Address { street: :juniper, number: 2 }).answer.rows
     .map(row => row_of(row, 7))
-  fill_in(tab, rows)
+  set_blinds(tab, rows)
   wait(10s)
   for index, message in Message.all {
     tab.click(role(:tab, message.words))

@@ -1,6 +1,6 @@
 import test_tabs { css, open_tab }
 import ./pages {
-  blind, cells_with, fill_in, first_answer, guide_text, note, remark, shown_places, shown_table,
+  blind, cells_with, first_answer, guide_text, note, remark, set_blinds, shown_places, shown_table,
 }
 
 with test_tabs
@@ -26,7 +26,7 @@ test "a hint names a neighbor, then the blind, then the reason, and then fills i
 
 test "when no one neighbor is enough, a hint names those whose views overlap" {
   tab = open_tab("/")
-  fill_in(tab, [".v..", "^..v"])
+  set_blinds(tab, [".v..", "^..v"])
   tab.click("Hint")
   expect guide_text(tab)
     == "Ask Miss Pym and Dr. Rao. Their views overlap at B and C, and together they force a blind."
@@ -73,7 +73,7 @@ test "a hint that needs three neighbors names them, lights them up and quotes th
 
 test "a hint names nobody when it's enough that no two messages are the same" {
   tab = open_tab("/")
-  fill_in(tab, [".vv.", "^.vv"])
+  set_blinds(tab, [".vv.", "^.vv"])
   tab.click("Hint")
   expect guide_text(tab)
     == "You needn't ask anyone. Remember that no two messages use the same blinds."
@@ -85,7 +85,7 @@ test "a hint names nobody when it's enough that no two messages are the same" {
 
 test "a hint points out a wrong blind that no remark has caught yet" {
   tab = open_tab("/")
-  fill_in(tab, ["....", "....", "^..."])
+  set_blinds(tab, ["....", "....", "^..."])
   expect guide_text(tab).starts_with("12 blinds to go.")
   tab.click("Hint")
   expect guide_text(tab)
@@ -112,9 +112,9 @@ test "a hint goes when the table changes, and the next one starts from the begin
 
 test "the guide says when the table breaks a rule" {
   tab = open_tab("/")
-  fill_in(tab, ["....", "v.^."])
+  set_blinds(tab, ["....", "v.^."])
   expect guide_text(tab) == "Your table disagrees with 1 remark."
-  fill_in(tab, ["....", "^..^", "....", "....", "..^."])
+  set_blinds(tab, ["....", "^..^", "....", "....", "..^."])
   expect guide_text(tab)
     == "“Come for tea” and “Get a doctor” have the same blinds, and no two messages may."
 }
@@ -157,15 +157,15 @@ test "the guide sets a picked remark beside what the table has" {
   tab.click(remark(2, 3))
   sighting = "Miss Pym sees two differences in B, C and D."
   expect guide_text(tab) == "{sighting} Your table has none, with C and D still to compare."
-  fill_in(tab, ["....", "...v"])
+  set_blinds(tab, ["....", "...v"])
   expect guide_text(tab) == "{sighting} Your table has 1, at D, with C still to compare."
-  fill_in(tab, ["....", "..^.", "....", "....", "..^."])
+  set_blinds(tab, ["....", "..^.", "....", "....", "..^."])
   expect guide_text(tab) == "Your table disagrees with 1 remark. {sighting} Your table has 1, at D."
 }
 
 test "a hint can find that a window differs, and lower its blind" {
   tab = open_tab("/")
-  fill_in(tab, [".v..", "^..."])
+  set_blinds(tab, [".v..", "^..."])
   for _ in 0..3 { tab.click(css(".hint")) }
   expect guide_text(tab)
     == "Miss Pym sees two differences in B, C and D. Given your table, that can only mean C and D. So window D differs, and is lowered for “Come for tea”."

@@ -2,8 +2,8 @@
 import test_tabs { BoundingBox, BrowserTab, css, open_blank_tab, role }
 import ./code { Message }
 import ./pages {
-  blind, cells_with, compared_rows, fill_in, first_givens, guide_text, is_inside, pair_button,
-  place, shown_places, shown_table, views_on,
+  blind, cells_with, compared_rows, first_givens, guide_text, is_inside, pair_button, place,
+  set_blinds, shown_places, shown_table, views_on,
 }
 import ./streets { Street }
 
@@ -179,7 +179,7 @@ test "on a phone, a win takes the focus, and undoing it gives the focus back to 
   set_time_limit(120s)
   screen = open_screen("/", (390, 664), false)
   tab = screen.tab
-  fill_in(tab, [".vv^", "^.vv", "v^.v", "^^.v", "..^."])
+  set_blinds(tab, [".vv^", "^.vv", "v^.v", "^^.v", "..^."])
   expect tab.texts(css(".picture h2")) == ["You can read Mrs. Wren's blinds!"]
   expect tab.is_focused(css("#picture"))
 

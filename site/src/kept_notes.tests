@@ -4,8 +4,8 @@ import random
 import test_tabs { BrowserTab, css, open_blank_tab, open_tab, wait }
 import ./notebook { Notebook }
 import ./pages {
-  blind, compared_rows, fill, finish, first_givens, miss_steps, note, open_pair, open_puzzle,
-  pair_button, place, shown_places, shown_table,
+  blind, compared_rows, fill_in_button, finish, first_givens, miss_steps, note, open_pair,
+  open_puzzle, pair_button, place, shown_places, shown_table,
 }
 import ./address
 
@@ -83,7 +83,7 @@ test "a tab that fell behind doesn't fill in from a note that has gone" {
   tab = open_tab("/")
   note(tab, :well, :tea, "=...")
   miss_steps(tab, ["Start over"])
-  tab.click(fill)
+  tab.click(fill_in_button)
   expect shown_table(tab) == first_givens and shown_places(tab)[0] == ""
 }
 
@@ -130,7 +130,7 @@ fn Player.make_move(edit self, tab: BrowserTab, move: Move, edit spot: Spot) {
       spot.note = (spot.note + 1) % 3
     }
     :press_fill => {
-      tab.press_in(fill, "enter")
+      tab.press_in(fill_in_button, "enter")
       if spot.blind == 0 { spot.blind = spot.note }
     }
     :start_over => if spot != Spot {} {
@@ -187,7 +187,7 @@ test "two tabs agree with a plain model of a blind, a note, the steps and the hi
       expect tab.is_visible("Which blind?") == players[index].has_hint
       expect tab.is_disabled("Undo") == players[index].before.is_empty()
       expect tab.is_disabled("Redo") == players[index].after.is_empty()
-      expect tab.is_disabled(fill) == (spot.note == 0 or spot.blind != 0)
+      expect tab.is_disabled(fill_in_button) == (spot.note == 0 or spot.blind != 0)
     }
 
     book = json.decode<Notebook>(tabs[0].stored(:local, "window-blinds") else "\{}")

@@ -2,7 +2,7 @@ import test_tabs { css, open_tab }
 import ./address { Address }
 import ./generator
 import ./streets { Street }
-import ./pages { blind, cells_with, fill_in, remark, shown_table, spelled_out, views_on }
+import ./pages { blind, cells_with, remark, set_blinds, shown_table, spelled_out, views_on }
 
 with test_tabs
 
@@ -35,9 +35,9 @@ test "on every street, the cards and the table's footer give each neighbor's vie
 test "a remark is ticked or crossed by the windows in view, and by no others" {
   tab = open_tab("/")
   verdict = css(".neighbor-0 .verdict")
-  fill_in(tab, ["..^^", "..vv"])
+  set_blinds(tab, ["..^^", "..vv"])
   expect tab.texts(verdict) == [""]
-  fill_in(tab, [".v..", "^..."])
+  set_blinds(tab, [".v..", "^..."])
   expect tab.texts(verdict) == ["Your table agrees."]
   tab.click(blind(:tea, 'A'))
   expect tab.texts(verdict) == ["Your table disagrees."]
@@ -49,7 +49,7 @@ test "on the longest street, each card's remarks are judged by the table that's 
   scribbles: List<Text> = ["^vv^^^^", "v^^vv^v", "^vv^v^^", "v^vv^^v", "v^^v^vv"]
   var seen = Set<Text>()
   for filled in 1..=5 {
-    fill_in(tab, scribbles[..filled])
+    set_blinds(tab, scribbles[..filled])
     rows = shown_table(tab)
     expected = said.map(each_remark => verdict_on(each_remark, rows))
     expect tab.texts(css(".verdict")) == expected
@@ -88,8 +88,8 @@ test "picking a remark lights the blinds that it counts, and shows who else spea
 
 test "two messages with the same blinds are marked in the table" {
   tab = open_tab("/")
-  fill_in(tab, [".v^^", "....", "....", "....", "..^."])
+  set_blinds(tab, [".v^^", "....", "....", "....", "..^."])
   expect tab.texts(css(".twin th")) == ["All is well", "Get a doctor"]
-  fill_in(tab, ["....", "....", "^^.^", "^^.^"])
+  set_blinds(tab, ["....", "....", "^^.^", "^^.^"])
   expect tab.texts(css(".twin th")) == ["All is well", "Out of milk", "Cat is out", "Get a doctor"]
 }

@@ -1,6 +1,6 @@
 import test_tabs { css, open_tab }
 import ./pages {
-  blind, fill_in, first_givens, guide_text, note, open_pair, pair_button, place, remark,
+  blind, first_givens, guide_text, note, open_pair, pair_button, place, remark, set_blinds,
   shown_places, shown_table,
 }
 
@@ -65,7 +65,7 @@ test "Page Down and Page Up stay at a place, and Home goes to the first" {
 
 test "a place that's settled still takes any note, which stays when the blinds change" {
   tab = open_tab("/")
-  fill_in(tab, ["....", "^..."])
+  set_blinds(tab, ["....", "^..."])
   open_pair(tab, :well, :tea)
   expect shown_places(tab)[0] == "(match)"
   tab.click(place('A'))
@@ -81,7 +81,7 @@ test "a screen reader is told what each place and each pair has" {
   note(tab, :tea, :doctor, "=..x")
   expect tab.name_of(pair_button(:tea, :doctor))
     == "Come for tea and Get a doctor: 1 remark, has notes"
-  fill_in(tab, ["....", "...^"])
+  set_blinds(tab, ["....", "...^"])
   expect ['A', 'B', 'C', 'D'].map(letter => tab.name_of(place(letter))) == [
     "Come for tea and Get a doctor, window A: match, noted",
     "Come for tea and Get a doctor, window B: match, worked out",

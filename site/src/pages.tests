@@ -3,28 +3,7 @@ import test_tabs { BoundingBox, BrowserTab, css, open_blank_tab }
 import ./code { Message }
 import ./streets { Street }
 
-pub fn blind(message: Message, letter: Char) -> Text {
-  css("#blind-{message.name}-{Int(letter) - 'A'}")
-}
-
-// Reads the table from its drawings, a row at a time: ^ is raised, v is lowered and a dot unknown.
-pub fn shown_table(tab: BrowserTab) -> List<Text> {
-  var rows = List<Text>()
-  for message in Message.all {
-    var row = ""
-    for window in 0..shown_width(tab) { row.add(drawn_mark(tab, "#blind-{message.name}-{window}")) }
-
-    rows.push(row)
-  }
-
-  rows
-}
-
-pub fn drawn_mark(tab: BrowserTab, place: Str) -> Str {
-  if tab.count(css("{place} .is-raised")) == 1 { return "^" }
-  if tab.count(css("{place} .is-lowered")) == 1 { return "v" }
-  if tab.count(css("{place} .is-unknown")) == 1 { "." } else { " " }
-}
+// --- What the page should show, worked out by hand.
 
 // Most tests play the first puzzle, which was checked by hand against these remarks.
 //   Mr. Okafor sees AB:  well = tea.
@@ -33,48 +12,7 @@ pub fn drawn_mark(tab: BrowserTab, place: Str) -> Str {
 pub const first_givens: List<Text> = ["^...", ".v..", "..v.", "..v.", "^v.^"]
 pub const first_answer: List<Text> = ["^vv^", "^vvv", "v^vv", "^^vv", "^v^^"]
 
-// Sets each blind that isn't a dot, by its key.
-pub fn fill_in(tab: BrowserTab, rows: [Text]) {
-  for index, row in rows {
-    for window, mark in row.bytes {
-      if mark == '.' { continue }
-      tab.press_in(
-        blind(Message.all[index], Char(u8('A' + window))),
-        if mark == '^' { "r" } else { "l" },
-      )
-    }
-  }
-}
-
-// Both numbers count from 1, in the order of the cards and of the remarks on a card.
-pub fn remark(card: Int, line: Int) -> Text {
-  css(".neighbor:nth-child({card}) li:nth-child({line}) .remark")
-}
-
-// Lists the blinds whose cells have a class, as in "tea B".
-pub fn cells_with(tab: BrowserTab, class: Str) -> List<Text> {
-  var found = List<Text>()
-  for message in Message.all {
-    for window in 0..8 {
-      if tab.count(css("td.{class} #blind-{message.name}-{window}")) == 1 {
-        found.push("{message.name} {Char(u8('A' + window))}")
-      }
-    }
-  }
-
-  found
-}
-
-pub fn guide_text(tab: BrowserTab) -> Text { tab.texts(css(".guide p")).join("") }
-
-// Reads the view of the house. A window that's hidden is a space.
-pub fn shown_scene(tab: BrowserTab) -> Text {
-  List.filled_by(shown_width(tab), window => "{drawn_mark(tab, ".scene .at-{window}")}").join("")
-}
-
-fn shown_width(tab: BrowserTab) -> Size { tab.count(css("tbody tr:first-child .blind")) }
-
-// The windows that each neighbor sees, written out by hand.
+// The windows that each neighbor sees.
 pub fn views_on(street: Street) -> List<Text> {
   match street {
     :blossom => ["AB", "BCD", "ABC"]
@@ -95,14 +33,104 @@ pub fn middle_of(letter: u8, street: Street) -> Int {
   320 + (Int(letter) - 'A') * 60 - (street.width - 1) * 30
 }
 
+// --- The controls.
+
+pub fn blind(message: Message, letter: Char) -> Text {
+  css("#blind-{message.name}-{Int(letter) - 'A'}")
+}
+
+pub fn place(letter: Char) -> Text { css("#place-{Int(letter) - 'A'}") }
+
 pub fn pair_button(first: Message, second: Message) -> Text {
   css("#pair-{first.name}-{second.name}")
+}
+
+// Both numbers count from 1, in the order of the cards and of the remarks on a card.
+pub fn remark(card: Int, line: Int) -> Text {
+  css(".neighbor:nth-child({card}) li:nth-child({line}) .remark")
+}
+
+pub const fill_in_button = "Fill in from notes"
+
+// --- Reading the page.
+
+// Reads the table from its drawings, a row at a time: ^ is raised, v is lowered and a dot unknown.
+pub fn shown_table(tab: BrowserTab) -> List<Text> {
+  var rows = List<Text>()
+  for message in Message.all {
+    var row = ""
+    for window in 0..shown_width(tab) { row.add(drawn_mark(tab, "#blind-{message.name}-{window}")) }
+    rows.push(row)
+  }
+
+  rows
+}
+
+// Reads the view of the house. A window that's hidden is a space.
+pub fn shown_scene(tab: BrowserTab) -> Text {
+  List.filled_by(shown_width(tab), window => "{drawn_mark(tab, ".scene .at-{window}")}").join("")
+}
+
+pub fn drawn_mark(tab: BrowserTab, selector: Str) -> Str {
+  if tab.count(css("{selector} .is-raised")) == 1 { return "^" }
+  if tab.count(css("{selector} .is-lowered")) == 1 { return "v" }
+  if tab.count(css("{selector} .is-unknown")) == 1 { "." } else { " " }
+}
+
+fn shown_width(tab: BrowserTab) -> Size { tab.count(css("tbody tr:first-child .blind")) }
+
+// Reads the open pair's places from their drawings. A result that's worked out is in parentheses,
+// a note that clashes begins with !, and a blank is empty.
+pub fn shown_places(tab: BrowserTab) -> List<Text> {
+  var found = List<Text>()
+  for window, words in tab.texts(css(".place .note")) {
+    is_worked_out = tab.count(css("#place-{window} .is-worked_out")) == 1
+    found.push(if is_worked_out { "({words})" } else { words.replace(" ", "") })
+  }
+
+  found
 }
 
 // Returns the names on the two rows that are being compared.
 pub fn compared_rows(tab: BrowserTab) -> List<Text> { tab.texts(css(".compared th")) }
 
-pub fn place(letter: Char) -> Text { css("#place-{Int(letter) - 'A'}") }
+// Lists the blinds whose cells have a class, as in "tea B".
+pub fn cells_with(tab: BrowserTab, class: Str) -> List<Text> {
+  var found = List<Text>()
+  for message in Message.all {
+    for window in 0..8 {
+      if tab.count(css("td.{class} #blind-{message.name}-{window}")) == 1 {
+        found.push("{message.name} {Char(u8('A' + window))}")
+      }
+    }
+  }
+
+  found
+}
+
+pub fn guide_text(tab: BrowserTab) -> Text { tab.texts(css(".guide p")).join("") }
+
+pub fn is_inside(inner: BoundingBox, outer: BoundingBox) -> Bool {
+  outer.x <= inner.x
+    and inner.x + inner.width <= outer.x + outer.width
+    and outer.y <= inner.y
+    and inner.y + inner.height <= outer.y + outer.height
+}
+
+// --- Playing.
+
+// Sets each blind that isn't a dot, by its key.
+pub fn set_blinds(tab: BrowserTab, rows: [Text]) {
+  for index, row in rows {
+    for window, mark in row.bytes {
+      if mark == '.' { continue }
+      tab.press_in(
+        blind(Message.all[index], Char(u8('A' + window))),
+        if mark == '^' { "r" } else { "l" },
+      )
+    }
+  }
+}
 
 pub fn open_pair(tab: BrowserTab, first: Message, second: Message) {
   button = pair_button(first, second)
@@ -125,32 +153,18 @@ pub fn note(tab: BrowserTab, first: Message, second: Message, row: Str) {
   }
 }
 
-pub const fill = "Fill in from notes"
-
-// Fills in the first puzzle's answer, and returns what the guide then says of the hints.
-pub fn finish(tab: BrowserTab) -> Text {
-  fill_in(tab, first_answer)
-  words = guide_text(tab)
-  rest = words.strip_prefix("You've worked out the whole code, ") else panic("it's solved")
-  rest.cut('.').0
-}
-
-// Reads the open pair's places from their drawings. A result that's worked out is in parentheses,
-// a note that clashes begins with !, and a blank is empty.
-pub fn shown_places(tab: BrowserTab) -> List<Text> {
-  var found = List<Text>()
-  for window, words in tab.texts(css(".place .note")) {
-    is_worked_out = tab.count(css("#place-{window} .is-worked_out")) == 1
-    found.push(if is_worked_out { "({words})" } else { words.replace(" ", "") })
-  }
-
-  found
-}
-
 pub fn open_puzzle(tab: BrowserTab, number: Int) {
   tab.press("c")
   tab.click(css(".street:first-child .codes a:nth-child({number})"))
   expect tab.address() == "/?street=blossom&code={number}"
+}
+
+// Sets the first puzzle's answer, and returns what the guide then says of the hints.
+pub fn finish(tab: BrowserTab) -> Text {
+  set_blinds(tab, first_answer)
+  words = guide_text(tab)
+  rest = words.strip_prefix("You've worked out the whole code, ") else panic("it's solved")
+  rest.cut('.').0
 }
 
 // The tab is frozen while the player does these steps in another, and so it doesn't hear of them.
@@ -160,11 +174,4 @@ pub fn miss_steps(tab: BrowserTab, steps: [Text]) {
   other.visit("/")
   for step in steps { other.click(step) }
   tab.store(:local, "window-blinds", other.stored(:local, "window-blinds"), is_heard: false)
-}
-
-pub fn is_inside(inner: BoundingBox, outer: BoundingBox) -> Bool {
-  outer.x <= inner.x
-    and inner.x + inner.width <= outer.x + outer.width
-    and outer.y <= inner.y
-    and inner.y + inner.height <= outer.y + outer.height
 }

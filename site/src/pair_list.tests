@@ -1,5 +1,5 @@
 import test_tabs { css, open_tab, role, wait }
-import ./pages { blind, cells_with, compared_rows, fill, fill_in, pair_button, remark }
+import ./pages { blind, cells_with, compared_rows, fill_in_button, pair_button, remark, set_blinds }
 
 with test_tabs
 
@@ -20,7 +20,7 @@ test "an open pair has its two rows, and each remark about it beside its speaker
     == ["1 differs", "sees A", "sees B", "sees C", ""]
   expect tab.count(css(".tally")) == 2 and tab.count(css(".remark.related")) == 2
 
-  fill_in(tab, [".vv.", "....", "....", "^^.."])
+  set_blinds(tab, [".vv.", "....", "....", "^^.."])
   expect tab.count(css(".said.is-open")) == 1
     and tab.has_text(css("tfoot .neighbor-2"), "Your table agrees.")
 }
@@ -87,7 +87,7 @@ test "a hint about a wrong blind has no pair to open" {
 test "a pair's tip names its messages, and one Escape closes the pair that it opened" {
   tab = open_tab("/")
   (button, is_by_keys) = (pair_button(:well, :tea), each(true, false))
-  if is_by_keys { tab.press_in(fill, "tab") } else { tab.hover(button) }
+  if is_by_keys { tab.press_in(fill_in_button, "tab") } else { tab.hover(button) }
   wait(1s)
   expect tab.texts(role(:tooltip)) == ["All is well and Come for tea"]
 

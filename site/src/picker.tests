@@ -1,5 +1,5 @@
 import test_tabs { css, open_tab }
-import ./pages { fill_in, first_answer, first_givens, remark, shown_table }
+import ./pages { first_answer, first_givens, remark, set_blinds, shown_table }
 
 with test_tabs
 
@@ -9,7 +9,7 @@ test "another puzzle opens afresh, and Back returns to the table as it was left"
   tab.click(css(".hint"))
   tab.click("Peek from Ms. Rossi's doorstep")
   tab.click(remark(5, 1))
-  fill_in(tab, ["..v"])
+  set_blinds(tab, ["..v"])
   left = shown_table(tab)
 
   tab.click("Juniper Circle, No. 4")
@@ -24,7 +24,7 @@ test "another puzzle opens afresh, and Back returns to the table as it was left"
 
 test "the list shows what's been begun and solved" {
   tab = open_tab("/")
-  fill_in(tab, first_answer)
+  set_blinds(tab, first_answer)
   tab.click("Start over")
   tab.visit("/?street=maple&code=7")
   for _ in 0..4 { tab.click(css(".hint")) }

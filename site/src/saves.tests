@@ -1,11 +1,11 @@
 import test_tabs { BrowserTab, css, open_blank_tab, open_tab, wait }
-import ./pages { blind, fill_in, first_givens, guide_text, shown_table }
+import ./pages { blind, first_givens, guide_text, set_blinds, shown_table }
 
 with test_tabs
 
 test "the table is still there after a reload" {
   tab = open_tab("/")
-  fill_in(tab, [".v.^", "^..."])
+  set_blinds(tab, [".v.^", "^..."])
   tab.reload()
   expect shown_table(tab) == ["^v.^", "^v..", "..v.", "..v.", "^v.^"]
 }
@@ -33,7 +33,7 @@ test "a save that can't be read opens as new, and its text is kept at the next s
   tab.visit("/")
   expect shown_table(tab) == first_givens and tab.stored(:local, "window-blinds") == cut_short
 
-  fill_in(tab, [".v.."])
+  set_blinds(tab, [".v.."])
   tab.reload()
   expect shown_table(tab)[0] == "^v.." and tab.stored(:local, "window-blinds.unread") == cut_short
 }
@@ -41,7 +41,7 @@ test "a save that can't be read opens as new, and its text is kept at the next s
 test "undo and redo go a blind at a time, and starting over can be undone" {
   tab = open_tab("/")
   expect tab.is_disabled("Undo") and tab.is_disabled("Start over")
-  fill_in(tab, [".v.^"])
+  set_blinds(tab, [".v.^"])
   tab.click("Start over")
   expect shown_table(tab) == first_givens
   tab.click("Undo")
@@ -54,7 +54,7 @@ test "undo and redo go a blind at a time, and starting over can be undone" {
 
 test "undoing puts away a hint that leaned on the blind" {
   tab = open_tab("/")
-  fill_in(tab, [".v.."])
+  set_blinds(tab, [".v.."])
   tab.click("Hint")
   tab.click("Undo")
   expect tab.is_visible("Hint")
@@ -117,7 +117,7 @@ test "a tab that fell behind can't undo the other's work, or give a hint about i
 
 test "a tab that fell behind can't redo over the other's work" {
   tab = open_tab("/")
-  fill_in(tab, [".^^."])
+  set_blinds(tab, [".^^."])
   tab.click("Undo")
   miss_a_save(tab)
   tab.click("Redo")
@@ -136,9 +136,9 @@ test "blinds that couldn't be saved stay in the table, and can be undone" {
   tab = open_tab("/")
   was_ever_saved = each(true, false)
   tab.set_storage_full(not was_ever_saved)
-  fill_in(tab, [".v.."])
+  set_blinds(tab, [".v.."])
   tab.set_storage_full(true)
-  fill_in(tab, ["..v^", "^..."])
+  set_blinds(tab, ["..v^", "^..."])
   tab.click("Undo")
   wait(1s)
   expect shown_table(tab)[..2] == ["^vv^", ".v.."]
@@ -149,7 +149,7 @@ test "the puzzle can be played when nothing can be read or saved" {
   tab.store(:local, "window-blinds", "\{\"entries\": 7")
   tab.reload()
   tab.set_storage_full(true)
-  fill_in(tab, [".v.^"])
+  set_blinds(tab, [".v.^"])
   tab.click("Hint")
   wait(1s)
   expect shown_table(tab)[0] == "^v.^" and tab.is_visible("Which blind?")

@@ -1,7 +1,7 @@
 import random
 import test_tabs { css, open_tab, wait }
 import ./pages {
-  blind, cells_with, fill_in, first_answer, first_givens, guide_text, remark, shown_table,
+  blind, cells_with, first_answer, first_givens, guide_text, remark, set_blinds, shown_table,
 }
 
 with test_tabs
@@ -78,21 +78,21 @@ test "a hint is counted once however far it's followed, and the count outlasts s
   tab.click("Hint")
   tab.click("Which blind?")
   tab.reload()
-  fill_in(tab, first_answer)
+  set_blinds(tab, first_answer)
   expect guide_text(tab).starts_with("You've worked out the whole code, with 2 hints.")
 }
 
 test "a hint that points out a wrong blind is counted too" {
   tab = open_tab("/")
-  fill_in(tab, ["....", "....", "^..."])
+  set_blinds(tab, ["....", "....", "^..."])
   for label in ["Hint", "Which blind?", "Clear it"] { tab.click(label) }
-  fill_in(tab, first_answer)
+  set_blinds(tab, first_answer)
   expect guide_text(tab).starts_with("You've worked out the whole code, with 1 hint.")
 }
 
 test "a hint clears away a peek and a picked remark, and lights up a wrong blind" {
   tab = open_tab("/")
-  fill_in(tab, ["....", "....", "^..."])
+  set_blinds(tab, ["....", "....", "^..."])
   tab.click("Peek from Miss Pym's doorstep")
   tab.click(remark(2, 1))
   tab.click("Hint")
