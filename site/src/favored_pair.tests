@@ -1,5 +1,4 @@
 // A hint favors the pair that's open when it's asked for.
-import json
 import random
 import test_tabs { BrowserTab, css, open_tab, wait }
 import ./address { Address }
@@ -7,13 +6,13 @@ import ./advice
 import ./code { Pair }
 import ./game { Game, Hint }
 import ./generator
-import ./notebook { Notebook }
 import ./pages {
   blind, cells_with, compared_rows, finish, guide_text, note, open_pair, pair_button, remark,
   set_blinds, shown_places, shown_table,
 }
 import ./board
 import ./stages { Depth }
+import ./stored { saved_hints }
 
 with test_tabs
 
@@ -226,8 +225,7 @@ test "in two tabs, opening and closing pairs changes neither a showing hint nor 
         == "{if is_elsewhere { "Try another pair. " } else { "" }}{words}"
     }
 
-    book = json.decode<Notebook>(tab.stored(:local, "window-blinds") else "\{}")
-    expect book.entry(here).hints == hints
+    expect saved_hints(tab, here) == hints
   }
 
   expect hints > 1

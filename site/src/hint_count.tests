@@ -1,12 +1,28 @@
 // A hint counts once for as long as its puzzle's table doesn't change.
-import json
 import random
-import test_tabs { BrowserTab, css, open_blank_tab, open_tab, wait }
+import test_tabs { BrowserTab, css, open_tab, wait }
 import ./address { Address }
-import ./notebook { Notebook }
-import ./pages { blind, finish, guide_text, miss_steps, open_puzzle, remark, shown_table }
+import ./pages { blind, finish, guide_text, open_puzzle, remark, set_blinds, shown_table }
+import ./stored { miss_steps, open_with_entry, saved_hints }
 
 with test_tabs
+
+test "a hint is counted once however far it's followed, and the count outlasts starting over" {
+  tab = open_tab("/")
+  for _ in 0..4 { tab.click(css(".hint")) }
+  tab.click("Start over")
+  tab.click("Hint")
+  tab.click("Which blind?")
+  tab.reload()
+  expect finish(tab) == "with 2 hints"
+}
+
+test "a hint that points out a wrong blind is counted too" {
+  tab = open_tab("/")
+  set_blinds(tab, ["....", "....", "^..."])
+  for label in ["Hint", "Which blind?", "Clear it"] { tab.click(label) }
+  expect finish(tab) == "with 1 hint"
+}
 
 test "a hint that's asked for again after Escape, a reload or another puzzle counts once" {
   tab = open_tab("/")
@@ -57,10 +73,7 @@ test "a hint about a wrong blind counts once, and clearing the blind is a change
 test "a save from before `is_hinted` keeps its table and its count, and its next hint counts" {
   (saved, expected) = each((2, "with 3 hints"), (65535, "with 65,536 hints"))
   entry = `{"rows":["^...","^v..","..v.","..v.","^v.^"],"hints":COUNT,"was_solved":false}`
-  book = `{"entries":{"blossom-1":ENTRY},"latest":{"street":"blossom","number":1}}`
-  tab = open_blank_tab()
-  tab.store(:local, "window-blinds", book.replace("ENTRY", entry.replace("COUNT", "{saved}")))
-  tab.visit("/")
+  tab = open_with_entry(entry.replace("COUNT", "{saved}"))
   expect shown_table(tab)[1] == "^v.."
   tab.click("Hint")
   tab.press("escape")
@@ -124,11 +137,6 @@ fn make_move(tab: BrowserTab, move: Move) {
   }
 }
 
-fn saved_hints(tab: BrowserTab, number: address.Number) -> Int {
-  book = json.decode<Notebook>(tab.stored(:local, "window-blinds") else "\{}")
-  book.entry(Address { street: :blossom, number }).hints
-}
-
 // The model goes only by what a player sees: whether the table changed, and whether they asked.
 test "in two tabs and two puzzles, just the first hint since each change is counted" {
   set_time_limit(120s)
@@ -148,6 +156,6 @@ test "in two tabs and two puzzles, just the first hint since each change is coun
       counts[puzzle] += 1
     }
 
-    expect [saved_hints(tab, 1), saved_hints(tab, 2)] == counts
+    expect [1, 2].map(number => saved_hints(tab, Address { street: :blossom, number })) == counts
   }
 }

@@ -1,13 +1,12 @@
 // Notes beside the hints, Undo, the saves and other tabs.
-import json
 import random
-import test_tabs { BrowserTab, css, open_blank_tab, open_tab, wait }
-import ./notebook { Notebook }
-import ./pages {
-  blind, compared_rows, fill_in_button, finish, first_givens, miss_steps, note, open_pair,
-  open_puzzle, pair_button, place, shown_places, shown_table,
-}
+import test_tabs { BrowserTab, css, open_tab, wait }
 import ./address
+import ./pages {
+  blind, compared_rows, fill_in_button, finish, first_givens, note, open_pair, open_puzzle,
+  pair_button, place, shown_places, shown_table,
+}
+import ./stored { miss_steps, open_with_entry, open_with_save, saved_hints }
 
 with test_tabs
 
@@ -31,12 +30,9 @@ test "changing only notes neither puts a hint away nor makes the next one count"
 }
 
 test "an old save opens with no notes, and each puzzle's notes are its own, in every tab" {
-  entry =
+  tab = open_with_entry(
     `{"rows":["^...","^v..","..v.","..v.","^v.^"],"hints":2,"was_solved":false,"is_hinted":false}`
-  book = `{"entries":{"blossom-1":ENTRY},"latest":{"street":"blossom","number":1}}`
-  tab = open_blank_tab()
-  tab.store(:local, "window-blinds", book.replace("ENTRY", entry))
-  tab.visit("/")
+  )
   expect shown_table(tab)[1] == "^v.." and tab.count(css(".flag")) == 0
 
   open_puzzle(tab, 2)
@@ -60,10 +56,9 @@ test "an old save opens with no notes, and each puzzle's notes are its own, in e
 
 // A round trip would still pass if the order of the pairs or the symbols changed.
 test "notes that are already in someone's browser read as they did" {
-  entry = `{"notes":["=...","....","....","....","....","....","....","...x","....","..=."]}`
-  tab = open_blank_tab()
-  tab.store(:local, "window-blinds", `{"entries":{"blossom-1":ENTRY}}`.replace("ENTRY", entry))
-  tab.visit("/")
+  tab = open_with_save(
+    `{"entries":{"blossom-1":{"notes":["=...","....","....","....","....","....","....","...x","....","..=."]}}}`
+  )
   open_pair(tab, :shopping, :cat)
   expect shown_places(tab) == ["", "", "(match)", "differ"] and tab.count(css(".flag")) == 3
 }
@@ -190,7 +185,6 @@ test "two tabs agree with a plain model of a blind, a note, the steps and the hi
       expect tab.is_disabled(fill_in_button) == (spot.note == 0 or spot.blind != 0)
     }
 
-    book = json.decode<Notebook>(tabs[0].stored(:local, "window-blinds") else "\{}")
-    expect book.entry(address.first).hints == hints
+    expect saved_hints(tabs[0], address.first) == hints
   }
 }

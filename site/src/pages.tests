@@ -1,5 +1,5 @@
 // Helpers for the tests that open the page.
-import test_tabs { BoundingBox, BrowserTab, css, open_blank_tab }
+import test_tabs { BoundingBox, BrowserTab, css }
 import ./code { Message }
 import ./streets { Street }
 
@@ -165,13 +165,4 @@ pub fn finish(tab: BrowserTab) -> Text {
   words = guide_text(tab)
   rest = words.strip_prefix("You've worked out the whole code, ") else panic("it's solved")
   rest.cut('.').0
-}
-
-// The tab is frozen while the player does these steps in another, and so it doesn't hear of them.
-pub fn miss_steps(tab: BrowserTab, steps: [Text]) {
-  other = open_blank_tab(browser: "other")
-  other.store(:local, "window-blinds", tab.stored(:local, "window-blinds"))
-  other.visit("/")
-  for step in steps { other.click(step) }
-  tab.store(:local, "window-blinds", other.stored(:local, "window-blinds"), is_heard: false)
 }

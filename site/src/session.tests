@@ -1,7 +1,7 @@
 import random
 import test_tabs { css, open_tab, wait }
 import ./pages {
-  blind, cells_with, first_answer, first_givens, guide_text, remark, set_blinds, shown_table,
+  blind, cells_with, first_givens, remark, set_blinds, shown_table,
 }
 
 with test_tabs
@@ -69,25 +69,6 @@ test "two tabs agree with a plain row and two stacks" {
       and tab.is_enabled("Redo") != after.is_empty()
     expect tab.is_visible("Hint") == (row != was or move == :reload)
   }
-}
-
-test "a hint is counted once however far it's followed, and the count outlasts starting over" {
-  tab = open_tab("/")
-  for _ in 0..4 { tab.click(css(".hint")) }
-  tab.click("Start over")
-  tab.click("Hint")
-  tab.click("Which blind?")
-  tab.reload()
-  set_blinds(tab, first_answer)
-  expect guide_text(tab).starts_with("You've worked out the whole code, with 2 hints.")
-}
-
-test "a hint that points out a wrong blind is counted too" {
-  tab = open_tab("/")
-  set_blinds(tab, ["....", "....", "^..."])
-  for label in ["Hint", "Which blind?", "Clear it"] { tab.click(label) }
-  set_blinds(tab, first_answer)
-  expect guide_text(tab).starts_with("You've worked out the whole code, with 1 hint.")
 }
 
 test "a hint clears away a peek and a picked remark, and lights up a wrong blind" {
