@@ -1,5 +1,4 @@
 // A hint favors the pair that's open when it's asked for.
-import random
 import test_tabs { BrowserTab, css, open_tab, wait }
 import ./address { Address }
 import ./advice
@@ -11,6 +10,7 @@ import ./pages {
   set_blinds, shown_places, shown_table,
 }
 import ./board
+import ./random_play { TwoTabs }
 import ./stages { Depth }
 import ./stored { saved_hints }
 
@@ -164,13 +164,13 @@ data Player { open: Pair? = none, hint: Hint? = none, depth: Depth = :who }
 test "in two tabs, opening and closing pairs changes neither a showing hint nor the count" {
   set_time_limit(120s)
   here = Address { street: :blossom, number: 2 }
-  tabs = [open_tab("/?street=blossom&code=2"), open_tab("/?street=blossom&code=2")]
-  var rng = random.new(each(0..3)), game = Game(generator.generate(here))
-  var players = [Player {}, Player {}], hints = 0, is_counted = false, turn = 0
+  var play = TwoTabs("/?street=blossom&code=2", each(0..3), 6)
+  var game = Game(generator.generate(here))
+  var players = [Player {}, Player {}], hints = 0, is_counted = false
   for _ in 0..50 {
-    if rng.below(6) == 0 { turn = 1 - turn }
-    (tab, was) = (tabs[turn], players[turn])
-    match moves[rng.below(moves.size)] {
+    (tab, move) = play.next_move(moves)
+    (turn, was) = (play.turn, players[play.turn])
+    match move {
       :ask => {
         tab.press("h")
         match (was.hint, was.depth) {
@@ -198,14 +198,14 @@ test "in two tabs, opening and closing pairs changes neither a showing hint nor 
         players[turn] = Player { open: was.open }
       }
       :press_pair => {
-        pair = code.pairs[rng.below(10)]
+        pair = code.pairs[play.rng.below(10)]
         tab.click(pair_button(pair.first, pair.second))
         players[turn].open = if was.open == pair { none } else { pair }
       }
       :press_remark => {
-        speaker = rng.below(3)
+        speaker = play.rng.below(3)
         said = game.puzzle.remarks.filter(one => one.speaker == speaker)
-        line = rng.below(said.size)
+        line = play.rng.below(said.size)
         tab.click(remark(speaker + 1, line + 1))
         players[turn].open = said[line].pair
       }
@@ -217,11 +217,11 @@ test "in two tabs, opening and closing pairs changes neither a showing hint nor 
 
     wait(1s)
     for index, player in players {
-      expect tabs[index].is_visible("Hint") == (player.hint is none)
+      expect play.tabs[index].is_visible("Hint") == (player.hint is none)
       some(:lead(lead)) = player.hint else continue
       is_elsewhere = player.depth == :who and player.open is some(pair) and pair != lead.step.pair
       words = advice.advise(:lead(lead), player.depth, game, :blossom)
-      expect guide_text(tabs[index])
+      expect guide_text(play.tabs[index])
         == "{if is_elsewhere { "Try another pair. " } else { "" }}{words}"
     }
 

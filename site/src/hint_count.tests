@@ -1,8 +1,8 @@
 // A hint counts once for as long as its puzzle's table doesn't change.
-import random
 import test_tabs { BrowserTab, css, open_tab, wait }
 import ./address { Address }
 import ./pages { blind, finish, guide_text, open_puzzle, remark, set_blinds, shown_table }
+import ./random_play { TwoTabs }
 import ./stored { miss_steps, open_with_entry, saved_hints }
 
 with test_tabs
@@ -140,11 +140,10 @@ fn make_move(tab: BrowserTab, move: Move) {
 // The model goes only by what a player sees: whether the table changed, and whether they asked.
 test "in two tabs and two puzzles, just the first hint since each change is counted" {
   set_time_limit(120s)
-  tabs = [open_tab("/"), open_tab("/")]
-  var rng = random.new(each(0..4))
+  var play = TwoTabs("/", each(0..4), 2)
   var counts = [0, 0], has_asked = [false, false]
   for _ in 0..70 {
-    (tab, move) = (tabs[rng.below(2)], moves[rng.below(moves.size)])
+    (tab, move) = play.next_move(moves)
     (puzzle, before) = (puzzle_in(tab) - 1, shown_table(tab))
     make_move(tab, move)
     wait(1s)

@@ -1,11 +1,11 @@
 // Notes beside the hints, Undo, the saves and other tabs.
-import random
 import test_tabs { BrowserTab, css, open_tab, wait }
 import ./address
 import ./pages {
   blind, compared_rows, fill_in_button, finish, first_givens, note, open_pair, open_puzzle,
   pair_button, place, shown_places, shown_table,
 }
+import ./random_play { Stacks, TwoTabs }
 import ./stored { miss_steps, open_with_entry, open_with_save, saved_hints }
 
 with test_tabs
@@ -102,7 +102,7 @@ const moves: List<Move> = [
   :start_over, :ask, :ask,
 ]
 
-data Player { before: List<Spot> = [], after: List<Spot> = [], has_hint: Bool = false }
+data Player { stacks: Stacks<Spot> = Stacks {}, has_hint: Bool = false }
 
 fn Spot.shown(self) -> Text {
   words = ["", "match", "differ"]
@@ -132,36 +132,26 @@ fn Player.make_move(edit self, tab: BrowserTab, move: Move, edit spot: Spot) {
       tab.click("Start over")
       spot = Spot {}
     }
-    :undo => if @before.pop() is some(earlier) {
-      tab.click("Undo")
-      @after.push(replace(edit spot, earlier))
-    }
-    :redo => if @after.pop() is some(later) {
-      tab.click("Redo")
-      @before.push(replace(edit spot, later))
-    }
+    :undo => @stacks.undo(tab, edit spot)
+    :redo => @stacks.redo(tab, edit spot)
     :ask => if not @has_hint {
       tab.click("Hint")
       @has_hint = true
     }
   }
 
-  if spot != was and move is not :undo | :redo {
-    @before.push(was)
-    @after.clear()
-  }
+  if spot != was and move is not :undo | :redo { @stacks.record(was) }
 }
 
 test "two tabs agree with a plain model of a blind, a note, the steps and the hints" {
   set_time_limit(120s)
-  tabs = [open_tab("/"), open_tab("/")]
-  for tab in tabs { open_pair(tab, :well, :tea) }
-  var rng = random.new(each(0..3)), players = [Player {}, Player {}]
-  var spot = Spot {}, hints = 0, is_counted = false, turn = 0
+  var play = TwoTabs("/", each(0..3), 5), players = [Player {}, Player {}]
+  for tab in play.tabs { open_pair(tab, :well, :tea) }
+  var spot = Spot {}, hints = 0, is_counted = false
   for _ in 0..60 {
-    if rng.below(5) == 0 { turn = 1 - turn }
-    (move, was) = (moves[rng.below(moves.size)], spot)
-    players[turn].make_move(tabs[turn], move, edit spot)
+    (played_in, move) = play.next_move(moves)
+    (turn, was) = (play.turn, spot)
+    players[turn].make_move(played_in, move, edit spot)
     wait(1s)
 
     if spot != was {
@@ -176,15 +166,14 @@ test "two tabs agree with a plain model of a blind, a note, the steps and the hi
       hints += 1
     }
 
-    for index, tab in tabs {
+    for index, tab in play.tabs {
       expect pages.drawn_mark(tab, "#blind-tea-0") == [".", "^", "v"][spot.blind]
       expect shown_places(tab)[0] == spot.shown()
       expect tab.is_visible("Which blind?") == players[index].has_hint
-      expect tab.is_disabled("Undo") == players[index].before.is_empty()
-      expect tab.is_disabled("Redo") == players[index].after.is_empty()
+      players[index].stacks.expect_buttons(tab)
       expect tab.is_disabled(fill_in_button) == (spot.note == 0 or spot.blind != 0)
     }
 
-    expect saved_hints(tabs[0], address.first) == hints
+    expect saved_hints(played_in, address.first) == hints
   }
 }

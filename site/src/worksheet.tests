@@ -1,6 +1,7 @@
 // Undo, and other tabs on the same puzzle.
 import test_tabs { BrowserTab, open_tab, wait }
 import ./pages { blind, first_givens, guide_text, set_blinds, shown_table }
+import ./random_play { Stacks, TwoTabs }
 import ./stored { miss_steps }
 
 with test_tabs
@@ -93,4 +94,66 @@ test "if a tab that fell behind starts over, undoing that brings back the other'
   expect shown_table(tab) == first_givens
   tab.click("Undo")
   expect shown_table(tab)[0] == "^vv^"
+}
+
+// With only the first row's three open blinds, steps often meet at the same one.
+type Column = Int where 1 <= it <= 3
+type Move = press(Column) | undo | redo | start_over | reload
+
+const moves: List<Move> = [
+  :press(1), :press(1), :press(2), :press(2), :press(3), :undo, :undo, :undo, :redo, :redo,
+  :start_over, :reload,
+]
+
+fn pressed(row: Str, column: Column) -> Text {
+  next = match row[column] {
+    '.' => "^"
+    '^' => "v"
+    else => "."
+  }
+
+  "{row.first_bytes(column)}{next}{row.bytes[column + 1..].utf8_lossy()}"
+}
+
+// A hint is showing before each move, so the session's claim about hints is tried after each.
+test "two tabs agree with a plain row and two stacks" {
+  set_time_limit(120s)
+  var play = TwoTabs("/", each(0..4), 6)
+  var row = "^...", stacks = [Stacks<Text> {}, Stacks<Text> {}]
+  for _ in 0..50 {
+    for tab in play.tabs {
+      if tab.is_visible("Hint") { tab.click("Hint") }
+    }
+
+    (tab, move) = play.next_move(moves)
+    was = row
+    match move {
+      :press(column) => {
+        tab.click(blind(:well, Char(u8('A' + column))))
+        row = pressed(row, column)
+      }
+      :undo => stacks[play.turn].undo(tab, edit row)
+      :redo => stacks[play.turn].redo(tab, edit row)
+      :start_over => if row != "^..." {
+        tab.click("Start over")
+        row = "^..."
+      }
+      :reload => {
+        tab.reload()
+        stacks[play.turn] = Stacks {}
+      }
+    }
+
+    if row != was {
+      if move is not :undo | :redo { stacks[play.turn].record(was) }
+      stacks[1 - play.turn] = Stacks {}
+    }
+
+    wait(1s)
+    for index, one in play.tabs {
+      expect shown_table(one) == [row] + first_givens[1..]
+      expect one.is_visible("Hint") == (row != was or (move == :reload and index == play.turn))
+      stacks[index].expect_buttons(one)
+    }
+  }
 }
