@@ -1,5 +1,5 @@
 // Helpers for the tests that open the page.
-import test_tabs { BoundingBox, BrowserTab, css }
+import test_tabs { BrowserTab, css }
 import ./code { Message }
 import ./streets { Street }
 
@@ -109,13 +109,6 @@ pub fn cells_with(tab: BrowserTab, class: Str) -> List<Text> {
 }
 
 pub fn guide_text(tab: BrowserTab) -> Text { tab.texts(css(".guide p")).join("") }
-
-pub fn is_inside(inner: BoundingBox, outer: BoundingBox) -> Bool {
-  outer.x <= inner.x
-    and inner.x + inner.width <= outer.x + outer.width
-    and outer.y <= inner.y
-    and inner.y + inner.height <= outer.y + outer.height
-}
 
 // --- Playing.
 
