@@ -28,14 +28,6 @@ function randomFrom(seed) {
 
 const exists = async (tab, selector) => (await tab.boxes(selector)).length > 0;
 
-async function moveFocus(tab, selector) {
-  await tab.run(selector => {
-    const it = document.querySelector(selector);
-    it?.focus();
-    it?.scrollIntoView({ block: "nearest", inline: "nearest" });
-  }, selector);
-}
-
 async function pressAndCheck(tab, key, device, where) {
   await tab.press(key);
   const hidden = await outOfSight(tab, ":focus");
@@ -47,7 +39,8 @@ async function pressAndCheck(tab, key, device, where) {
 async function checkRandomKeys(open, device, seed) {
   const tab = await open("/?street=juniper&code=13", device), random = randomFrom(seed);
   for (const start of starts) {
-    await moveFocus(tab, start);
+    // There's no place without an open pair, and no cottage during a peek.
+    if (await exists(tab, start)) await tab.focus(start);
     for (let step = 0; step < 12; step++) {
       const key = keys[random(keys.length)];
 
@@ -63,11 +56,11 @@ async function checkRandomKeys(open, device, seed) {
 // The fourth hint's reason makes the guide as tall as it gets, and the last hint wins.
 async function checkHintsAndPeeks(open, device) {
   const tab = await open("/?street=juniper&code=13", device), where = describe(device);
-  await moveFocus(tab, "#blind-doctor-3");
+  await tab.focus("#blind-doctor-3");
   for (let press = 1; press <= 15; press++) await pressAndCheck(tab, "h", device, `${where}, press ${press}`);
 
   for (const start of starts) {
-    await moveFocus(tab, start);
+    await tab.focus(start);
     for (const key of ["p", "Escape"]) await pressAndCheck(tab, key, device, `${where}, from ${start}`);
     expect(await exists(tab, `${start}:focus`), `${where}: Escape doesn't go back to ${start}`);
   }
@@ -84,7 +77,7 @@ async function checkWin(open, device) {
   for (const [row, message] of ["well", "tea", "shopping", "cat", "doctor"].entries()) {
     for (const [window, key] of [...answer[row]].entries()) {
       if (await exists(tab, `#blind-${message}-${window}[aria-disabled=true]`)) continue;
-      await moveFocus(tab, `#blind-${message}-${window}`);
+      await tab.focus(`#blind-${message}-${window}`);
       await pressAndCheck(tab, key, device, where);
     }
   }

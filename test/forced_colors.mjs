@@ -94,7 +94,7 @@ async function play(tab, steps) {
     } else {
       const [key, cell] = step.split(" ").reverse();
       const id = cell?.startsWith("place") ? cell : `blind-${cell}`;
-      if (cell) await tab.run(id => document.getElementById(id).focus(), id);
+      if (cell) await tab.focus(`#${id}`);
       await tab.press(key);
     }
   }

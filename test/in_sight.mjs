@@ -63,7 +63,7 @@ const mistakes = [
 async function checkWrongBlinds(open, phone) {
   const tab = await open("/", phone);
   for (const [index, [blind, key, steps]] of mistakes.entries()) {
-    await tab.run(blind => document.querySelector(blind).focus(), blind);
+    await tab.focus(blind);
     await tab.press(key);
     for (const step of steps) await scrollAndClick(tab, step);
     await tab.run(top => scrollTo(0, top), index % 2 ? 0 : 9999);

@@ -119,6 +119,13 @@ async function openTab(sendToBrowser, url, device) {
     resize,
     close: () => sendToBrowser("Target.disposeBrowserContext", { browserContextId }),
 
+    // The browser's own focus() leaves a control where it is if any of it shows.
+    focus: selector => run(selector => {
+      const it = document.querySelector(selector);
+      it.focus();
+      it.scrollIntoView({ block: "nearest", inline: "nearest" });
+    }, selector),
+
     async hover(selector) {
       const [box] = await boxes(selector);
       await point(box.x + box.width / 2, box.y + box.height / 2);

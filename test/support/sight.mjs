@@ -4,7 +4,8 @@ import { expect } from "./expect.mjs";
 export const describe = ({ width, height, touch, fontSize = 16 }) =>
   `${width} by ${height}${touch ? " with touch" : ""}${fontSize === 16 ? "" : `, font ${fontSize}`}`;
 
-// Lists the matches that aren't wholly on the screen, or have something over them.
+// Lists the matches that aren't wholly on the screen, or have something over them. Stet's tests
+// have this rule as `Screen.in_sight`, in site/src/screens.tests.
 export const outOfSight = (tab, selector) => tab.run(selector => {
   const { clientWidth, clientHeight } = document.documentElement;
   const guide = document.querySelector(".guide"), cover = guide.getBoundingClientRect();
