@@ -19,7 +19,13 @@ pub fn Screen.press(self, target: Str) {
 // Counts the matches that are in sight: wholly on the screen, and either clear of the guide or part
 // of it. The scripts have this rule as `outOfSight`, in test/support/sight.mjs.
 pub fn Screen.in_sight(self, selector: Str) -> Int {
-  whole = BoundingBox { x: F64(-@overhang), y: 0.0, width: F64(@width + 2 * @overhang), height: F64(@height) }
+  whole = BoundingBox {
+    x: F64(-@overhang),
+    y: 0.0,
+    width: F64(@width + 2 * @overhang),
+    height: F64(@height),
+  }
+
   guide = @tab.bounding_box(css(".guide"))
   is_in_guide = @tab.count(css(":is({selector}):is(.guide, .guide *)")) > 0
   @tab.bounding_boxes(css(selector))

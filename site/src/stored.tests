@@ -16,9 +16,7 @@ pub fn open_with_save(text: Str?, browser: Str = "tab") -> BrowserTab {
 
 // Opens an old save, which has just this entry for the first puzzle.
 pub fn open_with_entry(entry: Str) -> BrowserTab {
-  open_with_save(
-    `{"entries":{"blossom-1":` + entry + `},"latest":{"street":"blossom","number":1}}`
-  )
+  open_with_save(`{"entries":{"blossom-1":` + entry + `},"latest":{"street":"blossom","number":1}}`)
 }
 
 pub fn saved_hints(tab: BrowserTab, address: Address) -> Int {
