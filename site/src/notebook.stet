@@ -74,6 +74,7 @@ pub fn Notebook.record(edit self, address: Address, game: Game) {
   edit entry = @entries.get_or_insert(key_of(address), Entry {})
   is_changed = game.board.blinds()
     .any(blind => not game.is_given(blind) and entry.mark(blind) != game.board.mark(blind))
+  prove is_changed == not entry.holds_blinds(game)
   if is_changed { entry.is_hinted = false }
   entry.rows = if game.board == game.puzzle.givens {
     []
@@ -104,17 +105,24 @@ pub fn Notebook.count_hint(edit self, address: Address) {
 }
 
 fn blinds_row(game: Game, message: Message) -> Text {
+  claim result.size == game.board.width
+  claim every window in 0..game.board.width {
+    result[window] == mark_symbol(game.board.mark(Blind { message, window }))
+  }
+
   write_row(game.board.width, window => mark_symbol(game.board.mark(Blind { message, window })))
 }
 
 fn notes_row(game: Game, pair: Pair) -> Text {
+  claim result.size == game.board.width
+  claim every window in 0..game.board.width {
+    result[window] == note_symbol(game.notes.at(Place { pair, window }))
+  }
+
   write_row(game.board.width, window => note_symbol(game.notes.at(Place { pair, window })))
 }
 
 fn write_row(width: Width, symbol_at: fn(Window) -> Symbol) -> Text {
-  claim result.size == width
-  claim every window in 0..width { result[window] == symbol_at(window) }
-
   var text = ""
   for window in 0..width { text.push(symbol_at(window)) }
   text
